@@ -1,0 +1,14 @@
+// Shapes whose areas are easy to work out by hand.
+import ./shape { Coordinate, Point, Ring }
+
+pub fn polygon(corners: [(Coordinate, Coordinate)], is_hole: Bool = false) -> Ring {
+  Ring { points: corners.map(((x, y)) => Point { x, y, is_corner: true }), is_hole }
+}
+
+pub fn box(left: Coordinate, top: Coordinate, right: Coordinate, bottom: Coordinate) -> Ring {
+  polygon([(left, top), (right, top), (right, bottom), (left, bottom)])
+}
+
+pub fn hole(left: Coordinate, top: Coordinate, right: Coordinate, bottom: Coordinate) -> Ring {
+  Ring { ..box(left, top, right, bottom), is_hole: true }
+}
