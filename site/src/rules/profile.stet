@@ -1,0 +1,131 @@
+// How much area lies below each level, and so the level that each amount of money reaches.
+import ./curve { Cell, board_cells, cells_per_unit }
+import ./money { Amount, Money }
+import ./scan { Outline, painted_count }
+import ./shape { board_size }
+
+// The board is measured in rows that are one unit tall, and a level may be partway up a row.
+const rows = board_size
+pub const levels_per_row = 100
+pub const top_level = rows * levels_per_row
+
+// A height above the bottom of the board.
+pub type Level = Int where 0 <= it <= top_level
+
+// This counts pieces that are one cell wide and one level tall.
+pub type Area = Int where 0 <= it <= board_cells * top_level
+
+// `below[row]` is the sum of the painted widths of the rows under that one.
+pub type Profile { below: List<Int> }
+  claim @below.size == rows + 1 and @below[0] == 0 and @below[rows] > 0
+  claim every row in 0..=rows { 0 <= @below[row] <= row * board_cells }
+  claim every high in 0..=rows {
+    every low in 0..=high { @below[low] <= @below[high] }
+  }
+
+// A row's width is taken along its middle.
+pub fn middle_of(row: Int) -> Cell {
+  require 0 <= row < rows
+
+  board_cells - row * cells_per_unit - cells_per_unit / 2
+}
+
+// Returns none if there's nothing to paint.
+pub fn measure(outlines: [Outline]) -> Profile? {
+  claim (result is none) == every row in 0..rows { painted_count(outlines, middle_of(row)) == 0 }
+  claim if result is some(profile) {
+    every row in 0..rows {
+      profile.below[row + 1] - profile.below[row] == painted_count(outlines, middle_of(row))
+    }
+  }
+
+  var below: List<Int> = [0]
+  for row in 0..rows {
+    invariant below.size == row + 1 and below[0] == 0
+    invariant if below[row] > 0 {
+      any done in 0..row { painted_count(outlines, middle_of(done)) != 0 }
+    }
+
+    invariant every done in 0..=row { 0 <= below[done] <= done * board_cells }
+    invariant every high in 0..=row {
+      every low in 0..=high { below[low] <= below[high] }
+    }
+
+    invariant every done in 0..row {
+      below[done + 1] - below[done] == painted_count(outlines, middle_of(done))
+    }
+
+    width = scan.painted_spans(outlines, middle_of(row)).sum(span => span.width())
+    below.push(below[row] + width)
+  }
+
+  if below[rows] == 0 { return none }
+  Profile { below }
+}
+
+pub fn Profile.area(self) -> Area { @below[rows] * levels_per_row }
+
+pub fn Profile.area_below(self, level: Level) -> Area {
+  (row, part) = (level / levels_per_row, level % levels_per_row)
+  if part == 0 { return @below[row] * levels_per_row }
+  @below[row] * (levels_per_row - part) + @below[row + 1] * part
+}
+
+// The lowest level at which the colored share of the picture has caught up with the money.
+pub fn Profile.level_for(self, raised: Money, goal: Amount) -> Level {
+  spec due = @area() * min(raised, goal)
+  claim @area_below(result) * goal >= due
+  claim if raised > 0 { result > 0 and @area_below(result - 1) * goal < due }
+  claim if raised == 0 { @area_below(result) == 0 }
+
+  if raised == 0 { return @bottom() }
+  @first_level_with((@area() * min(raised, goal)).ceil_div(goal))
+}
+
+// Where the paint starts.
+pub fn Profile.bottom(self) -> Level { @first_level_with(1) - 1 }
+
+// Where the paint ends.
+pub fn Profile.top(self) -> Level { @first_level_with(@area()) }
+
+fn Profile.first_level_with(self, area: Area) -> Level {
+  require 0 < area <= @area()
+  claim result > 0 and @area_below(result - 1) < area <= @area_below(result)
+
+  var low: Level = 0, high: Level = top_level
+  while high - low > 1 {
+    invariant low < high and @area_below(low) < area <= @area_below(high)
+
+    middle = (low + high) / 2
+    if @area_below(middle) < area { low = middle } else { high = middle }
+  }
+
+  high
+}
+
+pub proof fn area_never_shrinks(profile: Profile, low: Level, high: Level) {
+  claim if low <= high { profile.area_below(low) <= profile.area_below(high) }
+}
+
+pub proof fn more_money_never_lowers_the_level(
+  profile: Profile,
+  less: Money,
+  more: Money,
+  goal: Amount,
+) {
+  require less <= more
+  claim profile.level_for(less, goal) <= profile.level_for(more, goal)
+
+  (first, second) = (profile.level_for(less, goal), profile.level_for(more, goal))
+  if second < first {
+    area_never_shrinks(profile, second, first - 1)
+    area_never_shrinks(profile, second, first)
+  }
+}
+
+pub proof fn the_goal_fills_the_picture(profile: Profile, raised: Money, goal: Amount) {
+  require raised >= goal
+  claim profile.area_below(profile.level_for(raised, goal)) == profile.area()
+
+  area_never_shrinks(profile, profile.level_for(raised, goal), top_level)
+}
