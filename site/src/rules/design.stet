@@ -1,0 +1,55 @@
+// Everything that the designer chooses. It's what is saved, and what Undo goes back to.
+import json { Json }
+import ./bands { StepCount }
+import ./lengths { Unit, millimeter }
+import ./money { Amount }
+import ./shape { Shape }
+
+pub const max_milestones = 12
+pub const max_name_length = 40
+
+pub type Name = Text where it.char_count() <= max_name_length, "Keep it to 40 characters."
+pub type WallHeight = Int where 100 * millimeter <= it <= 30_000 * millimeter
+pub type Rise = Int where millimeter <= it <= 1000 * millimeter
+
+pub data Milestone is Json { amount: Amount, name: Name }
+pub type Milestones = List<Milestone> where it.size <= max_milestones
+
+pub table Currency | code: Str {
+  usd              | "USD"
+  eur              | "EUR"
+  gbp              | "GBP"
+  cad              | "CAD"
+  aud              | "AUD"
+  chf              | "CHF"
+  inr              | "INR"
+  jpy              | "JPY"
+}
+
+pub table Paint | label: Str | color: Literal {
+  red           | "Red"      | "#e0344b"
+  pink          | "Pink"     | "#e8569f"
+  honey         | "Honey"    | "#e08e1b"
+  green         | "Green"    | "#23a06b"
+  blue          | "Blue"     | "#2f86de"
+  purple        | "Purple"   | "#8a5bd6"
+}
+
+pub Currency is Json
+pub Paint is Json
+
+pub data Design is Json {
+  shape: Shape,
+  title: Name = "Our telethon",
+  goal: Amount = 100_000,
+  currency: Currency = :usd,
+  steps: StepCount = 10,
+  milestones: Milestones = [],
+  paint: Paint = :red,
+  unit: Unit = :cm,
+  // From the lowest paint to the highest.
+  height: WallHeight = 2000 * millimeter,
+  large_gift: Amount = 1000,
+  // A large gift that lifts the level by less than this barely shows.
+  least_rise: Rise = 15 * millimeter,
+}

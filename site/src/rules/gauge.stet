@@ -1,0 +1,76 @@
+// A design with its marks worked out. Every view draws from one of these.
+import ./bands { Band }
+import ./design { Design, WallHeight }
+import ./lengths { rounded }
+import ./money { Amount, Money }
+import ./profile { Level, Profile, top_level }
+import ./spread { are_apart, spread }
+
+// The line at the top of a band. `floor` is the line that the band starts from.
+pub data Mark { key number: Int, band: Band, floor: Level, level: Level, names: List<Text> }
+
+// A mark, and the level at which its words are written.
+pub data Label { mark: Mark, level: Level }
+
+pub type Gauge {
+  pub readonly profile: Profile,
+  pub readonly goal: Amount,
+  pub readonly height: WallHeight,
+  pub readonly marks: List<Mark>,
+}
+  claim @marks.sum(mark => mark.band.amount()) == @goal
+  claim every mark in @marks { mark.level == @profile.level_for(mark.band.to, @goal) }
+
+pub fn Gauge.new(design: Design, take profile: Profile) -> Gauge {
+  claim result.goal == design.goal and result.profile == profile
+  claim every milestone in design.milestones {
+    if milestone.amount <= design.goal {
+      any mark in result.marks { mark.band.to == milestone.amount }
+    }
+  }
+
+  goal = design.goal
+  all_bands = bands.split(goal, design.steps, design.milestones.map(milestone => milestone.amount))
+  var marks = List<Mark>()
+  for index, band in all_bands {
+    marks.push(Mark {
+      number: index + 1,
+      band,
+      floor: profile.level_for(band.from, goal),
+      level: profile.level_for(band.to, goal),
+      names: design.milestones
+        .filter(milestone => milestone.amount == band.to)
+        .map(milestone => milestone.name),
+    })
+  }
+
+  Gauge { profile, goal, height: design.height, marks }
+}
+
+pub fn Gauge.level_for(self, raised: Money) -> Level { @profile.level_for(raised, @goal) }
+
+// Keeps labels `room` apart, or as near to that as the board allows.
+pub fn Gauge.labels(self, room: Level) -> List<Label> {
+  // However far a label moves, its mark stays put.
+  claim result.map(label => label.mark) == @marks
+  claim every i in 1..result.size { result[i].level - result[i - 1].level >= @label_gap(room) }
+  claim if are_apart(@marks.map(mark => mark.level), room) {
+    every label in result { label.level == label.mark.level }
+  }
+
+  levels = spread(@marks.map(mark => mark.level), @label_gap(room))
+  List.filled_by(@marks.size, i => Label { mark: @marks[i], level: levels[i] })
+}
+
+pub fn Gauge.label_gap(self, room: Level) -> Level {
+  min(room, top_level / max(@marks.size - 1, 1))
+}
+
+// The shape's height on the board.
+pub fn Gauge.span(self) -> Int { @profile.top() - @profile.bottom() }
+
+// How long a number of levels is on the wall.
+pub fn Gauge.on_wall(self, levels: Int) -> Int { rounded(levels * @height, @span()) }
+
+// How far a level is above the shape's lowest point, on the wall.
+pub fn Gauge.height_of(self, level: Level) -> Int { @on_wall(level - @profile.bottom()) }

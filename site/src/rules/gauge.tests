@@ -1,0 +1,39 @@
+import ./design { Milestone }
+import ./samples { box, gauge_of }
+
+// A letter T. Its stem is a quarter of its area, and three quarters of its height.
+fn tee(milestones: [Milestone]) -> Gauge {
+  shape = [box(450, 300, 550, 900), box(50, 100, 950, 300)]
+  gauge_of(Design { shape, goal: 1000, steps: 4, milestones: milestones.list() })
+}
+
+test "marks are placed by area, and measured from the shape's own bottom" {
+  gauge = tee([])
+  expect gauge.marks.map(mark => mark.level) == [70_000, 76_667, 83_334, 90_000]
+  expect gauge.marks.map(mark => mark.floor) == [10_000, 70_000, 76_667, 83_334]
+  expect gauge.marks.map(mark => gauge.height_of(mark.level))
+    == [150_000, 166_668, 183_335, 200_000]
+}
+
+test "milestones for the same amount share a mark, and one past the goal has none" {
+  gauge = tee([
+    Milestone { amount: 500, name: "Roof" },
+    Milestone { amount: 1001, name: "Pool" },
+    Milestone { amount: 500, name: "Door" },
+  ])
+
+  expect gauge.marks.map(mark => mark.names.join("+")) == ["", "Roof+Door", "", ""]
+}
+
+test "crowded labels move, and their marks don't" {
+  labels = tee([Milestone { amount: 253, name: "Roof" }]).labels(3000)
+  expect labels.map(label => label.mark.level) == [70_000, 70_080, 76_667, 83_334, 90_000]
+  expect labels.map(label => label.level) == [68_540, 71_540, 76_667, 83_334, 90_000]
+}
+
+test "the most marks that there can be still have room" {
+  milestones = List.filled_by(design.max_milestones, i => Milestone { amount: i + 1, name: "" })
+  gauge = gauge_of(Design { shape: [box(0, 0, 9, 9)], steps: bands.max_steps, milestones })
+  expect gauge.labels(5000).size == 36
+  expect gauge.label_gap(5000) == 2857
+}
