@@ -1,5 +1,5 @@
 import ./samples { box }
-import ./shape { nearest_point }
+import ./shape { oval }
 
 test "corners are joined by straight edges" {
   vertices = flatten(box(10, 20, 30, 40)).map(vertex => (vertex.x, vertex.y))
@@ -7,12 +7,7 @@ test "corners are joined by straight edges" {
 }
 
 test "eight smooth points make a circle" {
-  points = List.filled_by(8, i => {
-    angle = (F64(i) * 45.0).to_radians()
-    nearest_point(500.0 + 400.0 * angle.cos(), 500.0 + 400.0 * angle.sin())
-  })
-
-  for vertex in flatten(Ring { points }) {
+  for vertex in flatten(oval(500, 500, 400, 400)) {
     expect 3990.0 < F64(vertex.x - 5000).hypot(F64(vertex.y - 5000)) < 4010.0
   }
 }

@@ -27,3 +27,20 @@ pub fn Point.distance_to(self, other: Point) -> F64 { F64(@x - other.x).hypot(F6
 
 // The point at an index that may have gone round the ring in either direction.
 pub fn Ring.point(self, index: Int) -> Point { @points[index.floor_mod(@points.size)] }
+
+// The board's mirror runs down its middle.
+pub fn Point.mirrored(self) -> Point { Point { ..self, x: board_size - @x } }
+
+pub fn Ring.mirrored(self) -> Ring {
+  Ring { ..self, points: @points.map(point => point.mirrored()) }
+}
+
+pub fn oval(x: Int, y: Int, across: Int, down: Int) -> Ring {
+  points = List.filled_by(8, i => {
+    angle = (F64(i) * 45.0).to_radians()
+    (dx, dy) = ((F64(across) * angle.sin()).round(), (F64(down) * angle.cos()).round())
+    nearest_point(F64(x) + dx, F64(y) - dy)
+  })
+
+  Ring { points }
+}

@@ -1,0 +1,53 @@
+// Draws a shape in an <svg> whose units are the board's.
+import ../rules/curve { cells_per_unit }
+import ../rules/profile { Level, levels_per_row }
+import ../rules/scan { Outline }
+import ../rules/shape { board_size }
+
+pub fn y_of(level: Level) -> F64 { F64(board_size) - F64(level) / F64(levels_per_row) }
+
+pub fn path_of(outline: Outline) -> Text {
+  corners = outline.edges.map(edge => "{in_units(edge.from.x)} {in_units(edge.from.y)}")
+  "M{corners.join("L")}Z"
+}
+
+fn in_units(cells: Int) -> F64 { F64(cells) / F64(cells_per_unit) }
+
+// `children` is what's painted, and only shows on the parts. Strokes go under fills, which hides
+// the seams where outlines overlap. Holes go on last, so no paint ever shows in one.
+pub view Figure(outlines: [Outline], children: view()) {
+  live parts = outlines.filter(outline => not outline.is_hole).map(path_of)
+  live holes = outlines.filter(outline => outline.is_hole).map(path_of)
+
+  <g class="figure">
+    <clipPath id="parts">
+      for i, path in @parts key i { <path d={path}/> }
+    </clipPath>
+    for i, path in @parts key i { <path class="ink" d={path}/> }
+    for i, path in @parts key i { <path class="blank" d={path}/> }
+    <g clip-path="url(#parts)">
+      children()
+      for i, path in @holes key i { <path class="ink" d={path}/> }
+    </g>
+    for i, path in @holes key i { <path class="hole" d={path}/> }
+  </g>
+}
+
+// A strip right across the board, for a Figure to trim.
+pub view Strip(floor: Level, level: Level, ...rect) {
+  <rect
+    x="0"
+    y={y_of(level)}
+    width={board_size}
+    height={F64(level - floor) / F64(levels_per_row)}
+    ...
+  />
+}
+
+pub view Thumbnail(outlines: [Outline]) {
+  <svg class="thumbnail" viewBox="0 0 {board_size} {board_size}" aria-hidden="true">
+    for i, outline in outlines.sorted_by(it => it.is_hole) key i {
+      <path class.hole={outline.is_hole} d={path_of(outline)}/>
+    }
+  </svg>
+}

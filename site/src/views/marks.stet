@@ -1,0 +1,105 @@
+// The lines across a figure, and their labels to the right of the board.
+import ../rules/curve { board_cells, cells_per_unit }
+import ../rules/scan
+import ../rules/gauge { Gauge, Label }
+import ../rules/money { Money }
+import ../rules/profile { Level, levels_per_row }
+import ../rules/shape { board_size }
+import ../studio
+import ./figure { y_of }
+
+const elbow_x = board_size + 50
+const words_x = elbow_x + 14
+
+// How much room a picture gives its labels, in the board's units.
+pub data Margin { width: Int, line_height: Int, shows_names: Bool = true }
+
+pub const wide_margin = Margin { width: 520, line_height: 36 }
+pub const narrow_margin = Margin { width: 350, line_height: 56, shows_names: false }
+
+// The board, with a border for strokes and the top and bottom labels.
+pub const border = 25
+
+pub fn Margin.view_box(self) -> Text {
+  "{-border} {-border} {@picture_width()} {board_size + 2 * border}"
+}
+
+pub fn Margin.picture_width(self) -> Int { border + board_size + @width }
+
+pub view MarkLines(gauge: Gauge) {
+  for mark in gauge.marks {
+    y = y_of(mark.level)
+    <line
+      class="mark"
+      class.milestone={not mark.names.is_empty()}
+      x1="0"
+      y1={y}
+      x2={board_size}
+      y2={y}
+    />
+  }
+}
+
+pub view Labels(gauge: Gauge, margin: Margin, raised: Money) {
+  live room = Level(margin.line_height * levels_per_row)
+  live font_size = 0.74 * F64(gauge.label_gap(@room)) / F64(levels_per_row)
+
+  for label in gauge.labels(@room) key label.mark.number {
+    mark = label.mark
+    <g
+      class="label"
+      class.milestone={not mark.names.is_empty()}
+      class.reached={raised >= mark.band.to}
+    >
+      <Leader label={label}/>
+      <Words label={label} margin={margin} font_size={@font_size}/>
+    </g>
+  }
+}
+
+// Runs from the right end of a mark to wherever its label has gone.
+pub view Leader(label: Label) {
+  row = (label.mark.level - 1) / levels_per_row
+  edge = scan.painted_spans(studio.outlines, profile.middle_of(row)).last()?.to else board_cells
+  (from, to) = (y_of(label.mark.level), y_of(label.level))
+
+  <path
+    class="leader"
+    d="M{edge / cells_per_unit} {from}H{board_size}L{elbow_x - 10} {to}H{elbow_x + 5}"
+  />
+}
+
+view Words(label: Label, margin: Margin, font_size: F64) {
+  amount = studio.money_text(label.mark.band.to)
+  names = label.mark.names
+  name = if names.is_empty() {
+    ""
+  } else if margin.shows_names {
+    " {names.join(" · ")}"
+  } else {
+    " ★"
+  }
+
+  size = fitted(font_size, amount + name, board_size + margin.width - words_x)
+
+  <text x={words_x} y={y_of(label.level)} font-size={size}>
+    <tspan class="amount">{amount}</tspan>
+    <tspan class="name">{name}</tspan>
+  </text>
+}
+
+// Shrinks words that would run off the picture. Their width is estimated, on the generous side.
+pub fn fitted(font_size: F64, words: Str, width: Int) -> F64 {
+  var ems = 0.0
+  for letter in words.chars {
+    ems += match letter {
+      ' ' | ',' | '.' | 'i' | 'l' => 0.32
+      'm' | 'w' | 'M' | 'W' => 0.95
+      'a'..='z' | '0'..='9' => 0.6
+      'A'..='Z' => 0.74
+      else => 1.0
+    }
+  }
+
+  min(font_size, F64(width) / max(ems, 1.0)).round_to(1)
+}

@@ -1,0 +1,29 @@
+// The settings beside the picture.
+import ../rules/presets { Preset }
+import ../rules/scan
+import ../studio
+import ./figure { Thumbnail }
+
+pub view Sidebar() {
+  <aside class="sidebar" aria-label="Settings">
+    <Presets/>
+  </aside>
+}
+
+view Presets() {
+  <section>
+    <h2>"Start from a shape"</h2>
+    <div class="presets">
+      for preset in Preset.all {
+        <button
+          class="plain"
+          aria-label={preset.label}
+          data-tip={preset.label}
+          on.click={studio.set_shape(preset.shape())}
+        >
+          <Thumbnail outlines={preset.shape().map(scan.outline_of)}/>
+        </button>
+      }
+    </div>
+  </section>
+}

@@ -1,0 +1,55 @@
+// The picture on the Design tab, with a slider to try any total on it.
+import locale
+import ../rules/gauge { Gauge }
+import ../rules/lengths { rounded }
+import ../rules/money { Money }
+import ../studio
+import ./figure { Figure, Strip }
+import ./marks { Labels, MarkLines }
+
+const slider_steps = 200
+
+var slider = slider_steps / 2
+live tried = Money(rounded(studio.design.goal * @slider, slider_steps))
+
+pub view Stage() {
+  <section class="stage" aria-label="Gauge">
+    <div class="board">
+      <svg id="board" viewBox={marks.wide_margin.view_box()} role="img" aria-label="The gauge">
+        if studio.gauge is some(gauge) {
+          <Labels gauge={gauge} margin={marks.wide_margin} raised={@tried}/>
+        }
+        <Figure outlines={studio.outlines}>
+          if studio.gauge is some(gauge) {
+            <Strip class="paint" floor={0} level={gauge.level_for(@tried)}/>
+            <MarkLines gauge={gauge}/>
+          }
+        </Figure>
+      </svg>
+    </div>
+    if studio.gauge is some(gauge) { <Trial gauge={gauge}/> }
+  </section>
+}
+
+view Trial(gauge: Gauge) {
+  level = gauge.level_for(@tried)
+  profile = gauge.profile
+
+  <div class="trial">
+    <label>
+      "Try a total" <input type="range" min="0" max={slider_steps} value={edit @slider}/>
+    </label>
+    <dl>
+      <div><dt>"Raised"</dt><dd>{studio.money_text(@tried)}</dd></div>
+      <div><dt>"Of the goal"</dt><dd>{share(@tried, gauge.goal)}</dd></div>
+      <div>
+        <dt>"Of the picture"</dt><dd>{share(profile.area_below(level), profile.area())}</dd>
+      </div>
+      <div class="aside">
+        <dt>"Of the height"</dt><dd>{share(level - profile.bottom(), gauge.span())}</dd>
+      </div>
+    </dl>
+  </div>
+}
+
+fn share(part: Int, whole: Int) -> Text { locale.percent(F64(part) / F64(whole), decimals: 1) }

@@ -1,0 +1,65 @@
+.workshop {
+  display: grid;
+  grid-template: minmax(0, 1fr) / minmax(0, 1fr) 24rem;
+  height: 100%;
+}
+
+.stage {
+  display: flex;
+  flex-direction: column;
+  gap: 0.6rem;
+  padding: 0.75rem 1.25rem;
+}
+
+.board {
+  flex: 1;
+  display: grid;
+  place-items: center;
+  min-height: 0;
+  container-type: size;
+  overflow: hidden;
+  border: 1px solid var(--border);
+  border-radius: var(--radius);
+  background: var(--paper);
+
+  /* The drawing has to fill its element exactly, since the pointer is measured against that. */
+  #board { display: block; width: min(100cqw, 100cqh * 1545 / 1050) }
+}
+
+.trial {
+  display: flex;
+  align-items: center;
+  gap: 0.5rem 2rem;
+
+  label { flex: 1 }
+  dl { display: flex; gap: 1.25rem; margin: 0 }
+  dl > div { min-width: 5rem }
+  dt { color: var(--muted-foreground); font-size: 0.8rem; white-space: nowrap }
+  dd { margin: 0; font-size: 1.3rem; font-weight: 650; font-variant-numeric: tabular-nums }
+  .aside dd { color: var(--muted-foreground); font-weight: 400 }
+}
+
+.sidebar {
+  overflow-y: auto;
+  border-left: 1px solid var(--border);
+
+  > section { display: grid; gap: 0.7rem; padding: 1rem 1.25rem }
+  > section + section { border-top: 1px solid var(--border) }
+  h2 { margin: 0; font-size: 1rem }
+}
+
+.presets {
+  display: grid;
+  grid-template-columns: repeat(8, 1fr);
+  gap: 0.25rem;
+
+  button {
+    padding: 0.2rem;
+    border: 1px solid var(--border);
+    border-radius: 8px;
+    background: var(--paper);
+  }
+
+  button:hover { border-color: var(--paint) }
+  svg { display: block; width: 100%; height: auto }
+}
