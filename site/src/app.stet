@@ -1,15 +1,58 @@
 import icons { Icon }
+import widgets/shortcuts { Command }
+import widgets/toasts
 import widgets/tooltips
 import ./studio
 import ./views/sidebar { Sidebar }
 import ./views/stage { Stage }
 
+type Shortcut = undo | redo
+
+const commands = [
+  Command { id: Shortcut.undo, label: "Undo", keys: "mod+z" },
+  Command { id: Shortcut.redo, label: "Redo", keys: "mod+shift+z" },
+  Command { id: Shortcut.redo, label: "Redo", keys: "mod+y" },
+]
+
+var listener = shortcuts.Listener()
+
+fn press(key: KeyEvent) {
+  shortcut = @listener.press(key, commands) else return
+  match shortcut {
+    :undo => studio.step_back()
+    :redo => studio.step_forward()
+  }
+}
+
 view Page() {
-  <div class="app" style.--paint={studio.design.paint.color}>
+  <div class="app" style.--paint={studio.design.paint.color} on.keydown={press(event)}>
     <header class="top-bar">
       <h1><Icon name={icons.heart}/>"Shape That Fills"</h1>
+      <div class="actions"><HistoryButtons/></div>
     </header>
     <main class="workshop"><Stage/><Sidebar/></main>
+    <toasts.ToastList/>
     <tooltips.Tooltips/>
   </div>
+}
+
+view HistoryButtons() {
+  <button
+    class="ghost icon"
+    aria-label="Undo"
+    data-tip="Undo"
+    disabled={not studio.can_undo}
+    on.click={studio.step_back()}
+  >
+    <Icon name={icons.undo_2}/>
+  </button>
+  <button
+    class="ghost icon"
+    aria-label="Redo"
+    data-tip="Redo"
+    disabled={not studio.can_redo}
+    on.click={studio.step_forward()}
+  >
+    <Icon name={icons.redo_2}/>
+  </button>
 }

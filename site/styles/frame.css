@@ -22,4 +22,5 @@
   }
 
   h1 svg { color: var(--primary-text); fill: currentColor }
+  .actions { display: flex; gap: 0.25rem; margin-inline-start: auto }
 }

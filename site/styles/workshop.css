@@ -46,6 +46,7 @@
   > section { display: grid; gap: 0.7rem; padding: 1rem 1.25rem }
   > section + section { border-top: 1px solid var(--border) }
   h2 { margin: 0; font-size: 1rem }
+  p { margin: 0; font-size: 0.875rem }
 }
 
 .presets {
@@ -62,4 +63,36 @@
 
   button:hover { border-color: var(--paint) }
   svg { display: block; width: 100%; height: auto }
+}
+
+.pair {
+  display: grid;
+  grid-template-columns: 1fr 1fr;
+  gap: 0.6rem 0.75rem;
+
+  > *, select { min-width: 0 }
+}
+
+.paints {
+  display: flex;
+  align-items: center;
+  gap: 0.6rem;
+
+  span { margin-inline-end: 0.25rem; font-size: 0.875rem }
+  button { width: 1.5rem; height: 1.5rem; border-radius: 50%; background: var(--swatch) }
+
+  [aria-pressed="true"] {
+    box-shadow: 0 0 0 2px var(--background), 0 0 0 4px var(--swatch);
+  }
+}
+
+.milestones { display: grid; gap: 0.4rem; margin: 0; padding: 0 }
+
+.milestone-row {
+  display: grid;
+  grid-template-columns: 7.5rem minmax(0, 1fr) auto;
+  gap: 0.2rem 0.4rem;
+  margin: 0;
+
+  small { grid-column: 1 / -1 }
 }

@@ -2,29 +2,18 @@
 import json { Json }
 import ./bands { StepCount }
 import ./lengths { Unit, millimeter }
-import ./money { Amount }
+import ./money { Amount, Currency }
 import ./shape { Shape }
 
 pub const max_milestones = 12
 pub const max_name_length = 40
 
-pub type Name = Text where it.char_count() <= max_name_length, "Keep it to 40 characters."
+pub type Name = Text where it.char_count() <= max_name_length
 pub type WallHeight = Int where 100 * millimeter <= it <= 30_000 * millimeter
 pub type Rise = Int where millimeter <= it <= 1000 * millimeter
 
 pub data Milestone is Json { amount: Amount, name: Name }
 pub type Milestones = List<Milestone> where it.size <= max_milestones
-
-pub table Currency | code: Str {
-  usd              | "USD"
-  eur              | "EUR"
-  gbp              | "GBP"
-  cad              | "CAD"
-  aud              | "AUD"
-  chf              | "CHF"
-  inr              | "INR"
-  jpy              | "JPY"
-}
 
 pub table Paint | label: Str | color: Literal {
   red           | "Red"      | "#e0344b"
@@ -35,14 +24,13 @@ pub table Paint | label: Str | color: Literal {
   purple        | "Purple"   | "#8a5bd6"
 }
 
-pub Currency is Json
 pub Paint is Json
 
 pub data Design is Json {
   shape: Shape,
   title: Name = "Our telethon",
   goal: Amount = 100_000,
-  currency: Currency = :usd,
+  currency: Currency = :dollar,
   steps: StepCount = 10,
   milestones: Milestones = [],
   paint: Paint = :red,
@@ -53,3 +41,24 @@ pub data Design is Json {
   // A large gift that lifts the level by less than this barely shows.
   least_rise: Rise = 15 * millimeter,
 }
+
+// Keeps the list in order. Returns false if it's full.
+pub fn Design.add_milestone(edit self, take milestone: Milestone) -> ignorable Bool {
+  if @milestones.size == max_milestones { return false }
+  place = @milestones.find_where(other => other.amount > milestone.amount) else @milestones.size
+  @milestones.insert(place, milestone)
+  true
+}
+
+// A field's own limit counts differently, and doesn't stop every way of entering text.
+pub fn to_name(typed: Str) -> Name {
+  var name = ""
+  for letter in typed.trim().chars {
+    if name.char_count() < max_name_length { name.push_char(letter) }
+  }
+
+  name
+}
+
+expect to_name("  Roof ") == "Roof"
+expect to_name("é".repeat(41)) == "é".repeat(40)

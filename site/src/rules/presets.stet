@@ -61,7 +61,7 @@ fn bear() -> Shape {
   head = oval(500, 245, 205, 175)
   ear = oval(668, 105, 76, 76)
   body = symmetric("500,385 610,425 690,570 705,740 630,860 500,885")
-  arm = ring("590,432 700,452 825,520 875,595 810,640 690,595 600,550")
+  arm = ring("560,445 690,458 820,498 885,572 830,634 700,602 580,560")
   leg = ring("590,770 690,735 790,715 870,790 850,910 740,965 610,900")
   parts = [head, body] + pair(ear) + pair(arm) + pair(leg)
 

@@ -1,10 +1,10 @@
 // Draws a shape in an <svg> whose units are the board's.
 import ../rules/curve { cells_per_unit }
-import ../rules/profile { Level, levels_per_row }
+import ../rules/profile { Level, levels_per_row, top_level }
 import ../rules/scan { Outline }
 import ../rules/shape { board_size }
 
-pub fn y_of(level: Level) -> F64 { F64(board_size) - F64(level) / F64(levels_per_row) }
+pub fn y_of(level: Level) -> F64 { F64(top_level - level) / F64(levels_per_row) }
 
 pub fn path_of(outline: Outline) -> Text {
   corners = outline.edges.map(edge => "{in_units(edge.from.x)} {in_units(edge.from.y)}")

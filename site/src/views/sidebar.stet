@@ -2,11 +2,15 @@
 import ../rules/presets { Preset }
 import ../rules/scan
 import ../studio
+import ./campaign { Campaign }
 import ./figure { Thumbnail }
+import ./milestones { Milestones }
 
 pub view Sidebar() {
   <aside class="sidebar" aria-label="Settings">
     <Presets/>
+    <Campaign/>
+    <Milestones/>
   </aside>
 }
 

@@ -1,0 +1,104 @@
+import test_tabs { css, open_tab }
+import ./steps { add_milestone, enter, labels, mark_ys, open_with, paint_y, tee }
+
+with test_tabs
+
+test "marks and paint are drawn by area" {
+  tab = open_with(tee())
+  expect labels(tab) == ["$250", "$500", "$750", "$1,000"]
+  expect mark_ys(tab) == ["300", "233.33", "166.66", "100"]
+
+  tab.type("Try a total", "25")
+  expect paint_y(tab) == "600"
+  expect tab.texts(css(".trial dd")) == ["$125", "12.5%", "12.5%", "37.5%"]
+}
+
+test "the labels follow the goal, the steps and the currency" {
+  tab = open_with(tee())
+  enter(tab, "Goal", "10k")
+  tab.type("Even steps", "3 × about $3,333")
+  tab.type("Currency", "€ Euros")
+  expect labels(tab) == ["€3,333", "€6,666", "€10,000"]
+  expect tab.value("Goal") == "10,000"
+}
+
+test "a goal that can't be used is put back" {
+  tab = open_with(tee())
+  enter(tab, "Goal", each("0", "", "12.50", "lots", "2000m"))
+  expect tab.value("Goal") == "1,000" and tab.is_disabled("Undo")
+  expect tab.has_text(css(".toast"), "Enter a whole amount")
+}
+
+test "a milestone is added, edited and removed" {
+  tab = open_with(tee())
+  add_milestone(tab, "900", "Roof")
+  add_milestone(tab, "$125", "Door")
+  expect labels(tab) == ["$125 Door", "$250", "$500", "$750", "$900 Roof", "$1,000"]
+  expect mark_ys(tab)[0] == "600"
+
+  enter(tab, "Amount for Door", "500")
+  enter(tab, "Name of milestone 1", "Gate")
+  tab.click("Remove Roof")
+  expect labels(tab) == ["$250", "$500 Gate", "$750", "$1,000"]
+}
+
+test "a crowded label moves, and its leader starts at the mark" {
+  tab = open_with(tee())
+  add_milestone(tab, "253", "Roof")
+  expect mark_ys(tab)[..2] == ["300", "299.2"]
+  expect tab.attribute(css(".label.milestone text"), "y") == "281.6"
+  expect tab.attribute(css(".label.milestone .leader"), "d") == "M950 299.2H1000L1040 281.6H1055"
+}
+
+test "a half-filled milestone says what's missing, and keeps the rest" {
+  tab = open_with(tee())
+  add_milestone(tab, "", "Roof")
+  expect tab.has_text(css("form [role=alert]"), "Enter a whole amount")
+  expect tab.value("New milestone’s name") == "Roof"
+  add_milestone(tab, "40", " ")
+  expect tab.is_visible("Give the milestone a name.") and labels(tab).size == 4
+}
+
+test "a milestone past the goal waits until the goal is raised" {
+  tab = open_with(tee())
+  add_milestone(tab, "1,500", "Pool")
+  expect tab.is_visible("This is past the goal, so it has no mark.") and labels(tab).size == 4
+  enter(tab, "Goal", "2000")
+  expect labels(tab) == ["$500", "$1,000", "$1,500 Pool", "$2,000"]
+  expect not tab.is_visible("This is past the goal, so it has no mark.")
+}
+
+test "the list of milestones fills up" {
+  tab = open_with(tee())
+  for amount in 1..=12 { add_milestone(tab, "{amount}", "Brick {amount}") }
+  expect tab.is_visible("A gauge has room for 12 milestones.") and labels(tab).size == 16
+}
+
+test "changes are undone, redone and kept after a reload" {
+  tab = open_with(tee())
+  enter(tab, "Goal", "2000")
+  tab.click("Heart")
+  tab.press("ctrl+z")
+  expect mark_ys(tab)[0] == "300" and tab.value("Goal") == "2,000"
+  tab.click("Undo")
+  expect tab.value("Goal") == "1,000" and tab.is_disabled("Undo")
+  tab.click("Redo")
+  tab.reload()
+  expect mark_ys(tab)[0] == "300" and tab.value("Goal") == "2,000"
+}
+
+test "two tabs share a design, and neither undoes the other's work" {
+  first = open_with(tee())
+  second = open_tab("/")
+  enter(first, "Goal", "2000")
+  add_milestone(second, "100", "Door")
+  expect labels(first) == ["$100 Door", "$500", "$1,000", "$1,500", "$2,000"]
+  expect first.is_disabled("Undo")
+}
+
+test "the design can still be changed when storage is full" {
+  tab = open_with(tee())
+  tab.set_storage_full(true)
+  enter(tab, "Goal", "2000")
+  expect labels(tab).last() == "$2,000"
+}

@@ -1,0 +1,49 @@
+// Steps and questions that the page tests share.
+import json
+import test_tabs { BrowserTab, css, open_blank_tab }
+import ./rules/design { Design }
+import ./rules/samples { box }
+
+// A letter T that's 800 units tall, and 2 m on the wall. Its stem runs from y = 900 to y = 300, and
+// is a quarter of its area.
+pub fn tee() -> Design {
+  Design {
+    shape: [box(450, 300, 550, 900), box(50, 100, 950, 300)],
+    goal: 1000,
+    steps: 4,
+    large_gift: 10,
+  }
+}
+
+pub fn open_with(design: Design) -> BrowserTab {
+  tab = open_blank_tab()
+  tab.store(:local, "design", json.encode(design))
+  tab.visit("/")
+  tab
+}
+
+pub fn saved_design(tab: BrowserTab) -> Design {
+  json.try_decode<Design>(tab.stored(:local, "design") else "") else panic("no design is saved")
+}
+
+pub fn enter(tab: BrowserTab, field: Str, text: Str) {
+  tab.type(field, text)
+  tab.press_in(field, "enter")
+}
+
+pub fn labels(tab: BrowserTab) -> List<Text> { tab.texts(css(".label")) }
+
+// Where each mark is drawn, from the lowest to the highest.
+pub fn mark_ys(tab: BrowserTab) -> List<Text> {
+  List.filled_by(tab.count(css("line.mark")), i => {
+    tab.attribute(css("line.mark:nth-of-type({i + 1})"), "y1") else ""
+  })
+}
+
+pub fn paint_y(tab: BrowserTab) -> Text { tab.attribute(css("rect.paint"), "y") else "" }
+
+pub fn add_milestone(tab: BrowserTab, amount: Str, name: Str) {
+  tab.type("New milestone’s amount", amount)
+  tab.type("New milestone’s name", name)
+  tab.click("Add milestone")
+}

@@ -1,0 +1,26 @@
+// Fields that always show the value in force. An entry that can't be used is put back, with a
+// notice that says why.
+import widgets/toasts
+import ../rules/money { Amount }
+import ../studio
+
+pub const amount_advice = "Enter a whole amount from 1 to 1,000,000,000, such as 25,000 or 25k."
+
+pub view AmountField(amount: Amount, on.change: Amount, ...input) {
+  fn enter(typed: Str) {
+    if studio.design.currency.read(typed) is some(entered) { return on.change(entered) }
+    refuse(typed, amount_advice)
+  }
+
+  <span class="input">
+    <span aria-hidden="true">{studio.design.currency.symbol}</span>
+    <input inputmode="decimal" value={amount.with_commas()} on.change={enter(value)} .../>
+  </span>
+}
+
+fn refuse(typed: Str, advice: Str) {
+  toasts.show(
+    if typed.is_blank() { advice } else { "“{typed.trim()}” wasn’t used. {advice}" },
+    kind: :error,
+  )
+}
