@@ -44,3 +44,20 @@ pub fn oval(x: Int, y: Int, across: Int, down: Int) -> Ring {
 
   Ring { points }
 }
+
+// The smallest box that holds a ring's points.
+pub data Bounds { left: Int, top: Int, right: Int, bottom: Int }
+
+pub fn Ring.bounds(self) -> Bounds {
+  var bounds = Bounds { left: board_size, top: board_size, right: 0, bottom: 0 }
+  for point in @points {
+    (bounds.left, bounds.right) = (min(bounds.left, point.x), max(bounds.right, point.x))
+    (bounds.top, bounds.bottom) = (min(bounds.top, point.y), max(bounds.bottom, point.y))
+  }
+
+  bounds
+}
+
+pub fn Bounds.width(self) -> Int { @right - @left }
+
+pub fn Bounds.height(self) -> Int { @bottom - @top }
