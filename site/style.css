@@ -1,6 +1,7 @@
 @import "stet/look";
 @import "./styles/frame.css";
 @import "./styles/figure.css";
+@import "./styles/handles.css";
 @import "./styles/workshop.css";
 
 @palette { color: #c2334d; gray: warm }

@@ -2,16 +2,20 @@ import icons { Icon }
 import widgets/shortcuts { Command }
 import widgets/toasts
 import widgets/tooltips
+import ./editor
 import ./studio
 import ./views/sidebar { Sidebar }
 import ./views/stage { Stage }
 
-type Shortcut = undo | redo
+type Shortcut = undo | redo | cancel | delete
 
 const commands = [
   Command { id: Shortcut.undo, label: "Undo", keys: "mod+z" },
   Command { id: Shortcut.redo, label: "Redo", keys: "mod+shift+z" },
   Command { id: Shortcut.redo, label: "Redo", keys: "mod+y" },
+  Command { id: Shortcut.cancel, label: "Let go", keys: "escape" },
+  Command { id: Shortcut.delete, label: "Delete", keys: "delete" },
+  Command { id: Shortcut.delete, label: "Delete", keys: "backspace" },
 ]
 
 var listener = shortcuts.Listener()
@@ -21,6 +25,8 @@ fn press(key: KeyEvent) {
   match shortcut {
     :undo => studio.step_back()
     :redo => studio.step_forward()
+    :cancel => editor.escape()
+    :delete => editor.delete_selected()
   }
 }
 

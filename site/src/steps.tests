@@ -47,3 +47,19 @@ pub fn add_milestone(tab: BrowserTab, amount: Str, name: Str) {
   tab.type("New milestone’s name", name)
   tab.click("Add milestone")
 }
+
+// Presses at one place on the board and moves to another, without letting go.
+pub fn pull(tab: BrowserTab, from: (F64, F64), to: (F64, F64)) {
+  tab.point_at(css("#board"), from.0, from.1)
+  tab.pointer_down()
+  tab.point_at(css("#board"), to.0, to.1)
+}
+
+pub fn drag(tab: BrowserTab, from: (F64, F64), to: (F64, F64)) {
+  pull(tab, from, to)
+  tab.pointer_up()
+}
+
+pub fn positions(tab: BrowserTab, ring: Int) -> List<(Int, Int)> {
+  saved_design(tab).shape[ring].points.map(point => (Int(point.x), Int(point.y)))
+}

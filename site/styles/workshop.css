@@ -13,8 +13,7 @@
 
 .board {
   flex: 1;
-  display: grid;
-  place-items: center;
+  position: relative;
   min-height: 0;
   container-type: size;
   overflow: hidden;
@@ -23,7 +22,13 @@
   background: var(--paper);
 
   /* The drawing has to fill its element exactly, since the pointer is measured against that. */
-  #board { display: block; width: min(100cqw, 100cqh * 1545 / 1050) }
+  #board {
+    display: block;
+    width: min(100cqw, 100cqh * 1545 / 1050);
+    overflow: visible;
+    touch-action: none;
+    user-select: none;
+  }
 }
 
 .trial {
@@ -96,3 +101,16 @@
 
   small { grid-column: 1 / -1 }
 }
+
+.toolbar, .toolbar .selection {
+  display: flex;
+  align-items: center;
+  gap: 0.4rem;
+}
+
+.toolbar > [aria-pressed="true"] {
+  background: color-mix(in srgb, var(--handle) 16%, transparent);
+  color: light-dark(var(--handle), #9cc1ff);
+}
+
+.toolbar .selection { margin-inline-start: auto; gap: 0; outline: none }

@@ -1,7 +1,7 @@
 // The settings beside the picture.
+import ../editor
 import ../rules/presets { Preset }
 import ../rules/scan
-import ../studio
 import ./campaign { Campaign }
 import ./figure { Thumbnail }
 import ./milestones { Milestones }
@@ -23,7 +23,7 @@ view Presets() {
           class="plain"
           aria-label={preset.label}
           data-tip={preset.label}
-          on.click={studio.set_shape(preset.shape())}
+          on.click={editor.start_from(preset.shape())}
         >
           <Thumbnail outlines={preset.shape().map(scan.outline_of)}/>
         </button>

@@ -4,8 +4,8 @@ import ../rules/gauge { Gauge }
 import ../rules/lengths { rounded }
 import ../rules/money { Money }
 import ../studio
-import ./figure { Figure, Strip }
-import ./marks { Labels, MarkLines }
+import ./board { Board }
+import ./toolbar { Toolbar }
 
 const slider_steps = 200
 
@@ -14,19 +14,8 @@ live tried = Money(rounded(studio.design.goal * @slider, slider_steps))
 
 pub view Stage() {
   <section class="stage" aria-label="Gauge">
-    <div class="board">
-      <svg id="board" viewBox={marks.wide_margin.view_box()} role="img" aria-label="The gauge">
-        if studio.gauge is some(gauge) {
-          <Labels gauge={gauge} margin={marks.wide_margin} raised={@tried}/>
-        }
-        <Figure outlines={studio.outlines}>
-          if studio.gauge is some(gauge) {
-            <Strip class="paint" floor={0} level={gauge.level_for(@tried)}/>
-            <MarkLines gauge={gauge}/>
-          }
-        </Figure>
-      </svg>
-    </div>
+    <Toolbar/>
+    <Board raised={@tried}/>
     if studio.gauge is some(gauge) { <Trial gauge={gauge}/> }
   </section>
 }

@@ -1,0 +1,122 @@
+import test_tabs { css, open_tab }
+import ./rules/design { Design }
+import ./rules/samples { box, hole }
+import ./rules/shape { Point }
+import ./steps { enter, mark_ys, open_with, positions, pull, saved_design, tee }
+
+with test_tabs
+
+test "dragging a point moves the marks as it goes, and is one step for Undo" {
+  tab = open_with(tee())
+  pull(tab, (550.0, 900.0), (600.0, 900.0))
+  tab.point_at(css("#board"), 650.0, 900.0)
+
+  // The stem is now a trapezoid with 120,000 of the area, and 75,000 of that lies below y = 600.
+  expect mark_ys(tab)[0] == "600"
+  expect saved_design(tab) == tee()
+  tab.pointer_up()
+  expect positions(tab, 0) == [(450, 300), (550, 300), (650, 900), (350, 900)]
+  tab.click("Undo")
+  expect saved_design(tab) == tee() and tab.is_disabled("Undo")
+}
+
+test "with the mirror off, only one side moves" {
+  tab = open_with(tee())
+  tab.click("Mirror")
+  steps.drag(tab, (550.0, 900.0), (650.0, 900.0))
+  expect positions(tab, 0) == [(450, 300), (550, 300), (650, 900), (450, 900)]
+}
+
+test "pulling an edge adds a point there, and clicking it doesn't" {
+  tab = open_with(tee())
+  steps.drag(tab, (550.0, 600.0), (551.0, 600.0))
+  expect tab.is_disabled("Undo")
+  steps.drag(tab, (550.0, 600.0), (700.0, 600.0))
+  expect positions(tab, 0)
+    == [(450, 300), (550, 300), (700, 600), (550, 900), (450, 900), (300, 600)]
+}
+
+test "a hole takes area away only while it's over a part" {
+  shape = [box(100, 100, 500, 900), hole(700, 500, 900, 900)]
+  tab = open_with(Design { ..tee(), shape, steps: 3, goal: 900 })
+  expect mark_ys(tab) == ["633.33", "366.66", "100"]
+  steps.drag(tab, (800.0, 700.0), (300.0, 700.0))
+  expect mark_ys(tab) == ["500", "300", "100"]
+}
+
+test "the corner handle resizes a part" {
+  tab = open_with(tee())
+  steps.drag(tab, (572.0, 922.0), (622.0, 922.0))
+  expect saved_design(tab).shape[0] == box(400, 300, 600, 900)
+}
+
+test "an interrupted drag leaves nothing behind" {
+  tab = open_with(tee())
+  enter(tab, "Goal", "2000")
+  pull(tab, (550.0, 900.0), (650.0, 900.0))
+  tab.press(each("escape", "ctrl+z"))
+  tab.point_at(css("#board"), 700.0, 900.0)
+  tab.pointer_up()
+  expect mark_ys(tab)[0] == "300" and saved_design(tab).shape == tee().shape
+}
+
+test "a drag doesn't write over another tab's new shape" {
+  tab = open_with(tee())
+  other = open_tab("/")
+  pull(tab, (550.0, 900.0), (650.0, 900.0))
+  other.click("Star")
+  tab.point_at(css("#board"), 700.0, 900.0)
+  tab.pointer_up()
+  expect saved_design(tab).shape.size == 1
+}
+
+test "a second finger is ignored, and a canceled touch is undone" {
+  tab = open_with(tee())
+  tab.finger_down(css("#board"), 550.0, 900.0)
+  tab.finger_move(css("#board"), 650.0, 900.0)
+  tab.finger_down(css("#board"), 200.0, 200.0, finger: 2)
+  tab.finger_move(css("#board"), 200.0, 400.0, finger: 2)
+  tab.finger_up(finger: 2)
+  expect mark_ys(tab)[0] == "600" and saved_design(tab) == tee()
+  tab.cancel_touch()
+  expect mark_ys(tab)[0] == "300" and saved_design(tab) == tee()
+}
+
+test "the board can be edited with the keys alone" {
+  tab = open_with(tee())
+  tab.press_in("Part 2", "shift+up")
+  expect saved_design(tab).shape[1] == box(50, 75, 950, 275)
+  tab.press_in("Point 1", "right")
+  expect positions(tab, 1)[..2] == [(55, 75), (945, 75)]
+  tab.click("Add point")
+  tab.click("Make smooth")
+  expect saved_design(tab).shape[1].points[1] == Point { x: 500, y: 75 }
+  tab.press("delete")
+  expect positions(tab, 1).size == 4
+  tab.click("Delete point")
+  expect tab.is_visible("An outline needs at least 3 points.")
+}
+
+test "a double click turns a corner smooth" {
+  tab = open_with(tee())
+  tab.double_click("Point 3")
+  expect tab.is_disabled("Zoom out")
+  expect saved_design(tab).shape[0].points.map(point => point.is_corner)
+    == [true, true, false, false]
+}
+
+test "dragging still lands in the right place once zoomed in" {
+  tab = open_with(tee())
+  tab.click("Zoom in")
+  test_tabs.wait(1s)
+  steps.drag(tab, (550.0, 300.0), (700.0, 400.0))
+  expect positions(tab, 0)[..2] == [(300, 400), (700, 400)]
+}
+
+test "Backspace in a field doesn't delete a part" {
+  tab = open_with(tee())
+  tab.press_in("Title", "backspace")
+  expect saved_design(tab).shape.size == 2
+  tab.click("Delete part 1")
+  expect mark_ys(tab) == ["250", "200", "150", "100"]
+}

@@ -1,0 +1,40 @@
+// The tools above the board, and what can be done with the selection.
+import icons { Icon }
+import ../editor { Selection }
+import ../studio
+import ./handles { ring_name }
+
+pub view Toolbar() {
+  <div class="toolbar">
+    <button
+      class="ghost small"
+      aria-pressed={editor.mirrors}
+      data-tip="Change both sides at once"
+      on.click={editor.toggle_mirror()}
+    >
+      <Icon name={icons.flip_horizontal_2}/>"Mirror"
+    </button>
+    <div class="selection" tabindex="-1">
+      if editor.selection is some(selection) { <SelectionButtons selection={selection}/> }
+    </div>
+  </div>
+}
+
+view SelectionButtons(selection: Selection) {
+  ring = studio.shape.get(selection.ring) else return
+
+  if selection.point is some(index) {
+    is_corner = ring.points.get(index)?.is_corner == true
+    <button class="ghost small" on.click={editor.toggle_corner()}>
+      if is_corner { "Make smooth" } else { "Make sharp" }
+    </button>
+    <button class="ghost small" on.click={editor.add_point()}>"Add point"</button>
+    <button class="ghost small" on.click={editor.delete_selected()}>
+      <Icon name={icons.trash_2}/>"Delete point"
+    </button>
+  } else {
+    <button class="ghost small" on.click={editor.delete_selected()}>
+      <Icon name={icons.trash_2}/>"Delete {ring_name(selection.ring).lower_ascii()}"
+    </button>
+  }
+}
