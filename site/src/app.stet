@@ -3,6 +3,7 @@ import widgets/shortcuts { Command }
 import widgets/toasts
 import widgets/tooltips
 import ./editor
+import ./pen
 import ./studio
 import ./views/sidebar { Sidebar }
 import ./views/stage { Stage }
@@ -25,7 +26,7 @@ fn press(key: KeyEvent) {
   match shortcut {
     :undo => studio.step_back()
     :redo => studio.step_forward()
-    :cancel => editor.escape()
+    :cancel => if pen.tool == :reshape { editor.escape() } else { pen.choose(:reshape) }
     :delete => editor.delete_selected()
   }
 }

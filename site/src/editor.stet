@@ -41,11 +41,6 @@ pub fn select(ring: Int, point: Int? = none) { @chosen = Selection { ring, point
 
 pub fn deselect() { @chosen = none }
 
-pub fn start_from(next: Shape) {
-  studio.set_shape(next)
-  select(0)
-}
-
 // The studio drops its draft at any other change, which ends a drag that began before that.
 live current_drag: Drag? = if studio.has_draft { @drag } else { none }
 

@@ -22,3 +22,10 @@
   .resizer:focus-visible circle { stroke: var(--ink); stroke-width: 5 }
   .resizer path { fill: none; stroke: white; stroke-width: 2.5 }
 }
+
+.drawing {
+  cursor: crosshair;
+
+  .sheet { fill: none; stroke: var(--handle); stroke-width: 2; stroke-dasharray: 8 8; opacity: 0.5 }
+  .stroke { fill: var(--handle); fill-opacity: 0.12; stroke: var(--handle); stroke-width: 4; stroke-linejoin: round }
+}

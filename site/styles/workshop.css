@@ -31,6 +31,16 @@
   }
 }
 
+.board .nothing {
+  position: absolute;
+  inset: 45% 45% auto 12%;
+  color: var(--soft-ink);
+  text-align: center;
+  pointer-events: none;
+}
+
+.hint { margin: -0.25rem 0 0; color: var(--muted-foreground); font-size: 0.85rem; text-align: center }
+
 .trial {
   display: flex;
   align-items: center;
@@ -50,6 +60,7 @@
 
   > section { display: grid; gap: 0.7rem; padding: 1rem 1.25rem }
   > section + section { border-top: 1px solid var(--border) }
+  header { display: flex; align-items: baseline; justify-content: space-between }
   h2 { margin: 0; font-size: 1rem }
   p { margin: 0; font-size: 0.875rem }
 }

@@ -1,7 +1,9 @@
 // The picture that's edited, which turns the pointer's events into places on the board.
 import extra/zoomable { Zoomable }
 import ../editor { Pointer, Target }
+import ../pen
 import ../rules/money { Money }
+import ../rules/shape { board_size }
 import ../studio
 import ./figure { Figure, Strip }
 import ./handles { Handles }
@@ -16,11 +18,16 @@ pub view Board(raised: Money) {
   fn press(event: PointerEvent) {
     target = @pressed.take()
     if event.button != 0 { return }
-    (ring, what) = target else return editor.deselect()
+    if pen.tool != :reshape {
+      pen.put_down(pointer_of(event))
+    } else if target is some((ring, what)) {
+      editor.grab(pointer_of(event), ring, what)
+    } else {
+      // Only a press on the empty board reaches the frame, to pan it.
+      return editor.deselect()
+    }
 
-    // Only a press on the empty board reaches the frame, to pan it.
     event.stop_propagation()
-    editor.grab(pointer_of(event), ring, what)
   }
 
   <div class="board">
@@ -28,18 +35,35 @@ pub view Board(raised: Money) {
       <svg
         id="board"
         viewBox={marks.wide_margin.view_box()}
+        class.drawing={pen.tool != :reshape}
         role="group"
         aria-label="The gauge"
         on.pointerdown={press(event)}
-        on.pointermove={editor.move(pointer_of(event))}
-        on.pointerup={editor.release(event.id)}
-        on.pointercancel={editor.cancel_drag()}
+        on.pointermove={
+          editor.move(pointer_of(event))
+          pen.move(pointer_of(event))
+        }
+        on.pointerup={
+          editor.release(event.id)
+          pen.lift(event.id)
+        }
+        on.pointercancel={
+          editor.cancel_drag()
+          pen.drop_stroke()
+        }
         on.dblclick={editor.toggle_corner()}
       >
         <Picture raised={raised}/>
-        <Handles scale={1.0 / @zoom.scale} on.press={@pressed = value}/>
+        if pen.tool == :reshape {
+          <Handles scale={1.0 / @zoom.scale} on.press={@pressed = value}/>
+        } else {
+          <Sketch/>
+        }
       </svg>
     </Zoomable>
+    if studio.gauge is none and pen.stroke is none {
+      <p class="nothing">"There’s nothing to fill yet. Draw a part, or start from a shape."</p>
+    }
   </div>
 }
 
@@ -50,6 +74,13 @@ fn pointer_of(event: PointerEvent) -> Pointer {
     x: event.x * pixel - F64(border),
     y: event.y * pixel - F64(border),
     pixel,
+  }
+}
+
+view Sketch() {
+  <rect class="sheet" width={board_size} height={board_size}/>
+  if pen.stroke is some(stroke) {
+    <polyline class="stroke" points={stroke.points.map(point => "{point.x},{point.y}").join(" ")}/>
   }
 }
 

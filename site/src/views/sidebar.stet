@@ -1,7 +1,10 @@
 // The settings beside the picture.
 import ../editor
 import ../rules/presets { Preset }
+import ../pen
 import ../rules/scan
+import ../rules/shape { Shape }
+import ../studio
 import ./campaign { Campaign }
 import ./figure { Thumbnail }
 import ./milestones { Milestones }
@@ -14,16 +17,25 @@ pub view Sidebar() {
   </aside>
 }
 
+fn start_from(shape: Shape) {
+  studio.set_shape(shape)
+  editor.select(0)
+  pen.choose(if shape.is_empty() { :part } else { :reshape })
+}
+
 view Presets() {
   <section>
-    <h2>"Start from a shape"</h2>
+    <header>
+      <h2>"Start from a shape"</h2>
+      <button class="link" on.click={start_from([])}>"Draw my own"</button>
+    </header>
     <div class="presets">
       for preset in Preset.all {
         <button
           class="plain"
           aria-label={preset.label}
           data-tip={preset.label}
-          on.click={editor.start_from(preset.shape())}
+          on.click={start_from(preset.shape())}
         >
           <Thumbnail outlines={preset.shape().map(scan.outline_of)}/>
         </button>

@@ -1,5 +1,6 @@
 // The picture on the Design tab, with a slider to try any total on it.
 import locale
+import ../pen
 import ../rules/gauge { Gauge }
 import ../rules/lengths { rounded }
 import ../rules/money { Money }
@@ -16,6 +17,7 @@ pub view Stage() {
   <section class="stage" aria-label="Gauge">
     <Toolbar/>
     <Board raised={@tried}/>
+    <p class="hint">{pen.tool.hint}</p>
     if studio.gauge is some(gauge) { <Trial gauge={gauge}/> }
   </section>
 }

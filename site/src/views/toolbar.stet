@@ -1,11 +1,19 @@
 // The tools above the board, and what can be done with the selection.
 import icons { Icon }
 import ../editor { Selection }
+import ../pen { Tool }
 import ../studio
 import ./handles { ring_name }
 
 pub view Toolbar() {
   <div class="toolbar">
+    <div class="segmented" role="group" aria-label="Tool">
+      for tool in Tool.all {
+        <button aria-pressed={tool == pen.tool} on.click={pen.choose(tool)}>
+          <Icon name={icon_of(tool)}/>{tool.label}
+        </button>
+      }
+    </div>
     <button
       class="ghost small"
       aria-pressed={editor.mirrors}
@@ -15,9 +23,19 @@ pub view Toolbar() {
       <Icon name={icons.flip_horizontal_2}/>"Mirror"
     </button>
     <div class="selection" tabindex="-1">
-      if editor.selection is some(selection) { <SelectionButtons selection={selection}/> }
+      if pen.tool != :reshape {
+        <button class="ghost small" on.click={pen.tap_middle()}>"Add a circle"</button>
+      } else if editor.selection is some(selection) {
+        <SelectionButtons selection={selection}/>
+      }
     </div>
   </div>
+}
+
+table icon_of(tool: Tool) -> icons.Drawing {
+  :reshape => icons.mouse_pointer_2
+  :part    => icons.pencil
+  :hole    => icons.scissors
 }
 
 view SelectionButtons(selection: Selection) {
