@@ -3,6 +3,7 @@
   .blank { fill: color-mix(in srgb, var(--paint) 15%, white) }
   .hole { fill: var(--paper) }
   .paint { fill: var(--paint) }
+  #stripes { fill: var(--ink); fill-opacity: 0.17 }
   .mark { stroke: var(--ink); stroke-width: 1.5; opacity: 0.55 }
   .mark.milestone { stroke-width: 3; opacity: 0.9 }
 }

@@ -125,3 +125,30 @@
 }
 
 .toolbar .selection { margin-inline-start: auto; gap: 0; outline: none }
+
+.verdict {
+  --tone: #d98a00;
+
+  display: grid;
+  gap: 0.35rem;
+  padding: 0.6rem 0.75rem;
+  border-radius: 8px;
+  background: color-mix(in srgb, var(--tone) 13%, transparent);
+  font-size: 0.875rem;
+
+  &.clear { --tone: #23a06b }
+  p { display: flex; gap: 0.5rem }
+  p:first-child { font-weight: 600 }
+  svg { flex: none; margin-top: 0.15rem }
+  ul { margin: 0; padding: 0; font-variant-numeric: tabular-nums }
+  li { display: flex; flex-wrap: wrap; justify-content: space-between; gap: 0 0.5rem; margin: 0 }
+}
+
+.rises {
+  margin: 0;
+
+  svg { display: block; width: 100%; overflow: visible }
+  rect { fill: #d98a00; opacity: 0.2 }
+  path { fill: none; stroke: var(--foreground); stroke-width: 1.5; stroke-linejoin: round }
+  figcaption { display: flex; justify-content: space-between; margin-top: 0.2rem; font-size: 0.75rem }
+}

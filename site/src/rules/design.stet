@@ -7,10 +7,14 @@ import ./shape { Shape }
 
 pub const max_milestones = 12
 pub const max_name_length = 40
+pub const min_height = 100 * millimeter
+pub const max_height = 30_000 * millimeter
+pub const min_rise = millimeter
+pub const max_rise = 1000 * millimeter
 
 pub type Name = Text where it.char_count() <= max_name_length
-pub type WallHeight = Int where 100 * millimeter <= it <= 30_000 * millimeter
-pub type Rise = Int where millimeter <= it <= 1000 * millimeter
+pub type WallHeight = Int where min_height <= it <= max_height
+pub type Rise = Int where min_rise <= it <= max_rise
 
 pub data Milestone is Json { amount: Amount, name: Name }
 pub type Milestones = List<Milestone> where it.size <= max_milestones

@@ -5,9 +5,10 @@ import json { Json }
 // both exact.
 pub const millimeter = 100
 
-pub table Unit | symbol: Str | length: Int {
-  cm           | "cm"        | 1000
-  inch         | "in"        | 2540
+// `ticks` is how many marks a tape measure has to the unit.
+pub table Unit | label: Str    | symbol: Str | length: Int | ticks: Int {
+  cm           | "Centimeters" | "cm"        | 1000        | 10
+  inch         | "Inches"      | "in"        | 2540        | 16
 }
 
 pub Unit is Json
@@ -15,17 +16,27 @@ pub Unit is Json
 // A number of units, as it's typed.
 pub type Reading = Decimal(1)
 
-pub fn Unit.length_of(self, reading: Reading) -> Int? { reading.units.checked_mul(@length / 10) }
+// Reads "1.5", "1,5" or "1.5 cm".
+pub fn Unit.read(self, typed: Str) -> Int? {
+  number = (typed.trim().strip_suffix(@symbol) else typed).trim().replace(",", ".")
+  if number.cut('.') is (_, some(decimals)) and decimals.size > 1 { return none }
+  (try Reading.read(number)).units.checked_mul(@length / 10)
+}
 
 pub fn Unit.reading_of(self, length: Int) -> Reading {
   Reading.units(rounded(length * 10, @length))
 }
 
-// To the nearest millimeter, or sixteenth of an inch.
-pub fn Unit.write(self, length: Int) -> Text {
+// To the nearest tick.
+pub fn Unit.write(self, length: Int) -> Text { @write_ticks(rounded(length * @ticks, @length)) }
+
+// To the tick below.
+pub fn Unit.write_down(self, length: Int) -> Text { @write_ticks(length * @ticks / @length) }
+
+fn Unit.write_ticks(self, count: Int) -> Text {
   match self {
-    :cm => "{@reading_of(length)} cm"
-    :inch => "{in_sixteenths(rounded(length * 16, @length))} in"
+    :cm => "{Reading.units(count)} cm"
+    :inch => "{in_sixteenths(count)} in"
   }
 }
 
@@ -37,13 +48,24 @@ fn in_sixteenths(count: Int) -> Text {
   if whole == 0 { "{top}/{bottom}" } else { "{whole} {top}/{bottom}" }
 }
 
+// The first of 1, 2, 5, 10, 20, 50 and so on that's at least `least`.
+pub fn round_number(least: Int) -> Int {
+  var power = 1
+  while 5 * power < least { power *= 10 }
+  if power >= least { power } else if 2 * power >= least { 2 * power } else { 5 * power }
+}
+
 pub fn rounded(top: Int, bottom: Int) -> Int { (2 * top + bottom).floor_div(2 * bottom) }
 
 expect Unit.cm.write(123_449) == "123.4 cm"
+expect [0, 2, 3, 6, 11, 495].map(round_number) == [1, 2, 5, 10, 20, 500]
 expect Unit.cm.write(0) == "0.0 cm"
 expect Unit.inch.write(2540 * 12) == "12 in"
 expect Unit.inch.write(2540 * 12 + 950) == "12 3/8 in"
 expect Unit.inch.write(160) == "1/16 in"
 expect Unit.inch.write(2539) == "1 in"
-expect Unit.inch.length_of(1.5) == 3810
+expect Unit.inch.read("1.5 in") == 3810
+expect Unit.cm.read("1,5") == 1500
+expect Unit.cm.read("1,500") is none
 expect Unit.inch.reading_of(180_000) == 70.9
+expect Unit.cm.write_down(1499) == "1.4 cm"

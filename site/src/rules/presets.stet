@@ -17,7 +17,7 @@ pub const sample = Design {
   shape: bear(),
   title: "Teddy Bear Telethon",
   goal: 250_000,
-  large_gift: 2500,
+  large_gift: 3000,
   paint: :honey,
   milestones: [
     Milestone { amount: 60_000, name: "A new playroom" },

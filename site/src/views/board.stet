@@ -8,6 +8,7 @@ import ../studio
 import ./figure { Figure, Strip }
 import ./handles { Handles }
 import ./marks { Labels, MarkLines, border }
+import ./visibility { Stripes }
 
 pub view Board(raised: Money) {
   var zoom = zoomable.Zoom.new()
@@ -91,6 +92,7 @@ view Picture(raised: Money) {
   <Figure outlines={studio.outlines}>
     if studio.gauge is some(gauge) {
       <Strip class="paint" floor={0} level={gauge.level_for(raised)}/>
+      <Stripes gauge={gauge}/>
       <MarkLines gauge={gauge}/>
     }
   </Figure>

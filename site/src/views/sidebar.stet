@@ -8,12 +8,14 @@ import ../studio
 import ./campaign { Campaign }
 import ./figure { Thumbnail }
 import ./milestones { Milestones }
+import ./visibility { Visibility }
 
 pub view Sidebar() {
   <aside class="sidebar" aria-label="Settings">
     <Presets/>
     <Campaign/>
     <Milestones/>
+    <Visibility/>
   </aside>
 }
 

@@ -1,0 +1,34 @@
+import ./design { Design }
+import ./samples { box, gauge_of }
+
+// A dumbbell that's 2 m tall. Its ends are 800 wide, and each holds 400 of the 1000. Its bar is 100
+// wide and holds 200, so a gift of 10 lifts the level 2.5 units at the ends, and 20 on the bar.
+const dumbbell = Design {
+  shape: [box(100, 700, 900, 800), box(450, 300, 550, 700), box(100, 200, 900, 300)],
+  goal: 1000,
+}
+
+test "a gift lifts the level least where the shape is widest" {
+  tried = trials(gauge_of(dumbbell), 10)
+  expect tried.size == 496
+  expect tried[0] == Trial { raised: 0, levels: 250 }
+  expect tried[250] == Trial { raised: 500, levels: 2000 }
+  expect tried[495] == Trial { raised: 990, levels: 250 }
+}
+
+test "each wide place gets one warning" {
+  gauge = gauge_of(dumbbell)
+  needed = levels_needed(gauge, 1000)
+  expect needed == 300
+  expect stretches(trials(gauge, 10), needed, 20)
+    == [Stretch { from: 0, to: 390, levels: 250 }, Stretch { from: 600, to: 990, levels: 250 }]
+  expect height_needed(gauge, 250, 1000) == 240_000
+}
+
+test "a rise of just what's needed isn't faint" {
+  expect stretches(trials(gauge_of(dumbbell), 10), 250, 20).is_empty()
+}
+
+test "a gift that's larger than the goal fills the whole shape" {
+  expect trials(gauge_of(dumbbell), 5000) == [Trial { raised: 0, levels: 60_000 }]
+}

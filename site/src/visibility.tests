@@ -1,0 +1,55 @@
+import test_tabs { css }
+import ./steps { enter, open_with, saved_design, tee }
+
+with test_tabs
+
+// On the T, a gift of $10 lifts the level 6 cm in the stem, and 2/3 cm in the bar. It's tried at
+// every $2, and at $248 it still makes 1.2 cm in the stem and 0.5 cm in the bar.
+test "the wide part is warned about, and striped" {
+  tab = open_with(tee())
+  expect tab.texts(css(".verdict li span")) == ["$250 to $990", "as little as 0.6 cm"]
+  expect tab.attribute(css("rect.faint"), "y") == "100"
+  expect tab.attribute(css("rect.faint"), "height") == "200"
+}
+
+test "the chart dips below the limit where the warning starts" {
+  tab = open_with(tee())
+  path = tab.attribute(css(".rises path"), "d") else ""
+
+  // The chart is 4.5 cm tall, so 6 cm runs off its top, and 2/3 cm is 8.3 of its 56 units.
+  expect path.starts_with("M0 0L") and path.ends_with("L336.6 47.7")
+  expect (tab.attribute(css(".rises rect"), "y") else "").starts_with("37.33")
+}
+
+test "the suggested height ends the warning, and a little less doesn't" {
+  tab = open_with(tee())
+  tab.click("make it 452 cm tall")
+  expect tab.texts(css(".verdict")) == ["A gift of $10 lifts the level by 1.5 cm or more."]
+  expect tab.count(css("rect.faint")) == 0
+  enter(tab, "Height on the wall", "449")
+  expect tab.texts(css(".verdict li span")) == ["$250 to $990", "as little as 1.4 cm"]
+}
+
+test "the warning follows the gift and the limit" {
+  tab = open_with(tee())
+  enter(tab, "A large gift is", "40")
+  expect tab.texts(css(".verdict")) == ["A gift of $40 lifts the level by 2.6 cm or more."]
+  enter(tab, "It barely shows under", "30")
+  expect tab.texts(css(".verdict li span")) == ["$0 to $960", "as little as 2.6 cm"]
+}
+
+test "switching to inches changes no length" {
+  tab = open_with(tee())
+  tab.type("Measure in", "Inches")
+  expect tab.value("Height on the wall") == "78.7"
+  expect tab.texts(css(".verdict li span")).last() == "as little as 1/4 in"
+  tab.type("Measure in", "Centimeters")
+  expect saved_design(tab) == tee()
+}
+
+test "a height that can't be used is put back" {
+  tab = open_with(tee())
+  enter(tab, "Height on the wall", each("9.9", "3001", "", "tall", "-200"))
+  expect tab.value("Height on the wall") == "200"
+  expect tab.has_text(css(".toast"), "Enter from 10.0 to 3000.0 cm")
+}
