@@ -3,6 +3,7 @@
 @import "./styles/figure.css";
 @import "./styles/handles.css";
 @import "./styles/workshop.css";
+@import "./styles/guide.css";
 
 @palette { color: #c2334d; gray: warm }
 

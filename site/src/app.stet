@@ -1,12 +1,19 @@
 import icons { Icon }
 import widgets/shortcuts { Command }
+import widgets/tabs
 import widgets/toasts
 import widgets/tooltips
 import ./editor
 import ./pen
 import ./studio
+import ./views/guide { Guide }
 import ./views/sidebar { Sidebar }
 import ./views/stage { Stage }
+
+table Screen | label: Str {
+  design     | "Design"
+  guide      | "Painting guide"
+}
 
 type Shortcut = undo | redo | cancel | delete
 
@@ -19,9 +26,11 @@ const commands = [
   Command { id: Shortcut.delete, label: "Delete", keys: "backspace" },
 ]
 
+var screen = Screen.design
 var listener = shortcuts.Listener()
 
 fn press(key: KeyEvent) {
+  if @screen != :design { return }
   shortcut = @listener.press(key, commands) else return
   match shortcut {
     :undo => studio.step_back()
@@ -35,12 +44,36 @@ view Page() {
   <div class="app" style.--paint={studio.design.paint.color} on.keydown={press(event)}>
     <header class="top-bar">
       <h1><Icon name={icons.heart}/>"Shape That Fills"</h1>
-      <div class="actions"><HistoryButtons/></div>
+      <tabs.Tabs
+        id="screens"
+        aria-label="Screens"
+        items={Screen.all}
+        selected={@screen}
+        on.select={@screen = value}
+      >
+        view label(screen) { {screen.label} }
+      </tabs.Tabs>
+      <div class="actions">
+        if @screen == :design { <HistoryButtons/> }
+      </div>
     </header>
-    <main class="workshop"><Stage/><Sidebar/></main>
+    <main><tabs.Panel id="screens"><CurrentScreen/></tabs.Panel></main>
     <toasts.ToastList/>
     <tooltips.Tooltips/>
   </div>
+}
+
+view CurrentScreen() {
+  if @screen == :design {
+    <div class="workshop"><Stage/><Sidebar/></div>
+  } else if studio.gauge is some(gauge) {
+    <Guide gauge={gauge}/>
+  } else {
+    <div class="empty">
+      <p>"There’s nothing to fill yet."</p>
+      <button on.click={@screen = :design}>"Draw a shape"</button>
+    </div>
+  }
 }
 
 view HistoryButtons() {

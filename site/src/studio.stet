@@ -13,6 +13,7 @@ var history = undo.History<Design>.new(max_steps: 200)
 live saved = storage.slot("design", presets.sample, on.outside_change: start_afresh())
 
 pub live design: Design = @saved.value
+pub live title = if @design.title.is_empty() { "Our fundraiser" } else { @design.title }
 pub live can_undo = @history.can_undo()
 pub live can_redo = @history.can_redo()
 

@@ -1,5 +1,5 @@
 .figure {
-  .ink { fill: none; stroke: var(--ink); stroke-width: 9; stroke-linejoin: round }
+  .ink { fill: none; stroke: var(--ink); stroke-width: var(--ink-width, 9); stroke-linejoin: round }
   .blank { fill: color-mix(in srgb, var(--paint) 15%, white) }
   .hole { fill: var(--paper) }
   .paint { fill: var(--paint) }

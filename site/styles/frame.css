@@ -24,3 +24,9 @@
   h1 svg { color: var(--primary-text); fill: currentColor }
   .actions { display: flex; gap: 0.25rem; margin-inline-start: auto }
 }
+
+.top-bar [role="tablist"] { align-self: stretch; margin: 0; border: 0; box-shadow: none }
+.top-bar [role="tab"] { height: auto }
+
+.app > main > [role="tabpanel"] { height: 100%; margin: 0; padding: 0; overflow-y: auto }
+.app .empty { margin: 3rem auto; max-width: 26rem }

@@ -1,13 +1,21 @@
 // A design with its marks worked out. Every view draws from one of these.
 import ./bands { Band }
+import ./curve { Cell }
 import ./design { Design, WallHeight }
 import ./lengths { rounded }
 import ./money { Amount, Money }
-import ./profile { Level, Profile, top_level }
+import ./profile { Level, Profile, levels_per_row, middle_of, top_level }
+import ./scan { Outline }
 import ./spread { are_apart, spread }
 
 // The line at the top of a band. `floor` is the line that the band starts from.
 pub data Mark { key number: Int, band: Band, floor: Level, level: Level, names: List<Text> }
+
+// Where a mark's line leaves the paint, and its leader starts.
+pub fn Mark.right_end(self, outlines: [Outline]) -> Cell {
+  row = (@level - 1) / levels_per_row
+  scan.painted_spans(outlines, middle_of(row)).last()?.to else panic("a mark is always on paint")
+}
 
 // A mark, and the level at which its words are written.
 pub data Label { mark: Mark, level: Level }

@@ -75,14 +75,25 @@ fn to_level(levels: F64) -> Level { levels.to_int_clamped(0, top_level) }
 pub fn Plan.number_spots(self, mark: Mark, outlines: [Outline]) -> List<(F64, F64)> {
   if @rise_to(mark.level) - @rise_to(mark.floor) < number_height { return [] }
   middle = Level((mark.floor + mark.level) / 2)
-  joined(scan.painted_spans(outlines, middle_of(middle / levels_per_row)))
+  reach = (number_height / 2.0 / @unit_size() * F64(levels_per_row)).to_int_clamped()
+
+  // The number's top and bottom have to be on paint as well as its middle.
+  (low, high) = (max(middle - reach, mark.floor), min(middle + reach, mark.level - 1))
+  overlap(spans_at(outlines, middle), overlap(spans_at(outlines, low), spans_at(outlines, high)))
     .filter(span => @across_to(span.to) - @across_to(span.from) >= number_width)
     .map(span => ((@across_to(span.from) + @across_to(span.to)) / 2.0, @rise_to(middle)))
 }
 
-fn joined(spans: [Span]) -> List<Span> {
+fn overlap(first: [Span], second: [Span]) -> List<Span> {
+  first
+    .flat_map(a => second.map(b => Span { from: max(a.from, b.from), to: min(a.to, b.to) }))
+    .filter(span => span.width() > 0)
+}
+
+// The painted spans at a level, where those that touch are joined.
+fn spans_at(outlines: [Outline], level: Level) -> List<Span> {
   var whole = List<Span>()
-  for span in spans {
+  for span in scan.painted_spans(outlines, middle_of(level / levels_per_row)) {
     if edit whole.last() is some(last) and last.to == span.from {
       last.to = span.to
     } else {

@@ -1,6 +1,5 @@
 // The lines across a figure, and their labels to the right of the board.
-import ../rules/curve { board_cells, cells_per_unit }
-import ../rules/scan
+import ../rules/curve { cells_per_unit }
 import ../rules/gauge { Gauge, Label }
 import ../rules/money { Money }
 import ../rules/profile { Level, levels_per_row }
@@ -58,9 +57,8 @@ pub view Labels(gauge: Gauge, margin: Margin, raised: Money) {
 }
 
 // Runs from the right end of a mark to wherever its label has gone.
-pub view Leader(label: Label) {
-  row = (label.mark.level - 1) / levels_per_row
-  edge = scan.painted_spans(studio.outlines, profile.middle_of(row)).last()?.to else board_cells
+view Leader(label: Label) {
+  edge = label.mark.right_end(studio.outlines)
   (from, to) = (y_of(label.mark.level), y_of(label.level))
 
   <path
@@ -89,7 +87,7 @@ view Words(label: Label, margin: Margin, font_size: F64) {
 }
 
 // Shrinks words that would run off the picture. Their width is estimated, on the generous side.
-pub fn fitted(font_size: F64, words: Str, width: Int) -> F64 {
+fn fitted(font_size: F64, words: Str, width: Int) -> F64 {
   var ems = 0.0
   for letter in words.chars {
     ems += match letter {

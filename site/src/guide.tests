@@ -1,0 +1,67 @@
+import test_tabs { BrowserTab, css }
+import ./rules/design { Design, Milestone }
+import ./steps { open_with, tee }
+
+with test_tabs
+
+fn open_guide(design: Design) -> BrowserTab {
+  tab = open_with(design)
+  tab.click("Painting guide")
+  tab
+}
+
+test "the guide gives each band's money, height and area" {
+  tab = open_guide(Design { ..tee(), milestones: [Milestone { amount: 100, name: "Door" }] })
+  expect tab.texts(css(".facts dd")) == ["$1,000", "225.0 cm", "200.0 cm", "1:20", "20 cm"]
+  expect tab.texts(css("tbody tr")) == [
+    "1 $0 $100 $100 60.0 cm 0.150 m² Door",
+    "2 $100 $250 $150 150.0 cm 0.225 m²",
+    "3 $250 $500 $250 166.7 cm 0.375 m²",
+    "4 $500 $750 $250 183.3 cm 0.375 m²",
+    "5 $750 $1,000 $250 200.0 cm 0.375 m²",
+  ]
+  expect tab.texts(css(".total")) == ["In all: 5 bands, worth $1,000, with 1.500 m² to paint."]
+  expect tab.texts(css(".band-number")) == ["1", "2", "3", "4", "5"]
+  expect tab.texts(css(".callout"))[..2] == ["1 $100 ★", "2 $250"]
+}
+
+test "the guide can be in inches" {
+  tab = open_guide(Design { ..tee(), unit: :inch, height: 80 * 2540 })
+  expect tab.texts(css(".facts dd")) == ["$1,000", "90 in", "80 in", "1:20", "10 in"]
+  expect tab.texts(css("tbody tr"))[1] == "2 $250 $500 $250 66 11/16 in 4.17 ft²"
+  expect tab.texts(css(".grid .up")).last() == "80"
+    and tab.texts(css(".grid .across")).last() == "90"
+}
+
+test "all 36 bands are listed" {
+  milestones = List.filled_by(12, i => Milestone { amount: i + 1, name: "Brick" })
+  tab = open_guide(Design { ..tee(), steps: 24, milestones })
+  expect tab.count(css("tbody tr")) == 36 and tab.count(css(".callout")) == 36
+}
+
+test "on paper, the drawing and its grid are to the scale that's given" {
+  tab = open_guide(tee())
+  tab.set_printing(true)
+  pixels_per_mm = 96.0 / 25.4
+  [stem, bar] = tab.bounding_boxes(css(".blank"))[..] else panic("the T has two parts")
+  expect (bar.width / pixels_per_mm).is_near(112.5, 0.1)
+  expect ((stem.y + stem.height - bar.y) / pixels_per_mm).is_near(100.0, 0.1)
+
+  // The rulers' numbers are 1 cm apart, and start at the shape's lowest point.
+  ruler = tab.bounding_boxes(css(".grid .up")).map(box => box.y + box.height / 2.0)
+  expect ruler[0].is_near(stem.y + stem.height, 1.0) and ruler[10].is_near(bar.y, 1.0)
+  expect not tab.is_visible("Print the guide")
+}
+
+test "there's no guide to an empty board" {
+  tab = open_guide(Design { shape: [] })
+  expect tab.is_visible("There’s nothing to fill yet.")
+  tab.click("Draw a shape")
+  expect tab.is_visible("Draw a part")
+}
+
+test "Delete doesn't reach the board from the guide" {
+  tab = open_guide(tee())
+  tab.press("delete")
+  expect steps.saved_design(tab) == tee()
+}

@@ -1,0 +1,105 @@
+// The guide's scale drawing. Its units are millimeters of paper, and its origin is the shape's
+// bottom left corner.
+import ../rules/curve { cells_per_unit }
+import ../rules/plan { Plan }
+import ../studio
+import ./figure { Figure, Strip, y_of }
+
+// This has to match the printed width in guide.css.
+const sheet_width = 186.0
+const ruler_width = 13.0
+const labels_width = 41.0
+
+pub view Blueprint(plan: Plan) {
+  width = plan.on_paper(plan.wall_width())
+  left = ruler_width + (sheet_width - ruler_width - labels_width - width) / 2.0
+  top = plan.frame_height() + 4.0
+
+  <svg
+    class="blueprint"
+    viewBox="{-left} {-top} {sheet_width} {top + 22.0}"
+    role="img"
+    aria-label="The scale drawing"
+  >
+    <Bands plan={plan}/>
+    <Grid plan={plan}/>
+    <Numbers plan={plan}/>
+    <Callouts plan={plan}/>
+    <CheckBar x={ruler_width - left}/>
+  </svg>
+}
+
+view Bands(plan: Plan) {
+  size = plan.unit_size()
+  (x, y) = (F64(plan.left) / F64(cells_per_unit), y_of(plan.gauge.profile.bottom()))
+
+  <g transform="scale({size}) translate({-x} {-y})" style.--ink-width="{0.9 / size}px">
+    <Figure outlines={studio.outlines}>
+      for mark in plan.gauge.marks {
+        <Strip
+          class="band"
+          class.odd={mark.number % 2 == 1}
+          floor={mark.floor}
+          level={mark.level}
+          stroke-width={0.3 / size}
+        />
+      }
+    </Figure>
+  </g>
+}
+
+view Grid(plan: Plan) {
+  side = plan.square * studio.design.unit.length
+  (width, height) = (plan.on_paper(plan.wall_width()), plan.on_paper(plan.gauge.height))
+
+  <g class="grid">
+    for row in 0..=plan.gauge.height / side {
+      y = -plan.on_paper(row * side)
+      <path d="M-1.5 {y}H{width}"/>
+      <text class="up" x="-2.5" y={y}>"{row * plan.square}"</text>
+    }
+    for column in 0..=plan.wall_width() / side {
+      x = plan.on_paper(column * side)
+      <path d="M{x} 1.5V{-height}"/>
+      <text class="across" x={x} y="4">"{column * plan.square}"</text>
+    }
+  </g>
+}
+
+view Numbers(plan: Plan) {
+  for mark in plan.gauge.marks {
+    for i, spot in plan.number_spots(mark, studio.outlines) key i {
+      <text class="band-number" x={spot.0} y={-spot.1}>"{mark.number}"</text>
+    }
+  }
+}
+
+view Callouts(plan: Plan) {
+  width = plan.on_paper(plan.wall_width())
+  rises = plan.label_rises()
+
+  for index, mark in plan.gauge.marks {
+    start = plan.across_to(mark.right_end(studio.outlines))
+    y = -rises[index]
+    <g class="callout">
+      <path d="M{start} {-plan.rise_to(mark.level)}H{width + 2.0}L{width + 8.0} {y}h2"/>
+      <circle cx={width + 12.2} cy={y} r="2.2"/>
+      <text class="ordinal" x={width + 12.2} y={y}>"{mark.number}"</text>
+      <text x={width + 15.0} y={y}>
+        " {studio.money_text(mark.band.to)}{if mark.names.is_empty() { "" } else { " ★" }}"
+      </text>
+    </g>
+  }
+}
+
+// A printer that shrinks the sheet would spoil the scale, and this shows whether it has.
+view CheckBar(x: F64) {
+  (length, words) = if studio.design.unit == :cm { (50.0, "5 cm") } else { (50.8, "2 in") }
+
+  <g class="check-bar">
+    <path d="M{x} 13v3m0 -1.5h{length}m0 -1.5v3"/>
+    <text x={x + length + 3.0} y="14.5">
+      "This bar is {words} long when the sheet is printed at 100%."
+    </text>
+  </g>
+}
