@@ -1,4 +1,5 @@
 import icons { Icon }
+import widgets/dialog
 import widgets/shortcuts { Command }
 import widgets/tabs
 import widgets/toasts
@@ -7,12 +8,14 @@ import ./editor
 import ./pen
 import ./studio
 import ./views/guide { Guide }
+import ./views/show { Show }
 import ./views/sidebar { Sidebar }
 import ./views/stage { Stage }
 
 table Screen | label: Str {
   design     | "Design"
   guide      | "Painting guide"
+  show       | "Live show"
 }
 
 type Shortcut = undo | redo | cancel | delete
@@ -27,9 +30,16 @@ const commands = [
 ]
 
 var screen = Screen.design
+var is_presenting = false
 var listener = shortcuts.Listener()
 
+fn go_to(next: Screen) {
+  @screen = next
+  @is_presenting = false
+}
+
 fn press(key: KeyEvent) {
+  if key.key == "Escape" { @is_presenting = false }
   if @screen != :design { return }
   shortcut = @listener.press(key, commands) else return
   match shortcut {
@@ -42,14 +52,14 @@ fn press(key: KeyEvent) {
 
 view Page() {
   <div class="app" style.--paint={studio.design.paint.color} on.keydown={press(event)}>
-    <header class="top-bar">
+    <header class="top-bar" hidden={@is_presenting and studio.gauge is not none}>
       <h1><Icon name={icons.heart}/>"Shape That Fills"</h1>
       <tabs.Tabs
         id="screens"
         aria-label="Screens"
         items={Screen.all}
         selected={@screen}
-        on.select={@screen = value}
+        on.select={go_to(value)}
       >
         view label(screen) { {screen.label} }
       </tabs.Tabs>
@@ -58,6 +68,7 @@ view Page() {
       </div>
     </header>
     <main><tabs.Panel id="screens"><CurrentScreen/></tabs.Panel></main>
+    <dialog.ConfirmDialog/>
     <toasts.ToastList/>
     <tooltips.Tooltips/>
   </div>
@@ -67,11 +78,15 @@ view CurrentScreen() {
   if @screen == :design {
     <div class="workshop"><Stage/><Sidebar/></div>
   } else if studio.gauge is some(gauge) {
-    <Guide gauge={gauge}/>
+    if @screen == :guide {
+      <Guide gauge={gauge}/>
+    } else {
+      <Show gauge={gauge} is_presenting={edit @is_presenting}/>
+    }
   } else {
     <div class="empty">
       <p>"There’s nothing to fill yet."</p>
-      <button on.click={@screen = :design}>"Draw a shape"</button>
+      <button on.click={go_to(:design)}>"Draw a shape"</button>
     </div>
   }
 }

@@ -4,7 +4,9 @@
   height: 100dvh;
 }
 
-.top-bar {
+.app > main { grid-row: 2 }
+
+.top-bar:not([hidden]) {
   display: flex;
   align-items: center;
   gap: 0.5rem 2rem;

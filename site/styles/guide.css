@@ -80,7 +80,7 @@
 @page { margin: 11mm }
 
 @media print {
-  .top-bar, .print-bar { display: none }
+  .app > header.top-bar, .print-bar { display: none }
   .app, .sheets { display: block; height: auto }
   .app > main > [role="tabpanel"] { height: auto; overflow: visible }
   .guide { padding: 0; background: none }
