@@ -7,6 +7,7 @@ import widgets/tooltips
 import ./editor
 import ./pen
 import ./studio
+import ./views/file_buttons { FileButtons }
 import ./views/guide { Guide }
 import ./views/show { Show }
 import ./views/sidebar { Sidebar }
@@ -64,7 +65,7 @@ view Page() {
         view label(screen) { {screen.label} }
       </tabs.Tabs>
       <div class="actions">
-        if @screen == :design { <HistoryButtons/> }
+        if @screen == :design { <HistoryButtons/><FileButtons/> }
       </div>
     </header>
     <main><tabs.Panel id="screens"><CurrentScreen/></tabs.Panel></main>

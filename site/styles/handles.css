@@ -29,3 +29,10 @@
   .sheet { fill: none; stroke: var(--handle); stroke-width: 2; stroke-dasharray: 8 8; opacity: 0.5 }
   .stroke { fill: var(--handle); fill-opacity: 0.12; stroke: var(--handle); stroke-width: 4; stroke-linejoin: round }
 }
+
+.tracing {
+  opacity: 0.4;
+  pointer-events: none;
+
+  img { display: block; width: 100%; height: 100%; object-fit: contain }
+}

@@ -60,7 +60,8 @@
 
   > section { display: grid; gap: 0.7rem; padding: 1rem 1.25rem }
   > section + section { border-top: 1px solid var(--border) }
-  header { display: flex; align-items: baseline; justify-content: space-between }
+  header { display: flex; align-items: baseline; gap: 1rem }
+  header h2 { flex: 1 }
   h2 { margin: 0; font-size: 1rem }
   p { margin: 0; font-size: 0.875rem }
 }

@@ -8,6 +8,7 @@ import ../studio
 import ./figure { Figure, Strip }
 import ./handles { Handles }
 import ./marks { Labels, MarkLines, border }
+import ./tracing { Tracing }
 import ./visibility { Stripes }
 
 pub view Board(raised: Money) {
@@ -55,6 +56,7 @@ pub view Board(raised: Money) {
         on.dblclick={editor.toggle_corner()}
       >
         <Picture raised={raised}/>
+        <Tracing/>
         if pen.tool == :reshape {
           <Handles scale={1.0 / @zoom.scale} on.press={@pressed = value}/>
         } else {

@@ -8,6 +8,7 @@ import ../studio
 import ./campaign { Campaign }
 import ./figure { Thumbnail }
 import ./milestones { Milestones }
+import ./tracing { TracingButton }
 import ./visibility { Visibility }
 
 pub view Sidebar() {
@@ -28,8 +29,9 @@ fn start_from(shape: Shape) {
 view Presets() {
   <section>
     <header>
-      <h2>"Start from a shape"</h2>
+      <h2>"Shape"</h2>
       <button class="link" on.click={start_from([])}>"Draw my own"</button>
+      <TracingButton/>
     </header>
     <div class="presets">
       for preset in Preset.all {

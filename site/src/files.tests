@@ -1,0 +1,52 @@
+import json
+import test_tabs { BrowserTab, css, open_blank_tab, open_tab, wait }
+import ./steps { labels, open_with, saved_design, tee }
+
+with test_tabs
+
+fn choose(tab: BrowserTab, field: Str, name: Str, kind: Str, contents: [u8]) {
+  tab.add_file(name, kind, contents)
+  tab.type(field, name)
+  wait(1s)
+}
+
+const design_field = css(".top-bar input[type=file]")
+const picture_field = css(".sidebar input[type=file]")
+
+test "a saved file opens in another browser, and Undo brings back what was there" {
+  first = open_with(tee())
+  first.click("Save to a file")
+  file = first.downloads()[0]
+  expect file.name == "Our telethon.json"
+
+  second = open_tab("/", browser: "other")
+  choose(second, design_field, file.name, "application/json", file.body)
+  expect saved_design(second) == tee()
+  second.click("Undo")
+  expect second.value("Title") == "Teddy Bear Telethon"
+}
+
+test "a file that isn't a sound design changes nothing" {
+  good = json.encode(tee())
+  text = each("", `{}`, good.replace(`"goal":1000`, `"goal":0`), good.replace(`"x":450`, `"x":-1`))
+  tab = open_with(tee())
+  choose(tab, design_field, "bad.json", "application/json", text.bytes)
+  expect tab.has_text(css(".toast"), "isn’t a design") and tab.is_disabled("Undo")
+}
+
+test "damaged storage falls back on the sample" {
+  tab = open_blank_tab()
+  tab.store(:local, "design", `{"shape":[{"points":[]}]}`)
+  tab.visit("/")
+  expect labels(tab).last() == "$250,000"
+}
+
+test "a picture is traced over, and put away" {
+  tab = open_with(tee())
+  picture = `<svg xmlns="http://www.w3.org/2000/svg" viewBox="0 0 9 9"><circle r="9"/></svg>`
+  choose(tab, picture_field, "logo.svg", "image/svg+xml", picture.bytes)
+  steps.drag(tab, (550.0, 900.0), (650.0, 900.0))
+  expect tab.count(css(".tracing img")) == 1 and tab.is_enabled("Undo")
+  tab.click("Stop tracing")
+  expect tab.count(css(".tracing img")) == 0
+}
