@@ -5,6 +5,7 @@
 @import "./styles/workshop.css";
 @import "./styles/guide.css";
 @import "./styles/show.css";
+@import "./styles/phone.css";
 
 @palette { color: #c2334d; gray: warm }
 

@@ -64,6 +64,7 @@ view Page() {
       >
         view label(screen) { {screen.label} }
       </tabs.Tabs>
+      <p class="motto">"Half the money colors half the picture."</p>
       <div class="actions">
         if @screen == :design { <HistoryButtons/><FileButtons/> }
       </div>

@@ -24,6 +24,7 @@
   }
 
   h1 svg { color: var(--primary-text); fill: currentColor }
+  .motto { flex: 1; margin: 0; color: var(--muted-foreground); font: italic 1rem var(--font-heading); text-align: end }
   .actions { display: flex; gap: 0.25rem; margin-inline-start: auto }
 }
 

@@ -22,6 +22,7 @@
 .paper {
   --paper: white;
   --background: white;
+  --card: white;
 
   min-width: 0;
   padding: 4%;
@@ -33,6 +34,7 @@
   ol { margin: 0 0 4mm; font-size: 10pt }
   li { margin: 0 }
   table { font-size: 9pt }
+  tr { --row-background: white }
   th, td { height: auto; padding: 0.6mm 1.5mm; font-size: inherit; line-height: 1.3; white-space: nowrap }
   td:last-child { white-space: normal; overflow-wrap: anywhere }
   :is(th, td):last-child { padding-inline-start: 4mm }

@@ -9,6 +9,7 @@
   flex-direction: column;
   gap: 0.6rem;
   padding: 0.75rem 1.25rem;
+  container: stage / inline-size;
 }
 
 .board {
@@ -24,7 +25,7 @@
   /* The drawing has to fill its element exactly, since the pointer is measured against that. */
   #board {
     display: block;
-    width: min(100cqw, 100cqh * 1545 / 1050);
+    width: min(100cqw, 100cqh * var(--aspect));
     overflow: visible;
     touch-action: none;
     user-select: none;
@@ -116,6 +117,7 @@
 
 .toolbar, .toolbar .selection {
   display: flex;
+  flex-wrap: wrap;
   align-items: center;
   gap: 0.4rem;
 }
@@ -149,6 +151,7 @@
   margin: 0;
 
   svg { display: block; width: 100%; overflow: visible }
+  text { fill: var(--muted-foreground); font-size: 10px }
   rect { fill: #d98a00; opacity: 0.2 }
   path { fill: none; stroke: var(--foreground); stroke-width: 1.5; stroke-linejoin: round }
   figcaption { display: flex; justify-content: space-between; margin-top: 0.2rem; font-size: 0.75rem }

@@ -32,11 +32,14 @@ pub view Board(raised: Money) {
     event.stop_propagation()
   }
 
-  <div class="board">
+  <div
+    class="board light"
+    style.--aspect="{F64(marks.margin.picture_width()) / F64(marks.picture_height)}"
+  >
     <Zoomable label="Board" fills zoom={edit @zoom} most={6.0}>
       <svg
         id="board"
-        viewBox={marks.wide_margin.view_box()}
+        viewBox={marks.margin.view_box()}
         class.drawing={pen.tool != :reshape}
         role="group"
         aria-label="The gauge"
@@ -58,7 +61,7 @@ pub view Board(raised: Money) {
         <Picture raised={raised}/>
         <Tracing/>
         if pen.tool == :reshape {
-          <Handles scale={1.0 / @zoom.scale} on.press={@pressed = value}/>
+          <Handles scale={marks.margin.handle_scale / @zoom.scale} on.press={@pressed = value}/>
         } else {
           <Sketch/>
         }
@@ -71,7 +74,7 @@ pub view Board(raised: Money) {
 }
 
 fn pointer_of(event: PointerEvent) -> Pointer {
-  pixel = F64(marks.wide_margin.picture_width()) / max(event.width, 1.0)
+  pixel = F64(marks.margin.picture_width()) / max(event.width, 1.0)
   Pointer {
     id: event.id,
     x: event.x * pixel - F64(border),
@@ -89,7 +92,7 @@ view Sketch() {
 
 view Picture(raised: Money) {
   if studio.gauge is some(gauge) {
-    <Labels gauge={gauge} margin={marks.wide_margin} raised={raised}/>
+    <Labels gauge={gauge} raised={raised}/>
   }
   <Figure outlines={studio.outlines}>
     if studio.gauge is some(gauge) {

@@ -10,18 +10,31 @@ import ./figure { y_of }
 const elbow_x = board_size + 50
 const words_x = elbow_x + 14
 
-// How much room a picture gives its labels, in the board's units.
-pub data Margin { width: Int, line_height: Int, shows_names: Bool = true }
+// How much room a picture gives its labels, in the board's units. On a phone the board is small, so
+// its words and handles are drawn larger.
+pub data Margin { width: Int, line_height: Int, shows_names: Bool = true, handle_scale: F64 = 1.0 }
 
-pub const wide_margin = Margin { width: 520, line_height: 36 }
-pub const narrow_margin = Margin { width: 350, line_height: 56, shows_names: false }
+const wide_margin = Margin { width: 520, line_height: 36 }
+const narrow_margin = Margin { width: 340, line_height: 58, shows_names: false, handle_scale: 1.9 }
+
+// This has to match the query in phone.css.
+const phone_query = "(max-width: 40rem)"
+
+var is_phone = Window.matches_media(phone_query)
+pub live margin = if @is_phone { narrow_margin } else { wide_margin }
+
+task follow_window {
+  loop {
+    await Window.wait_for(["resize"])
+    @is_phone = Window.matches_media(phone_query)
+  }
+}
 
 // The board, with a border for strokes and the top and bottom labels.
 pub const border = 25
+pub const picture_height = board_size + 2 * border
 
-pub fn Margin.view_box(self) -> Text {
-  "{-border} {-border} {@picture_width()} {board_size + 2 * border}"
-}
+pub fn Margin.view_box(self) -> Text { "{-border} {-border} {@picture_width()} {picture_height}" }
 
 pub fn Margin.picture_width(self) -> Int { border + board_size + @width }
 
@@ -39,8 +52,8 @@ pub view MarkLines(gauge: Gauge) {
   }
 }
 
-pub view Labels(gauge: Gauge, margin: Margin, raised: Money) {
-  live room = Level(margin.line_height * levels_per_row)
+pub view Labels(gauge: Gauge, raised: Money) {
+  live room = Level(@margin.line_height * levels_per_row)
   live font_size = 0.74 * F64(gauge.label_gap(@room)) / F64(levels_per_row)
 
   for label in gauge.labels(@room) key label.mark.number {
@@ -51,7 +64,7 @@ pub view Labels(gauge: Gauge, margin: Margin, raised: Money) {
       class.reached={raised >= mark.band.to}
     >
       <Leader label={label}/>
-      <Words label={label} margin={margin} font_size={@font_size}/>
+      <Words label={label} font_size={@font_size}/>
     </g>
   }
 }
@@ -67,18 +80,18 @@ view Leader(label: Label) {
   />
 }
 
-view Words(label: Label, margin: Margin, font_size: F64) {
+view Words(label: Label, font_size: F64) {
   amount = studio.money_text(label.mark.band.to)
   names = label.mark.names
   name = if names.is_empty() {
     ""
-  } else if margin.shows_names {
+  } else if @margin.shows_names {
     " {names.join(" · ")}"
   } else {
     " ★"
   }
 
-  size = fitted(font_size, amount + name, board_size + margin.width - words_x)
+  size = fitted(font_size, amount + name, board_size + @margin.width - words_x)
 
   <text x={words_x} y={y_of(label.level)} font-size={size}>
     <tspan class="amount">{amount}</tspan>

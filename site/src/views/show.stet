@@ -46,8 +46,8 @@ pub view Show(gauge: Gauge, edit is_presenting: Bool) {
   raised = Money(min(@shown, gauge.goal))
 
   <div class="show dark">
-    <svg class="picture" viewBox={marks.wide_margin.view_box()} role="img" aria-label="The gauge">
-      <Labels gauge={gauge} margin={marks.wide_margin} raised={raised}/>
+    <svg class="picture" viewBox={marks.margin.view_box()} role="img" aria-label="The gauge">
+      <Labels gauge={gauge} raised={raised}/>
       <Figure outlines={studio.outlines}>
         <Strip class="paint" floor={0} level={gauge.level_for(raised)}/>
         <MarkLines gauge={gauge}/>

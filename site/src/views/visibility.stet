@@ -100,11 +100,12 @@ view Chart(gauge: Gauge) {
       aria-label="How far a large gift lifts the level at each total"
     >
       <rect y={limit} width={chart_width} height={chart_height - limit}/>
+      <text x="4" y={chart_height - 4.0}>"Barely shows"</text>
       <path d="M{points.join("L")}"/>
     </svg>
     <figcaption>
       <span>{studio.money_text(0)}</span>
-      <span>"Its rise as the total grows"</span>
+      <span>"How far it lifts the level"</span>
       <span>{studio.money_text(gauge.goal)}</span>
     </figcaption>
   </figure>
