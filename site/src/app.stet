@@ -37,6 +37,10 @@ var listener = shortcuts.Listener()
 fn go_to(next: Screen) {
   @screen = next
   @is_presenting = false
+
+  // The board goes away, and won't hear that the pointer was let go.
+  editor.cancel_drag()
+  pen.drop_stroke()
 }
 
 fn press(key: KeyEvent) {

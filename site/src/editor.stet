@@ -62,13 +62,8 @@ pub fn move(pointer: Pointer) {
   grip = take_hold(edit ring, held) else return cancel_drag()
   across = dx.round().to_int_clamped(-9999, 9999)
   down = dy.round().to_int_clamped(-9999, 9999)
-  reshape.pull(
-    edit ring,
-    grip,
-    if @mirrors and grip is :whole { reshape.snapped(ring, across) } else { across },
-    down,
-    @mirrors,
-  )
+  snapped = if @mirrors and grip is :whole { reshape.snapped(ring, across) } else { across }
+  reshape.pull(edit ring, grip, snapped, down, @mirrors)
   studio.show_draft(with_ring(held.ring, ring))
 }
 
@@ -121,8 +116,7 @@ pub fn add_point() {
 
 pub fn delete_selected() {
   if @current_drag is not none { return }
-  if selected_point() is none { return delete_ring() }
-  (ring_index, index) = selected_point() else return
+  (ring_index, index) = selected_point() else return delete_ring()
   var ring = copy studio.design.shape[ring_index]
   if not reshape.remove_point(edit ring, index, @mirrors) {
     return toasts.show("An outline needs at least {min_points} points.")

@@ -120,3 +120,27 @@ test "Backspace in a field doesn't delete a part" {
   tab.click("Delete part 1")
   expect mark_ys(tab) == ["250", "200", "150", "100"]
 }
+
+test "Delete acts on what has the focus, and not on what was selected before" {
+  tab = open_with(tee())
+  tab.press_in("Part 2", "delete")
+  expect saved_design(tab).shape == [box(450, 300, 550, 900)]
+}
+
+test "a clicked point takes the arrow keys, and a held key is one step for Undo" {
+  tab = open_with(tee())
+  steps.drag(tab, (550.0, 900.0), (550.0, 900.0))
+  expect tab.has_text(css(".hint"), "Arrow keys nudge")
+  tab.key_down("right")
+  tab.key_repeat("right")
+  tab.key_up("right")
+  expect positions(tab, 0)[2] == (560, 900)
+  tab.click("Undo")
+  expect saved_design(tab) == tee()
+}
+
+test "a part that's dropped near the mirror snaps to it" {
+  tab = open_with(tee())
+  steps.drag(tab, (500.0, 600.0), (506.0, 650.0))
+  expect saved_design(tab).shape[0] == box(450, 350, 550, 950)
+}

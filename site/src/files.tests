@@ -50,3 +50,13 @@ test "a picture is traced over, and put away" {
   tab.click("Stop tracing")
   expect tab.count(css(".tracing img")) == 0
 }
+
+test "a file that isn't a picture can't be traced" {
+  tab = open_with(tee())
+  choose(tab, picture_field, "notes.png", "image/png", "not a picture".bytes)
+
+  // Only Chromium has a layout, or loads pictures.
+  expect tab.bounding_box(css("#board")).width > 0.0
+  expect test_tabs.becomes_true(3s, () => tab.has_text(css(".toast"), "couldn’t be shown"))
+  expect tab.is_visible("Trace a picture")
+}

@@ -65,3 +65,35 @@ test "Delete doesn't reach the board from the guide" {
   tab.press("delete")
   expect steps.saved_design(tab) == tee()
 }
+
+test "the guide follows another tab's changes" {
+  tab = open_guide(tee())
+  other = test_tabs.open_tab("/")
+  other.click("Star")
+  expect tab.count(css(".blank")) == 1 and tab.count(css(".callout")) == 4
+  other.click("Draw my own")
+  expect tab.is_visible("There’s nothing to fill yet.")
+}
+
+test "a drag that's still held doesn't reach the guide" {
+  tab = open_with(tee())
+  steps.pull(tab, (550.0, 900.0), (650.0, 900.0))
+  tab.press_in("Design", "right")
+  expect tab.texts(css("tbody tr"))[0] == "1 $0 $250 $250 150.0 cm 0.375 m²"
+}
+
+test "the longest amounts fit on the sheet" {
+  milestones = [Milestone { amount: 1_000_000_000, name: "Done" }]
+  tab = open_guide(Design {
+    ..tee(),
+    goal: 1_000_000_000,
+    currency: :franc,
+    height: 117_000,
+    milestones,
+  })
+
+  sheet = tab.bounding_box(css(".blueprint"))
+  for box in tab.bounding_boxes(css(".callout")) {
+    expect box.x + box.width <= sheet.x + sheet.width
+  }
+}

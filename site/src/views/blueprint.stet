@@ -4,6 +4,7 @@ import ../rules/curve { cells_per_unit }
 import ../rules/plan { Plan }
 import ../studio
 import ./figure { Figure, Strip, y_of }
+import ./marks { fitted }
 
 // This has to match the printed width in guide.css.
 const sheet_width = 186.0
@@ -81,13 +82,12 @@ view Callouts(plan: Plan) {
   for index, mark in plan.gauge.marks {
     start = plan.across_to(mark.right_end(studio.outlines))
     y = -rises[index]
+    words = " {studio.money_text(mark.band.to)}{if mark.names.is_empty() { "" } else { " ★" }}"
     <g class="callout">
       <path d="M{start} {-plan.rise_to(mark.level)}H{width + 2.0}L{width + 8.0} {y}h2"/>
       <circle cx={width + 12.2} cy={y} r="2.2"/>
       <text class="ordinal" x={width + 12.2} y={y}>"{mark.number}"</text>
-      <text x={width + 15.0} y={y}>
-        " {studio.money_text(mark.band.to)}{if mark.names.is_empty() { "" } else { " ★" }}"
-      </text>
+      <text x={width + 15.0} y={y} font-size={fitted(3.2, words, 26)}>{words}</text>
     </g>
   }
 }

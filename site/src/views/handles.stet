@@ -94,6 +94,7 @@ view Selected(selection: Selection, scale: F64, on.press: Target) {
   }
 }
 
+// A key acts on the handle that has the focus, which Tab may have moved off the selection.
 fn press_key(key: KeyEvent, ring: Int, grip: Grip) {
   step = if key.shift { 25 } else { 5 }
   (dx, dy) = match key.key {
@@ -101,12 +102,13 @@ fn press_key(key: KeyEvent, ring: Int, grip: Grip) {
     "ArrowRight" => (step, 0)
     "ArrowUp" => (0, -step)
     "ArrowDown" => (0, step)
-    "Enter" | " " => (0, 0)
+    "Enter" | " " | "Delete" | "Backspace" => (0, 0)
     else => return
   }
 
   key.prevent_default()
   key.stop_propagation()
   editor.select(ring, point: if grip is :point(index) { index } else { none })
+  if key.key is "Delete" | "Backspace" { return editor.delete_selected() }
   editor.nudge(ring, grip, dx, dy, key.repeat)
 }

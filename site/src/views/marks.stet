@@ -100,7 +100,7 @@ view Words(label: Label, font_size: F64) {
 }
 
 // Shrinks words that would run off the picture. Their width is estimated, on the generous side.
-fn fitted(font_size: F64, words: Str, width: Int) -> F64 {
+pub fn fitted(font_size: F64, words: Str, width: Int) -> F64 {
   var ems = 0.0
   for letter in words.chars {
     ems += match letter {

@@ -1,5 +1,6 @@
 // The picture on the Design tab, with a slider to try any total on it.
 import locale
+import ../editor
 import ../pen
 import ../rules/gauge { Gauge }
 import ../rules/lengths { rounded }
@@ -9,6 +10,7 @@ import ./board { Board }
 import ./toolbar { Toolbar }
 
 const slider_steps = 200
+const point_hint = "Arrow keys nudge a point, and a double click makes it sharp or smooth."
 
 var slider = slider_steps / 2
 live tried = Money(rounded(studio.design.goal * @slider, slider_steps))
@@ -17,7 +19,9 @@ pub view Stage() {
   <section class="stage" aria-label="Gauge">
     <Toolbar/>
     <Board raised={@tried}/>
-    <p class="hint">{pen.tool.hint}</p>
+    <p class="hint">
+      {if editor.selection?.point is none { pen.tool.hint } else { point_hint }}
+    </p>
     if studio.gauge is some(gauge) { <Trial gauge={gauge}/> }
   </section>
 }
