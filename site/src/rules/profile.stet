@@ -33,9 +33,12 @@ pub fn middle_of(row: Int) -> Cell {
 // Returns none if there's nothing to paint.
 pub fn measure(outlines: [Outline]) -> Profile? {
   claim (result is none) == every row in 0..rows { painted_count(outlines, middle_of(row)) == 0 }
+
+  // Each level adds just what's painted there.
   claim if result is some(profile) {
-    every row in 0..rows {
-      profile.below[row + 1] - profile.below[row] == painted_count(outlines, middle_of(row))
+    every level in 0..top_level {
+      profile.area_below(level + 1) - profile.area_below(level)
+        == painted_count(outlines, middle_of(level / levels_per_row))
     }
   }
 
@@ -63,7 +66,11 @@ pub fn measure(outlines: [Outline]) -> Profile? {
   Profile { below }
 }
 
-pub fn Profile.area(self) -> Area { @below[rows] * levels_per_row }
+pub fn Profile.area(self) -> Area {
+  claim @area_below(0) == 0 and @area_below(top_level) == result
+
+  @below[rows] * levels_per_row
+}
 
 pub fn Profile.area_below(self, level: Level) -> Area {
   (row, part) = (level / levels_per_row, level % levels_per_row)
