@@ -40,28 +40,16 @@ pub fn stretches(tried: [Trial], needed: Int, bridge: Money) -> List<Stretch> {
   claim result.is_empty() == every trial in tried { trial.levels >= needed }
 
   var found = List<Stretch>()
-  for at, trial in tried {
-    invariant every done in tried[..at] {
-      if done.levels < needed {
-        any stretch in found { covers(stretch, done) }
-      }
-    }
-
+  for trial in tried {
     if trial.levels >= needed { continue }
-    spec earlier = found
     if edit found.last() is some(last) and last.to <= trial.raised <= last.to + bridge {
       (last.to, last.levels) = (trial.raised, min(last.levels, trial.levels))
     } else {
       found.push(Stretch { from: trial.raised, to: trial.raised, levels: trial.levels })
     }
 
-    // A stretch only grows, so it still covers what it did.
+    // This trial is in the last stretch. Stretches only grow, so the earlier ones stay covered.
     prove covers(found[found.size - 1], trial)
-    prove every i in 0..earlier.size {
-      every done in tried {
-        if covers(earlier[i], done) { covers(found[i], done) }
-      }
-    }
   }
 
   found

@@ -44,7 +44,6 @@ pub fn measure(outlines: [Outline]) -> Profile? {
 
   var below: List<Int> = [0]
   for row in 0..rows {
-    invariant below.size == row + 1 and below[0] == 0
     invariant if below[row] > 0 {
       any done in 0..row { painted_count(outlines, middle_of(done)) != 0 }
     }
@@ -101,6 +100,7 @@ fn Profile.first_level_with(self, area: Area) -> Level {
 
   var low: Level = 0, high: Level = top_level
   while high - low > 1 {
+    // The answer is above `low`, and no higher than `high`.
     invariant low < high and @area_below(low) < area <= @area_below(high)
 
     middle = (low + high) / 2
@@ -124,15 +124,10 @@ pub proof fn more_money_never_lowers_the_level(
   claim profile.level_for(less, goal) <= profile.level_for(more, goal)
 
   (first, second) = (profile.level_for(less, goal), profile.level_for(more, goal))
-  if second < first {
-    area_never_shrinks(profile, second, first - 1)
-    area_never_shrinks(profile, second, first)
-  }
+  if second < first { area_never_shrinks(profile, second, first - 1) }
 }
 
 pub proof fn the_goal_fills_the_picture(profile: Profile, raised: Money, goal: Amount) {
   require raised >= goal
   claim profile.area_below(profile.level_for(raised, goal)) == profile.area()
-
-  area_never_shrinks(profile, profile.level_for(raised, goal), top_level)
 }

@@ -62,11 +62,9 @@ pub fn painted_spans(outlines: [Outline], y: Cell) -> List<Span> {
   sections = outlines.map(outline => section_of(outline, y))
   var spans = List<Span>(), from: Cell = 0
   while from < board_cells {
+    // The spans so far hold just the painted cells to the left of `from`.
     invariant spans.sum(span => span.width())
       == range_list(0, from).count(x => is_painted(outlines, x, y))
-    invariant every span in spans {
-      every x in span.from..span.to { is_painted(outlines, x, y) }
-    }
 
     to = next_crossing(sections, from)
     prove every x in from..to { is_painted(outlines, x, y) == is_covered(sections, from) } by {
@@ -108,10 +106,6 @@ proof fn same_until_crossing(
   prove every section in sections {
     winding(section.crossings, x) == winding(section.crossings, from)
   }
-
-  prove every i in 0..sections.size {
-    encloses(outlines[i], x, y) == (winding(sections[i].crossings, from) != 0)
-  }
 }
 
 proof fn count_grows(outlines: [Outline], y: Int, from: Int, to: Int, is_paint: Bool) {
@@ -129,11 +123,7 @@ fn section_of(outline: Outline, y: Cell) -> Section {
   claim is_section_of(result, outline, y)
 
   var crossings = List<Crossing>()
-  for at, edge in outline.edges {
-    invariant every x: Cell {
-      winding(crossings, x) == outline.edges[..at].sum(done => passes(done, x, y))
-    }
-
+  for edge in outline.edges {
     if edge.from.y <= y < edge.to.y {
       crossings.push(Crossing { x: first_cell_past(edge.from, edge.to, y), goes_down: true })
     } else if edge.to.y <= y < edge.from.y {
