@@ -42,6 +42,10 @@ test "a hole takes area away only while it's over a part" {
   expect mark_ys(tab) == ["633.33", "366.66", "100"]
   steps.drag(tab, (800.0, 700.0), (300.0, 700.0))
   expect mark_ys(tab) == ["500", "300", "100"]
+
+  // It's drawn last, over the paint.
+  expect tab.attribute(css(".figure > .hole:last-child"), "d")
+    == "M200 500L400 500L400 900L200 900Z"
 }
 
 test "the corner handle resizes a part" {

@@ -97,3 +97,33 @@ test "the longest amounts fit on the sheet" {
     expect box.x + box.width <= sheet.x + sheet.width
   }
 }
+
+// The top and bottom of each match, in tenths of a millimeter above the T's foot.
+fn printed_heights(tab: BrowserTab, selector: Str) -> List<(Int, Int)> {
+  stem = tab.bounding_boxes(css(".blank"))[0]
+  tab.bounding_boxes(css(selector)).map(box => {
+    top = stem.y + stem.height - box.y
+    (in_tenths(top), in_tenths(top - box.height))
+  })
+}
+
+fn in_tenths(pixels: F64) -> Int { (pixels * 254.0 / 96.0).round().to_int_clamped() }
+
+test "on paper, each band, number and leader is where its mark is" {
+  tab = open_guide(Design {
+    ..tee(),
+    steps: 2,
+    milestones: [Milestone { amount: 509, name: "Roof" }],
+  })
+
+  tab.set_printing(true)
+  expect printed_heights(tab, ".band") == [(833, 0), (836, 833), (1000, 836)]
+
+  // The first two labels part to 5 mm, around 83.5 mm, and their leaders start at their marks.
+  expect printed_heights(tab, ".callout path") == [(833, 810), (860, 836), (1000, 1000)]
+
+  // The second band is too thin for a number.
+  expect tab.texts(css(".band-number")) == ["1", "3"]
+  middles = printed_heights(tab, ".band-number").map(((top, bottom)) => (top + bottom) / 2)
+  expect (middles[0] - 417).abs() <= 3 and (middles[1] - 918).abs() <= 3
+}
