@@ -71,6 +71,9 @@ pub fn Gauge.labels(self, room: Level) -> List<Label> {
 }
 
 pub fn Gauge.label_gap(self, room: Level) -> Level {
+  // Labels only get less room than they ask for if any more wouldn't fit on the board.
+  claim result == room or (result < room and (result + 1) * max(@marks.size - 1, 1) > top_level)
+
   min(room, top_level / max(@marks.size - 1, 1))
 }
 
