@@ -23,7 +23,42 @@ pub fn split(goal: Amount, steps: StepCount, milestones: [Amount]) -> List<Band>
     }
   }
 
-  even = List.filled_by(steps, step => Money(goal * step / steps))
+  // Each even step ends a band too, and nothing else does.
+  claim every step in 1..=steps {
+    goal * step / steps == 0 or any band in result { band.to == goal * step / steps }
+  }
+
+  claim every band in result {
+    milestones.has(band.to) or any step in 1..=steps { band.to == goal * step / steps }
+  }
+
+  claim result.size <= steps + milestones.size
+
+  even = List.filled_by(steps, i => Money(goal * (i + 1) / steps))
+  prove every step in 1..=steps { even[step - 1] == goal * step / steps }
+  prove even[steps - 1] == goal
+  prove every cut in even {
+    any step in 1..=steps { cut == goal * step / steps }
+  }
+
+  cut_at(goal, even + milestones.map(milestone => Money(milestone)))
+}
+
+// The cuts may be in any order. Those that are repeated, at zero or past the goal are left out.
+fn cut_at(goal: Amount, cuts: [Money]) -> List<Band> {
+  proved require cuts.has(goal)
+  claim result.sum(band => band.amount()) == goal
+  claim result.size > 0 and result[0].from == 0 and result[result.size - 1].to == goal
+  claim every i in 1..result.size { result[i].from == result[i - 1].to }
+  claim every cut in cuts {
+    if 0 < cut <= goal {
+      any band in result { band.to == cut }
+    }
+  }
+
+  claim every band in result { cuts.has(band.to) }
+  claim result.size <= cuts.size
+
   var bands = List<Band>(), from: Money = 0
   while from < goal {
     invariant from <= goal and bands.sum(band => band.amount()) == from
@@ -34,24 +69,32 @@ pub fn split(goal: Amount, steps: StepCount, milestones: [Amount]) -> List<Band>
     }
 
     invariant every i in 1..bands.size { bands[i].from == bands[i - 1].to }
-    invariant every milestone in milestones {
-      if milestone <= from {
-        any band in bands { band.to == milestone }
+    invariant every cut in cuts {
+      if 0 < cut <= from {
+        any band in bands { band.to == cut }
       }
     }
 
+    invariant every band in bands { cuts.has(band.to) }
+    invariant bands.size <= cuts.count(cut => cut <= from)
+
     var to: Amount = goal
-    for cut in even {
+    for cut in cuts {
+      invariant cuts.has(to)
+
       if from < cut < to { to = cut }
     }
 
-    for cut in milestones {
-      if from < cut < to { to = cut }
-    }
+    proof passes_a_cut(cuts, from, to)
 
     bands.push(Band { from, to })
     from = to
   }
 
   bands
+}
+
+proof fn passes_a_cut(cuts: [Money], from: Money, to: Money) {
+  require from < to and cuts.has(to)
+  claim cuts.count(cut => cut <= from) < cuts.count(cut => cut <= to)
 }

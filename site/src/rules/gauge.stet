@@ -4,9 +4,13 @@ import ./curve { Cell }
 import ./design { Design, WallHeight }
 import ./lengths { rounded }
 import ./money { Amount, Money }
-import ./profile { Level, Profile, levels_per_row, middle_of, top_level }
+import ./profile {
+  Level, Profile, levels_per_row, middle_of, more_money_never_lowers_the_level, top_level,
+}
 import ./scan { Outline }
 import ./spread { are_apart, spread }
+
+const max_marks = bands.max_steps + design.max_milestones
 
 // The line at the top of a band. `floor` is the line that the band starts from.
 pub data Mark { key number: Int, band: Band, floor: Level, level: Level, names: List<Text> }
@@ -28,9 +32,27 @@ pub type Gauge {
 }
   claim @marks.sum(mark => mark.band.amount()) == @goal
   claim every mark in @marks { mark.level == @profile.level_for(mark.band.to, @goal) }
+  claim 1 <= @marks.size <= max_marks
+  claim every i, mark in @marks { mark.number == i + 1 }
+  // The bands follow on from zero to the goal, and their paint from the bottom to the top.
+  claim @marks[0].band.from == 0 and @marks[0].floor == @profile.bottom()
+  claim every i in 1..@marks.size {
+    @marks[i].band.from == @marks[i - 1].band.to and @marks[i].floor == @marks[i - 1].level
+  }
+  claim @marks[@marks.size - 1].band.to == @goal and @marks[@marks.size - 1].level == @profile.top()
+  claim every mark in @marks {
+    @profile.bottom() <= mark.floor <= mark.level <= @profile.top()
+  }
 
 pub fn Gauge.new(design: Design, take profile: Profile) -> Gauge {
-  claim result.goal == design.goal and result.profile == profile
+  claim result.goal == design.goal and result.height == design.height and result.profile == profile
+  claim result.marks.map(mark => mark.band)
+    == bands.split(design.goal, design.steps, design.milestones.map(milestone => milestone.amount))
+  claim every mark in result.marks {
+    mark.names
+      == design.milestones.filter(it => it.amount == mark.band.to).map(milestone => milestone.name)
+  }
+
   claim every milestone in design.milestones {
     if milestone.amount <= design.goal {
       any mark in result.marks { mark.band.to == milestone.amount }
@@ -41,6 +63,9 @@ pub fn Gauge.new(design: Design, take profile: Profile) -> Gauge {
   all_bands = bands.split(goal, design.steps, design.milestones.map(milestone => milestone.amount))
   var marks = List<Mark>()
   for index, band in all_bands {
+    invariant every mark in marks { mark.floor <= mark.level }
+
+    proof more_money_never_lowers_the_level(profile, band.from, band.to, goal)
     marks.push(Mark {
       number: index + 1,
       band,

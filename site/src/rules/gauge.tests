@@ -37,3 +37,8 @@ test "the most marks that there can be still have room" {
   expect gauge.labels(5000).size == 36
   expect gauge.label_gap(5000) == 2857
 }
+
+test "a goal of one is a single band, however many steps are asked for" {
+  gauge = gauge_of(Design { shape: [box(0, 100, 50, 900)], goal: 1, steps: 24 })
+  expect gauge.marks.map(mark => (mark.number, mark.floor, mark.level)) == [(1, 10_000, 90_000)]
+}

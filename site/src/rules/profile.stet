@@ -82,17 +82,27 @@ pub fn Profile.level_for(self, raised: Money, goal: Amount) -> Level {
   spec due = @area() * min(raised, goal)
   claim @area_below(result) * goal >= due
   claim if raised > 0 { result > 0 and @area_below(result - 1) * goal < due }
-  claim if raised == 0 { @area_below(result) == 0 }
+  claim if raised == 0 { @area_below(result) == 0 and result == @bottom() }
+  claim if raised >= goal { result == @top() }
+  claim @bottom() <= result <= @top()
 
   if raised == 0 { return @bottom() }
   @first_level_with((@area() * min(raised, goal)).ceil_div(goal))
 }
 
 // Where the paint starts.
-pub fn Profile.bottom(self) -> Level { @first_level_with(1) - 1 }
+pub fn Profile.bottom(self) -> Level {
+  claim result < top_level and @area_below(result) == 0 and @area_below(result + 1) > 0
+
+  @first_level_with(1) - 1
+}
 
 // Where the paint ends.
-pub fn Profile.top(self) -> Level { @first_level_with(@area()) }
+pub fn Profile.top(self) -> Level {
+  claim result > @bottom() and @area_below(result - 1) < @area() and @area_below(result) == @area()
+
+  @first_level_with(@area())
+}
 
 fn Profile.first_level_with(self, area: Area) -> Level {
   require 0 < area <= @area()
