@@ -90,18 +90,8 @@ fn overlap(first: [Span], second: [Span]) -> List<Span> {
     .filter(span => span.width() > 0)
 }
 
-// The painted spans at a level, where those that touch are joined.
 fn spans_at(outlines: [Outline], level: Level) -> List<Span> {
-  var whole = List<Span>()
-  for span in scan.painted_spans(outlines, middle_of(level / levels_per_row)) {
-    if edit whole.last() is some(last) and last.to == span.from {
-      last.to = span.to
-    } else {
-      whole.push(span)
-    }
-  }
-
-  whole
+  scan.painted_spans(outlines, middle_of(level / levels_per_row))
 }
 
 // The area on the wall between two levels, in square meters.

@@ -16,6 +16,11 @@ data Crossing { x: Cell, goes_down: Bool }
 data Section { crossings: List<Crossing>, is_hole: Bool }
 
 pub fn outline_of(ring: Ring) -> Outline {
+  claim result.is_hole == ring.is_hole
+
+  // It's closed, so paint can't leak out along a row.
+  claim every i, edge in result.edges { edge.to == result.edges[(i + 1) % result.edges.size].from }
+
   vertices = curve.flatten(ring)
   count = vertices.size
   edges = List.filled_by(count, i => Edge { from: vertices[i], to: vertices[(i + 1) % count] })
@@ -47,7 +52,17 @@ pub spec fn painted_count(outlines: [Outline], y: Int) -> Int {
   range_list(0, board_cells).count(x => is_painted(outlines, x, y))
 }
 
-// The painted stretches of a line, from left to right. One may begin where the last one ends.
+pub spec fn is_solid(outlines: [Outline], from: Int, to: Int, y: Int) -> Bool {
+  every x in from..to { is_painted(outlines, x, y) }
+}
+
+pub spec fn are_separate(spans: [Span]) -> Bool {
+  every right in 0..spans.size {
+    every left in 0..right { spans[left].to < spans[right].from }
+  }
+}
+
+// The painted stretches of a line, from left to right.
 pub fn painted_spans(outlines: [Outline], y: Cell) -> List<Span> {
   // Each painted cell is counted once, however many parts overlap there.
   claim result.sum(span => span.width()) == painted_count(outlines, y)
@@ -59,12 +74,35 @@ pub fn painted_spans(outlines: [Outline], y: Cell) -> List<Span> {
     }
   }
 
+  // The spans hold all of the paint and nothing else, and each is as long as it can be.
+  claim every span in result {
+    span.from < span.to and is_solid(outlines, span.from, span.to, y)
+  }
+
+  claim every x in 0..board_cells {
+    if is_painted(outlines, x, y) {
+      any span in result { span.from <= x < span.to }
+    }
+  }
+
+  claim are_separate(result)
+
   sections = outlines.map(outline => section_of(outline, y))
   var spans = List<Span>(), from: Cell = 0
   while from < board_cells {
     // The spans so far hold just the painted cells to the left of `from`.
     invariant spans.sum(span => span.width())
       == range_list(0, from).count(x => is_painted(outlines, x, y))
+    invariant are_separate(spans)
+    invariant every span in spans {
+      span.from < span.to <= from and is_solid(outlines, span.from, span.to, y)
+    }
+
+    invariant every x in 0..from {
+      if is_painted(outlines, x, y) {
+        any span in spans { span.from <= x < span.to }
+      }
+    }
 
     to = next_crossing(sections, from)
     prove every x in from..to { is_painted(outlines, x, y) == is_covered(sections, from) } by {
@@ -73,7 +111,14 @@ pub fn painted_spans(outlines: [Outline], y: Cell) -> List<Span> {
 
     proof count_grows(outlines, y, from, to, is_covered(sections, from))
 
-    if is_covered(sections, from) { spans.push(Span { from, to }) }
+    if is_covered(sections, from) {
+      if edit spans.last() is some(last) and last.to == from {
+        last.to = to
+      } else {
+        spans.push(Span { from, to })
+      }
+    }
+
     from = to
   }
 

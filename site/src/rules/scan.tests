@@ -14,6 +14,11 @@ test "overlapping parts count once" {
   expect width_at([box(100, 0, 300, 500), box(200, 0, 400, 500)], 5) == 3000
 }
 
+test "parts that overlap or touch make one span" {
+  parts = [box(100, 0, 300, 500), box(200, 0, 400, 500), box(400, 0, 450, 500)].map(outline_of)
+  expect painted_spans(parts, 5) == [Span { from: 1000, to: 4500 }]
+}
+
 test "a hole takes away only what it covers" {
   body = box(100, 0, 500, 500)
   expect width_at([body, hole(200, 0, 300, 500)], 5) == 3000
