@@ -127,3 +127,14 @@ test "on paper, each band, number and leader is where its mark is" {
   middles = printed_heights(tab, ".band-number").map(((top, bottom)) => (top + bottom) / 2)
   expect (middles[0] - 417).abs() <= 3 and (middles[1] - 918).abs() <= 3
 }
+
+test "on paper, a mark across two legs has its leader start at the right one" {
+  tab = open_guide(steps.arch())
+  tab.set_printing(true)
+  shape = tab.bounding_boxes(css(".blank"))[0]
+  for leader in tab.bounding_boxes(css(".callout path")) {
+    expect leader.x.is_near(shape.x + shape.width, 0.5)
+  }
+
+  expect tab.count(css(".callout path")) == 6
+}

@@ -50,6 +50,11 @@ test "a crowded label moves, and its leader starts at the mark" {
   expect tab.attribute(css(".label.milestone .leader"), "d") == "M950 299.2H1000L1040 281.6H1055"
 }
 
+test "a mark across two legs has its leader start at the right one" {
+  tab = open_with(steps.arch())
+  expect tab.attribute(css(".label:nth-of-type(1) .leader"), "d") == "M700 700H1000L1040 700H1055"
+}
+
 test "a half-filled milestone says what's missing, and keeps the rest" {
   tab = open_with(tee())
   add_milestone(tab, "", "Roof")

@@ -4,22 +4,13 @@ import ./curve { Cell }
 import ./design { Design, WallHeight }
 import ./lengths { rounded }
 import ./money { Amount, Money }
-import ./profile {
-  Level, Profile, levels_per_row, middle_of, more_money_never_lowers_the_level, top_level,
-}
-import ./scan { Outline }
+import ./profile { Level, Profile, more_money_never_lowers_the_level, top_level }
 import ./spread { are_apart, spread }
 
 const max_marks = bands.max_steps + design.max_milestones
 
 // The line at the top of a band. `floor` is the line that the band starts from.
 pub data Mark { key number: Int, band: Band, floor: Level, level: Level, names: List<Text> }
-
-// Where a mark's line leaves the paint, and its leader starts.
-pub fn Mark.right_end(self, outlines: [Outline]) -> Cell {
-  row = (@level - 1) / levels_per_row
-  scan.painted_spans(outlines, middle_of(row)).last()?.to else panic("a mark is always on paint")
-}
 
 // A mark, and the level at which its words are written.
 pub data Label { mark: Mark, level: Level }
@@ -81,6 +72,16 @@ pub fn Gauge.new(design: Design, take profile: Profile) -> Gauge {
 }
 
 pub fn Gauge.level_for(self, raised: Money) -> Level { @profile.level_for(raised, @goal) }
+
+// Where the line that marks an amount leaves the paint for the last time, and its leader starts.
+pub fn Gauge.right_end(self, amount: Amount) -> Cell {
+  spec row = @level_for(amount) - 1
+  claim never panics
+  claim @profile.is_painted(result - 1, row)
+  claim every x in result..curve.board_cells { not @profile.is_painted(x, row) }
+
+  @profile.right_end_under(@level_for(amount))
+}
 
 // Keeps labels `room` apart, or as near to that as the board allows.
 pub fn Gauge.labels(self, room: Level) -> List<Label> {

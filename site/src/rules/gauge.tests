@@ -1,5 +1,5 @@
 import ./design { Milestone }
-import ./samples { box, gauge_of }
+import ./samples { box, gauge_of, hole }
 
 // A letter T. Its stem is a quarter of its area, and three quarters of its height.
 fn tee(milestones: [Milestone]) -> Gauge {
@@ -41,4 +41,15 @@ test "the most marks that there can be still have room" {
 test "a goal of one is a single band, however many steps are asked for" {
   gauge = gauge_of(Design { shape: [box(0, 100, 50, 900)], goal: 1, steps: 24 })
   expect gauge.marks.map(mark => (mark.number, mark.floor, mark.level)) == [(1, 10_000, 90_000)]
+}
+
+test "a leader starts at the last piece of its mark, past any gap or hole" {
+  // Two legs of different heights, with a notch in the right side of the shorter one.
+  shape = [box(100, 100, 200, 900), box(500, 400, 700, 900), hole(600, 500, 800, 700)]
+  gauge = gauge_of(Design { shape, goal: 160 })
+
+  // The legs hold $60 under the notch, $40 beside it, and $30 more up to the short one's top.
+  amounts: List<Amount> = [1, 60, 61, 100, 101, 130, 131, 160]
+  expect amounts.map(amount => gauge.right_end(amount))
+    == [7000, 7000, 6000, 6000, 7000, 7000, 2000, 2000]
 }

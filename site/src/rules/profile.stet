@@ -15,13 +15,23 @@ pub type Level = Int where 0 <= it <= top_level
 // This counts pieces that are one cell wide and one level tall.
 pub type Area = Int where 0 <= it <= board_cells * top_level
 
-// `below[row]` is the sum of the painted widths of the rows under that one.
-pub type Profile { below: List<Int> }
+// `below[row]` is the sum of the painted widths of the rows under that one. The outlines are kept
+// with it, so that a level is never looked up in one shape and drawn on another.
+pub type Profile { pub readonly outlines: Frozen<List<Outline>>, below: List<Int> }
+  claim has_widths_of(@below, @outlines)
   claim @below.size == rows + 1 and @below[0] == 0 and @below[rows] > 0
   claim every row in 0..=rows { 0 <= @below[row] <= row * board_cells }
   claim every high in 0..=rows {
     every low in 0..=high { @below[low] <= @below[high] }
   }
+
+spec fn has_widths_of(below: [Int], outlines: [Outline]) -> Bool {
+  opaque
+
+  below.size == rows + 1 and every row in 0..rows {
+    below[row + 1] - below[row] == painted_count(outlines, middle_of(row))
+  }
+}
 
 // A row's width is taken along its middle.
 pub fn middle_of(row: Int) -> Cell {
@@ -33,6 +43,7 @@ pub fn middle_of(row: Int) -> Cell {
 // Returns none if there's nothing to paint.
 pub fn measure(outlines: [Outline]) -> Profile? {
   claim (result is none) == every row in 0..rows { painted_count(outlines, middle_of(row)) == 0 }
+  claim if result is some(profile) { profile.outlines == outlines }
 
   // Each level adds just what's painted there.
   claim if result is some(profile) {
@@ -62,7 +73,7 @@ pub fn measure(outlines: [Outline]) -> Profile? {
   }
 
   if below[rows] == 0 { return none }
-  Profile { below }
+  Profile { outlines: Frozen.of(outlines.list()), below }
 }
 
 pub fn Profile.area(self) -> Area {
@@ -75,6 +86,24 @@ pub fn Profile.area_below(self, level: Level) -> Area {
   (row, part) = (level / levels_per_row, level % levels_per_row)
   if part == 0 { return @below[row] * levels_per_row }
   @below[row] * (levels_per_row - part) + @below[row + 1] * part
+}
+
+// Whether the piece that's just above a level, and just right of `x`, is painted.
+pub spec fn Profile.is_painted(self, x: Int, level: Int) -> Bool {
+  0 <= x < board_cells
+    and 0 <= level < top_level
+    and scan.is_painted(@outlines, x, middle_of(level / levels_per_row))
+}
+
+// Where the paint that's just under a level ends, on the right.
+pub fn Profile.right_end_under(self, level: Level) -> Cell {
+  proved require level > 0 and @area_below(level - 1) < @area_below(level)
+  claim never panics
+  claim @is_painted(result - 1, level - 1)
+  claim every x in result..board_cells { not @is_painted(x, level - 1) }
+
+  spans = scan.painted_spans(@outlines, middle_of((level - 1) / levels_per_row))
+  spans[spans.size - 1].to
 }
 
 // The lowest level at which the colored share of the picture has caught up with the money.

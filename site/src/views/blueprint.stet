@@ -80,7 +80,7 @@ view Callouts(plan: Plan) {
   rises = plan.label_rises()
 
   for index, mark in plan.gauge.marks {
-    start = plan.across_to(mark.right_end(studio.outlines))
+    start = plan.across_to(plan.gauge.right_end(mark.band.to))
     y = -rises[index]
     words = " {studio.money_text(mark.band.to)}{if mark.names.is_empty() { "" } else { " ★" }}"
     <g class="callout">

@@ -63,15 +63,15 @@ pub view Labels(gauge: Gauge, raised: Money) {
       class.milestone={not mark.names.is_empty()}
       class.reached={raised >= mark.band.to}
     >
-      <Leader label={label}/>
+      <Leader gauge={gauge} label={label}/>
       <Words label={label} font_size={@font_size}/>
     </g>
   }
 }
 
 // Runs from the right end of a mark to wherever its label has gone.
-view Leader(label: Label) {
-  edge = label.mark.right_end(studio.outlines)
+view Leader(gauge: Gauge, label: Label) {
+  edge = gauge.right_end(label.mark.band.to)
   (from, to) = (y_of(label.mark.level), y_of(label.level))
 
   <path
