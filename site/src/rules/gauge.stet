@@ -5,7 +5,7 @@ import ./design { Design, WallHeight }
 import ./lengths { rounded }
 import ./money { Amount, Money }
 import ./profile { Level, Profile, more_money_never_lowers_the_level, top_level }
-import ./spread { are_apart, spread }
+import ./spread { are_apart, moves_only_when_pushed, spread }
 
 const max_marks = bands.max_steps + design.max_milestones
 
@@ -91,6 +91,14 @@ pub fn Gauge.labels(self, room: Level) -> List<Label> {
   claim if are_apart(@marks.map(mark => mark.level), room) {
     every label in result { label.level == label.mark.level }
   }
+
+  claim moves_only_when_pushed(
+    @marks.map(mark => mark.level),
+    result.map(label => label.level),
+    @label_gap(room),
+  )
+
+  claim result.map(label => label.level) == spread(@marks.map(mark => mark.level), @label_gap(room))
 
   levels = spread(@marks.map(mark => mark.level), @label_gap(room))
   List.filled_by(@marks.size, i => Label { mark: @marks[i], level: levels[i] })

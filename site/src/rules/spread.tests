@@ -13,3 +13,7 @@ test "a crowd stays on the board" {
   expect spread([top_level, top_level], 100) == [top_level - 100, top_level]
   expect spread([7, 7, 7], top_level / 2) == [0, top_level / 2, top_level]
 }
+
+test "each crowd moves only as far as it needs to" {
+  expect spread([1000, 1090, 3000, 5000, 5000, 5000], 100) == [995, 1095, 3000, 4900, 5000, 5100]
+}
