@@ -112,10 +112,48 @@ pub fn Gauge.label_gap(self, room: Level) -> Level {
 }
 
 // The shape's height on the board.
-pub fn Gauge.span(self) -> Int { @profile.top() - @profile.bottom() }
+pub fn Gauge.span(self) -> Int {
+  claim result > 0 and result == @profile.top() - @profile.bottom()
+
+  @profile.top() - @profile.bottom()
+}
 
 // How long a number of levels is on the wall.
-pub fn Gauge.on_wall(self, levels: Int) -> Int { rounded(levels * @height, @span()) }
+pub fn Gauge.on_wall(self, levels: Int) -> Int {
+  // It's in proportion, to the nearest hundredth of a millimeter.
+  claim 2 * (result * @span() - levels * @height).abs() <= @span()
+
+  rounded(levels * @height, @span())
+}
 
 // How far a level is above the shape's lowest point, on the wall.
-pub fn Gauge.height_of(self, level: Level) -> Int { @on_wall(level - @profile.bottom()) }
+pub fn Gauge.height_of(self, level: Level) -> Int {
+  claim never panics
+  claim 2 * (result * @span() - (level - @profile.bottom()) * @height).abs() <= @span()
+  claim if level == @profile.bottom() { result == 0 }
+  claim if level == @profile.top() { result == @height }
+  claim if @profile.bottom() <= level <= @profile.top() { 0 <= result <= @height }
+
+  @on_wall(level - @profile.bottom())
+}
+
+pub proof fn heights_never_fall(gauge: Gauge, low: Level, high: Level) {
+  require low <= high
+  claim gauge.height_of(low) <= gauge.height_of(high)
+}
+
+// The lines that the painter rules start at zero, never fall, and end at the gauge's height.
+pub proof fn the_marks_climb_the_whole_wall(gauge: Gauge) {
+  spec marks = gauge.marks
+  claim gauge.height_of(marks[0].floor) == 0
+  claim every mark in marks { gauge.height_of(mark.floor) <= gauge.height_of(mark.level) }
+  claim every i in 1..marks.size {
+    gauge.height_of(marks[i - 1].level) <= gauge.height_of(marks[i].level)
+  }
+
+  claim gauge.height_of(marks[marks.size - 1].level) == gauge.height
+
+  prove every mark in marks { gauge.height_of(mark.floor) <= gauge.height_of(mark.level) } by {
+    heights_never_fall(gauge, mark.floor, mark.level)
+  }
+}

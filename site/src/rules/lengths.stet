@@ -55,7 +55,12 @@ pub fn round_number(least: Int) -> Int {
   if power >= least { power } else if 2 * power >= least { 2 * power } else { 5 * power }
 }
 
-pub fn rounded(top: Int, bottom: Int) -> Int { (2 * top + bottom).floor_div(2 * bottom) }
+pub fn rounded(top: Int, bottom: Int) -> Int {
+  require bottom > 0
+  claim -bottom < 2 * (result * bottom - top) <= bottom
+
+  (2 * top + bottom).floor_div(2 * bottom)
+}
 
 expect Unit.cm.write(123_449) == "123.4 cm"
 expect [0, 2, 3, 6, 11, 495].map(round_number) == [1, 2, 5, 10, 20, 500]
