@@ -138,3 +138,16 @@ test "on paper, a mark across two legs has its leader start at the right one" {
 
   expect tab.count(css(".callout path")) == 6
 }
+
+// Letter is the shorter sheet, and A4 the narrower. Each has a margin of 11 mm.
+test "the tallest drawing and the longest table each fit on one sheet" {
+  milestones = List.filled_by(12, i => Milestone { amount: i + 1, name: "The children’s scanner" })
+  title = "Our very long and wordy winter telethons"
+  tab = open_guide(Design { ..steps.arch(), goal: 250_000, steps: 24, milestones, title })
+  tab.set_printing(true)
+  sheets = tab.bounding_boxes(css(".paper"))
+  expect sheets.size == 2 and tab.count(css("tbody tr")) == 36
+  for sheet in sheets {
+    expect in_tenths(sheet.height) <= 2794 - 220 and in_tenths(sheet.width) <= 2100 - 220
+  }
+}

@@ -96,11 +96,13 @@ pub fn Gauge.labels(self, room: Level) -> List<Label> {
     @marks.map(mark => mark.level),
     result.map(label => label.level),
     @label_gap(room),
+    top_level,
   )
 
-  claim result.map(label => label.level) == spread(@marks.map(mark => mark.level), @label_gap(room))
+  claim result.map(label => label.level)
+    == spread(@marks.map(mark => mark.level), @label_gap(room), top_level)
 
-  levels = spread(@marks.map(mark => mark.level), @label_gap(room))
+  levels = spread(@marks.map(mark => mark.level), @label_gap(room), top_level)
   List.filled_by(@marks.size, i => Label { mark: @marks[i], level: levels[i] })
 }
 

@@ -1,40 +1,57 @@
-// Lays a gauge out on paper. Lengths on the paper are in millimeters.
+// Lays a gauge out on paper. Whole lengths are in hundredths of a millimeter, as on the wall, and
+// floats are millimeters of paper, for drawing.
 import ./curve { Cell, board_cells, cells_per_unit }
 import ./gauge { Gauge, Mark }
-import ./lengths { Unit, millimeter, round_number }
-import ./profile { Level, levels_per_row, middle_of, top_level }
+import ./lengths { Unit, millimeter, round_number, rounded }
+import ./profile { Level, Profile, levels_per_row, middle_of, top_level }
 import ./scan { Outline, Span }
-import ./spread { spread }
+import ./spread { are_apart, moves_only_when_pushed, spread }
 
 // With its rulers, labels and heading, a drawing this large fits on both A4 and Letter.
-const max_width = 132
-const max_height = 190
-const least_square = 9
-const label_height = 5.0
+const max_width = 132 * millimeter
+const max_height = 190 * millimeter
+const least_square = 9 * millimeter
+const label_height = 5 * millimeter
 const number_height = 3.6
 const number_width = 6.0
 
 const levels_per_cell = levels_per_row / cells_per_unit
 
 // The wall is `scale` times the size of the paper, and each square of the grid is `square` units.
-pub data Plan { gauge: Gauge, left: Cell, right: Cell, scale: Int, square: Int }
+pub type Plan {
+  pub readonly gauge: Gauge,
+  pub readonly left: Cell,
+  pub readonly right: Cell,
+  pub readonly scale: Int,
+  pub readonly square: Int,
+}
+  claim @left < @right
+  claim is_fair_scale(@scale, @gauge.on_wall((@right - @left) * levels_per_cell), @gauge.height)
 
-pub fn Plan.new(take gauge: Gauge, outlines: [Outline], unit: Unit) -> Plan {
-  var left: Cell = board_cells, right: Cell = 0
-  for row in 0..top_level / levels_per_row {
-    for span in scan.painted_spans(outlines, middle_of(row)) {
-      (left, right) = (min(left, span.from), max(right, span.to))
-    }
-  }
+// The drawing fits on the sheet, and isn't much smaller than it has to be.
+spec fn is_fair_scale(scale: Int, width: Int, height: Int) -> Bool {
+  scale >= 1
+    and width <= scale * max_width
+    and height <= scale * max_height
+    and (2 * (scale - 1) * max_width < 3 * width or 2 * (scale - 1) * max_height < 3 * height)
+}
 
+pub fn Plan.new(take gauge: Gauge, unit: Unit) -> Plan {
+  claim result.gauge == gauge
+  claim Span { from: result.left, to: result.right } == gauge.profile.extent()
+
+  Span { from: left, to: right } = gauge.profile.extent()
   scale = scale_for(gauge.on_wall((right - left) * levels_per_cell), gauge.height)
-  square = round_number((least_square * millimeter * scale).ceil_div(unit.length))
+  square = round_number((least_square * scale).ceil_div(unit.length))
   Plan { gauge, left, right, scale, square }
 }
 
 // The largest drawing that fits, at a scale that's easy to multiply by.
 fn scale_for(width: Int, height: Int) -> Int {
-  least = max(width.ceil_div(max_width * millimeter), height.ceil_div(max_height * millimeter))
+  require height > 0
+  claim is_fair_scale(result, width, height)
+
+  least = max(width.ceil_div(max_width), height.ceil_div(max_height))
   if least <= 16 { return least }
   step = round_number(least / 5)
   least.ceil_div(step) * step
@@ -57,18 +74,31 @@ pub fn Plan.across_to(self, x: Cell) -> F64 {
 }
 
 // A short shape with many bands is given more height, for its labels.
-pub fn Plan.frame_height(self) -> F64 {
-  max(@on_paper(@gauge.height), label_height * F64(@gauge.marks.size))
+pub fn Plan.frame_height(self) -> Int {
+  claim result * @scale >= @gauge.height and result <= max_height
+
+  max(@gauge.height.ceil_div(@scale), label_height * @gauge.marks.size)
+}
+
+// How far up the paper each mark is.
+fn Plan.mark_rises(self) -> List<Level> {
+  claim result.size == @gauge.marks.size
+  claim every i, mark in @gauge.marks {
+    2 * (result[i] * @scale - @gauge.height_of(mark.level)).abs() <= @scale
+  }
+
+  @gauge.marks.map(mark => Level(rounded(@gauge.height_of(mark.level), @scale)))
 }
 
 // How far up the paper each mark's label goes.
-pub fn Plan.label_rises(self) -> List<F64> {
-  levels_per_mm = F64(top_level) / @frame_height()
-  wanted = @gauge.marks.map(mark => to_level(@rise_to(mark.level) * levels_per_mm))
-  spread(wanted, to_level(label_height * levels_per_mm)).map(level => F64(level) / levels_per_mm)
-}
+pub fn Plan.label_rises(self) -> List<Level> {
+  claim never panics
+  claim result.size == @gauge.marks.size and are_apart(result, 5 * millimeter)
+  claim every rise in result { rise <= @frame_height() }
+  claim moves_only_when_pushed(@mark_rises(), result, 5 * millimeter, @frame_height())
 
-fn to_level(levels: F64) -> Level { levels.to_int_clamped(0, top_level) }
+  spread(@mark_rises(), label_height, @frame_height())
+}
 
 // Where a band's number can be written on the paint, such as once on each leg. A band that's too
 // thin has only its label.

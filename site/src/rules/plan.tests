@@ -1,9 +1,7 @@
 import ./design { Design, Milestone, WallHeight }
 import ./samples { box, gauge_of, hole }
 
-fn plan_of(design: Design) -> Plan {
-  Plan(gauge_of(design), design.shape.map(scan.outline_of), design.unit)
-}
+fn plan_of(design: Design) -> Plan { Plan(gauge_of(design), design.unit) }
 
 // An arch that's 1 m wide and 2 m tall, whose legs are a third of its area.
 const arch = Design {
@@ -33,13 +31,13 @@ test "a hole that trims a side narrows the plan" {
 
 test "any size and proportions fit the paper" (height: WallHeight, across: u8, down: u8) {
   plan = plan_of(Design { shape: [box(0, 0, Int(across) * 3 + 1, Int(down) * 3 + 1)], height })
-  expect plan.on_paper(plan.wall_width()) <= 132.0 and plan.frame_height() <= 190.0
+  expect plan.on_paper(plan.wall_width()) <= 132.0 and plan.frame_height() <= 19_000
 }
 
 test "crowded labels have room on the paper" {
   milestones = List.filled_by(12, i => Milestone { amount: i + 1, name: "" })
   plan = plan_of(Design { shape: [box(0, 0, 900, 50)], steps: 24, milestones })
   rises = plan.label_rises()
-  expect rises.size == 36 and plan.frame_height() <= 190.0
-  for i in 1..36 { expect rises[i] - rises[i - 1] > 4.99 }
+  expect rises.size == 36 and plan.frame_height() <= 19_000
+  for i in 1..36 { expect rises[i] - rises[i - 1] >= 500 }
 }

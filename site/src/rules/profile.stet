@@ -1,7 +1,7 @@
 // How much area lies below each level, and so the level that each amount of money reaches.
 import ./curve { Cell, board_cells, cells_per_unit }
 import ./money { Amount, Money }
-import ./scan { Outline, painted_count }
+import ./scan { Outline, Span, painted_count }
 import ./shape { board_size }
 
 // The board is measured in rows that are one unit tall, and a level may be partway up a row.
@@ -104,6 +104,34 @@ pub fn Profile.right_end_under(self, level: Level) -> Cell {
 
   spans = scan.painted_spans(@outlines, middle_of((level - 1) / levels_per_row))
   spans[spans.size - 1].to
+}
+
+// From the leftmost paint to the rightmost.
+pub fn Profile.extent(self) -> Span {
+  claim result.from < result.to
+  claim every level in 0..top_level {
+    every x in 0..board_cells {
+      if @is_painted(x, level) { result.from <= x < result.to }
+    }
+  }
+
+  claim any level in 0..top_level { @is_painted(result.from, level) }
+  claim any level in 0..top_level { @is_painted(result.to - 1, level) }
+
+  var left: Cell = board_cells, right: Cell = 0
+  for row in 0..rows {
+    invariant if @below[row] > 0 { left < right }
+    invariant left == board_cells or any level in 0..top_level { @is_painted(left, level) }
+    invariant right == 0 or any level in 0..top_level { @is_painted(right - 1, level) }
+
+    spans = scan.painted_spans(@outlines, middle_of(row))
+    if spans.is_empty() { continue }
+    prove @is_painted(spans[0].from, row * levels_per_row)
+    prove @is_painted(spans[spans.size - 1].to - 1, row * levels_per_row)
+    (left, right) = (min(left, spans[0].from), max(right, spans[spans.size - 1].to))
+  }
+
+  Span { from: left, to: right }
 }
 
 // The lowest level at which the colored share of the picture has caught up with the money.

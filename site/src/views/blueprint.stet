@@ -1,6 +1,7 @@
 // The guide's scale drawing. Its units are millimeters of paper, and its origin is the shape's
 // bottom left corner.
 import ../rules/curve { cells_per_unit }
+import ../rules/lengths { in_millimeters }
 import ../rules/plan { Plan }
 import ../studio
 import ./figure { Figure, Strip, y_of }
@@ -14,7 +15,7 @@ const labels_width = 41.0
 pub view Blueprint(plan: Plan) {
   width = plan.on_paper(plan.wall_width())
   left = ruler_width + (sheet_width - ruler_width - labels_width - width) / 2.0
-  top = plan.frame_height() + 4.0
+  top = in_millimeters(plan.frame_height()) + 4.0
 
   <svg
     class="blueprint"
@@ -81,7 +82,7 @@ view Callouts(plan: Plan) {
 
   for index, mark in plan.gauge.marks {
     start = plan.across_to(plan.gauge.right_end(mark.band.to))
-    y = -rises[index]
+    y = -in_millimeters(rises[index])
     words = " {studio.money_text(mark.band.to)}{if mark.names.is_empty() { "" } else { " ★" }}"
     <g class="callout">
       <path d="M{start} {-plan.rise_to(mark.level)}H{width + 2.0}L{width + 8.0} {y}h2"/>

@@ -32,7 +32,7 @@ const columns = [
 ]
 
 pub view Guide(gauge: Gauge) {
-  live plan = Plan(gauge, studio.outlines, studio.design.unit)
+  live plan = Plan(gauge, studio.design.unit)
 
   <div class="guide">
     <div class="print-bar">
