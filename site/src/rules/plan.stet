@@ -1,10 +1,11 @@
 // Lays a gauge out on paper. Whole lengths are in hundredths of a millimeter, as on the wall, and
 // floats are millimeters of paper, for drawing.
-import ./curve { Cell, board_cells, cells_per_unit }
+import ./clearing { clearings, is_clear }
+import ./curve { Cell, cells_per_unit }
 import ./gauge { Gauge, Mark }
 import ./lengths { Unit, millimeter, round_number, rounded }
-import ./profile { Level, Profile, levels_per_row, middle_of, top_level }
-import ./scan { Outline, Span }
+import ./profile { Level, levels_per_row }
+import ./scan { Span }
 import ./spread { are_apart, moves_only_when_pushed, spread }
 
 // With its rulers, labels and heading, a drawing this large fits on both A4 and Letter.
@@ -12,8 +13,8 @@ const max_width = 132 * millimeter
 const max_height = 190 * millimeter
 const least_square = 9 * millimeter
 const label_height = 5 * millimeter
-const number_height = 3.6
-const number_width = 6.0
+const number_height = 36 * millimeter / 10
+const number_width = 6 * millimeter
 
 const levels_per_cell = levels_per_row / cells_per_unit
 
@@ -100,28 +101,58 @@ pub fn Plan.label_rises(self) -> List<Level> {
   spread(@mark_rises(), label_height, @frame_height())
 }
 
-// Where a band's number can be written on the paint, such as once on each leg. A band that's too
-// thin has only its label.
-pub fn Plan.number_spots(self, mark: Mark, outlines: [Outline]) -> List<(F64, F64)> {
-  if @rise_to(mark.level) - @rise_to(mark.floor) < number_height { return [] }
-  middle = Level((mark.floor + mark.level) / 2)
-  reach = (number_height / 2.0 / @unit_size() * F64(levels_per_row)).to_int_clamped()
+// The fewest levels that make a length on the paper.
+fn Plan.levels_in(self, length: Int) -> Int {
+  claim (result - 1) * @gauge.height < length * @scale * @gauge.span() <= result * @gauge.height
 
-  // The number's top and bottom have to be on paint as well as its middle.
-  (low, high) = (max(middle - reach, mark.floor), min(middle + reach, mark.level - 1))
-  overlap(spans_at(outlines, middle), overlap(spans_at(outlines, low), spans_at(outlines, high)))
-    .filter(span => @across_to(span.to) - @across_to(span.from) >= number_width)
-    .map(span => ((@across_to(span.from) + @across_to(span.to)) / 2.0, @rise_to(middle)))
+  (length * @scale * @gauge.span()).ceil_div(@gauge.height)
 }
 
-fn overlap(first: [Span], second: [Span]) -> List<Span> {
-  first
-    .flat_map(a => second.map(b => Span { from: max(a.from, b.from), to: min(a.to, b.to) }))
-    .filter(span => span.width() > 0)
+// Whether a number of levels is `length` or longer on the paper.
+spec fn Plan.makes(self, levels: Int, length: Int) -> Bool {
+  levels * @gauge.height >= length * @scale * @gauge.span()
 }
 
-fn spans_at(outlines: [Outline], level: Level) -> List<Span> {
-  scan.painted_spans(outlines, middle_of(level / levels_per_row))
+// Paint that a band's number can be centered on.
+pub data Patch { span: Span, low: Level, high: Level }
+
+// Where a band's number can be written, such as once on each leg. It goes halfway up the band, and
+// a band with no room there has only its label.
+pub fn Plan.number_patches(self, mark: Mark) -> List<Patch> {
+  // A number is never over a hole, off the paint, or in another band.
+  claim every patch in result {
+    mark.floor <= patch.low
+      and patch.high <= mark.level
+      and is_clear(@gauge.profile, patch.span.from, patch.span.to, patch.low, patch.high)
+      and @makes(patch.high - patch.low, number_height)
+      and @makes(patch.span.width() * levels_per_cell, number_width)
+  }
+
+  // Wherever there's room halfway up, there's a number.
+  claim every room: Patch {
+    if mark.floor <= room.low
+        and room.low + room.high == (mark.floor + mark.level) / 2 * 2
+        and is_clear(@gauge.profile, room.span.from, room.span.to, room.low, room.high)
+        and @makes(room.high - room.low, number_height)
+        and @makes(room.span.width() * levels_per_cell, number_width) {
+      any patch in result { patch.span.from <= room.span.from < patch.span.to }
+    }
+  }
+
+  middle = (mark.floor + mark.level) / 2
+  reach = @levels_in(number_height / 2)
+  if middle - reach < mark.floor { return [] }
+  (low, high) = (Level(middle - reach), Level(middle + reach))
+  width = @levels_in(number_width).ceil_div(levels_per_cell)
+  clearings(@gauge.profile, low, high, width).map(span => Patch { span, low, high })
+}
+
+// The middle of each of those patches, across and up the paper.
+pub fn Plan.number_spots(self, mark: Mark) -> List<(F64, F64)> {
+  @number_patches(mark).map(patch => {
+    across = (@across_to(patch.span.from) + @across_to(patch.span.to)) / 2.0
+    (across, @rise_to((patch.low + patch.high) / 2))
+  })
 }
 
 // The area on the wall between two levels, in square meters.

@@ -1,5 +1,7 @@
 import ./design { Design, Milestone, WallHeight }
+import ./profile { top_level }
 import ./samples { box, gauge_of, hole }
+import ./shape { Coordinate }
 
 fn plan_of(design: Design) -> Plan { Plan(gauge_of(design), design.unit) }
 
@@ -19,9 +21,39 @@ test "an arch is drawn at 1:11, on 10 cm squares" {
 
 test "a band's number is written on each leg" {
   plan = plan_of(Design { ..arch, height: 190_000 })
-  spots = plan.gauge.marks.map(mark => plan.number_spots(mark, arch.shape.map(scan.outline_of)))
+  spots = plan.gauge.marks.map(mark => plan.number_spots(mark))
   expect spots[0] == [(11.875, 47.5), (83.125, 47.5)]
   expect spots[1] == [(47.5, 118.75)]
+}
+
+// A post that's 100 mm wide on the paper, where a number covers y = 491 to y = 509.
+test "a number keeps clear of a hole anywhere in its height" {
+  top = Coordinate(each(491..509))
+  shape = [box(250, 25, 750, 975), hole(495, top, 505, top + 1)]
+  plan = plan_of(Design { shape, steps: 1, height: 190_000 })
+  expect plan.number_spots(plan.gauge.marks[0]) == [(24.5, 95.0), (75.5, 95.0)]
+}
+
+test "a hole that's just above or below a number leaves it in the middle" {
+  top = Coordinate(each(490, 509))
+  shape = [box(250, 25, 750, 975), hole(495, top, 505, top + 1)]
+  plan = plan_of(Design { shape, steps: 1, height: 190_000 })
+  expect plan.number_spots(plan.gauge.marks[0]) == [(50.0, 95.0)]
+}
+
+test "a number isn't written across a gap between parts, or on a leg that's too narrow" {
+  stack = [box(250, 25, 750, 495), box(250, 496, 750, 975)]
+  plan = plan_of(Design { shape: stack, steps: 1, height: 190_000 })
+  expect plan.number_spots(plan.gauge.marks[0]).is_empty()
+
+  // The legs are 5.8 mm and 6 mm wide on the paper.
+  legs = plan_of(Design {
+    shape: [box(0, 25, 29, 975), box(100, 25, 130, 975)],
+    steps: 1,
+    height: 190_000,
+  })
+
+  expect legs.number_spots(legs.gauge.marks[0]) == [(23.0, 95.0)]
 }
 
 test "a hole that trims a side narrows the plan" {

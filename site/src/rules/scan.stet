@@ -86,6 +86,9 @@ pub fn painted_spans(outlines: [Outline], y: Cell) -> List<Span> {
   }
 
   claim are_separate(result)
+  claim every span in result {
+    span.to == board_cells or not is_painted(outlines, span.to, y)
+  }
 
   sections = outlines.map(outline => section_of(outline, y))
   var spans = List<Span>(), from: Cell = 0

@@ -70,7 +70,7 @@ view Grid(plan: Plan) {
 
 view Numbers(plan: Plan) {
   for mark in plan.gauge.marks {
-    for i, spot in plan.number_spots(mark, studio.outlines) key i {
+    for i, spot in plan.number_spots(mark) key i {
       <text class="band-number" x={spot.0} y={-spot.1}>"{mark.number}"</text>
     }
   }
