@@ -22,7 +22,14 @@ test "each wide place gets one warning" {
   expect needed == 300
   expect stretches(trials(gauge, 10), needed, 20)
     == [Stretch { from: 0, to: 390, levels: 250 }, Stretch { from: 600, to: 990, levels: 250 }]
-  expect height_needed(gauge, 250, 1000) == 240_000
+  expect height_needed(gauge, 250, 1000, :cm) == 240_000
+}
+
+test "the height to suggest is whole, and there's none if even 30 m is too low" {
+  gauge = gauge_of(dumbbell)
+  expect height_needed(gauge, 250, 1000, :inch) == 95 * 2540
+  expect height_needed(gauge, 20, 1000, :cm) == 3_000_000
+  expect height_needed(gauge, 19, 1000, :cm) is none and height_needed(gauge, 0, 1000, :cm) is none
 }
 
 test "a rise of just what's needed isn't faint" {

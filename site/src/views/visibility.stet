@@ -1,6 +1,6 @@
 // The warnings about large gifts, and the settings that they depend on.
 import icons { Icon }
-import ../rules/design { WallHeight, max_height, max_rise, min_height, min_rise }
+import ../rules/design { max_height, max_rise, min_height, min_rise }
 import ../rules/faint { Stretch }
 import ../rules/gauge { Gauge }
 import ../rules/lengths { Unit }
@@ -54,10 +54,8 @@ view Verdict(gauge: Gauge) {
 
 view Remedy(gauge: Gauge, fewest: Int) {
   unit = studio.design.unit
-  exact = faint.height_needed(gauge, fewest, studio.design.least_rise)
 
-  if exact is some(length)
-      and WallHeight.of(length.ceil_div(unit.length) * unit.length) is some(height) {
+  if faint.height_needed(gauge, fewest, studio.design.least_rise, unit) is some(height) {
     <p>
       <span>
         "Narrow the shape there, or "
@@ -74,9 +72,8 @@ fn totals_text(stretch: Stretch) -> Text {
   if stretch.from == stretch.to { "At {from}" } else { "{from} to {studio.money_text(stretch.to)}" }
 }
 
-// A rise is rounded down, so that a faint one never reads as enough.
 fn rise_text(gauge: Gauge, levels: Int) -> Text {
-  studio.design.unit.write_down(levels * gauge.height / gauge.span())
+  studio.design.unit.write_down(faint.rise_of(gauge, levels))
 }
 
 const chart_width = 340.0
