@@ -1,4 +1,6 @@
 import test_tabs { css }
+import ./rules/design { Design }
+import ./rules/samples { box }
 import ./steps { enter, open_with, saved_design, tee }
 
 with test_tabs
@@ -10,6 +12,15 @@ test "the wide part is warned about, and striped" {
   expect tab.texts(css(".verdict li span")) == ["$250 to $990", "as little as 0.6 cm"]
   expect tab.attribute(css("rect.faint"), "y") == "100"
   expect tab.attribute(css("rect.faint"), "height") == "200"
+}
+
+// Each end holds $4,975, and the neck only $50. A gift of $100 lifts the level 0.6 cm in the ends,
+// and right through the neck's 1.4 m.
+test "a thin neck between two wide parts isn't warned about, or striped" {
+  shape = [box(2, 700, 997, 800), box(499, 200, 501, 700), box(2, 100, 997, 200)]
+  tab = open_with(Design { shape, goal: 10_000, large_gift: 100 })
+  expect tab.texts(css(".verdict li span:first-child")) == ["$0 to $4,860", "$5,040 to $9,900"]
+  expect tab.count(css("rect.faint")) == 2
 }
 
 test "the chart dips below the limit where the warning starts" {

@@ -3,6 +3,7 @@ import ./design { Rise, WallHeight, max_height }
 import ./gauge { Gauge }
 import ./lengths { Unit, round_number }
 import ./money { Amount, Money }
+import ./profile { more_money_never_lowers_the_level }
 
 const max_intervals = 500
 
@@ -14,7 +15,14 @@ pub data Stretch { key from: Money, to: Money, levels: Int }
 
 // How many levels a gift adds to the picture.
 spec fn lift(gauge: Gauge, gift: Amount, raised: Money) -> Int {
-  gauge.level_for(Money(min(raised + gift, gauge.goal))) - gauge.level_for(raised)
+  claim result >= 0
+
+  after = Money(min(raised + gift, gauge.goal))
+  if raised <= after {
+    more_money_never_lowers_the_level(gauge.profile, raised, after, gauge.goal)
+  }
+
+  gauge.level_for(after) - gauge.level_for(raised)
 }
 
 // Whether a lift is less than `rise` on a wall where the gauge is `height` tall.
@@ -28,8 +36,49 @@ spec fn are_in_order(tried: [Trial]) -> Bool {
   }
 }
 
+// All that the page says about a large gift. `fewest` is the least lift of any trial.
+pub data Survey { trials: List<Trial>, needed: Int, fewest: Int, stretches: List<Stretch> }
+
+pub fn survey(gauge: Gauge, gift: Amount, rise: Rise) -> Survey {
+  spec height = gauge.height
+  claim never panics
+  claim result.trials == trials(gauge, gift) and result.needed == levels_needed(gauge, rise)
+  claim every trial in result.trials { 0 <= result.fewest <= lift(gauge, gift, trial.raised) }
+  claim any trial in result.trials { result.fewest == lift(gauge, gift, trial.raised) }
+  claim result.stretches.is_empty() == not falls_short(gauge, result.fewest, rise, height)
+
+  // Wherever the gift was tried and rises too little on the wall, there's a warning.
+  claim every trial in result.trials {
+    if falls_short(gauge, lift(gauge, gift, trial.raised), rise, height) {
+      any stretch in result.stretches { covers(stretch, trial) }
+    }
+  }
+
+  // A warning starts and ends where the gift really is faint, and bridges 2% of the goal at most.
+  claim every stretch in result.stretches {
+    falls_short(gauge, lift(gauge, gift, stretch.from), rise, height)
+      and falls_short(gauge, lift(gauge, gift, stretch.to), rise, height)
+      and is_earned(stretch, result.trials, result.needed, max(gauge.goal / 50, 1))
+  }
+
+  claim every i in 1..result.stretches.size {
+    is_parted(
+      result.stretches[i - 1].to,
+      result.stretches[i].from,
+      result.trials,
+      result.needed,
+      max(gauge.goal / 50, 1),
+    )
+  }
+
+  (tried, needed) = (trials(gauge, gift), levels_needed(gauge, rise))
+  fewest = tried.map(trial => trial.levels).min() else panic("there's always a trial")
+  found = stretches(tried, needed, max(gauge.goal / 50, 1))
+  Survey { trials: tried, needed, fewest, stretches: found }
+}
+
 // Only gifts that fit under the goal are tried, since the picture is full after that.
-pub fn trials(gauge: Gauge, gift: Amount) -> List<Trial> {
+fn trials(gauge: Gauge, gift: Amount) -> List<Trial> {
   spec last_total = max(gauge.goal - gift, 0)
   claim 1 <= result.size <= 501 and are_in_order(result)
   claim result[0].raised == 0 and result[result.size - 1].raised == last_total
@@ -57,7 +106,7 @@ pub fn trials(gauge: Gauge, gift: Amount) -> List<Trial> {
 }
 
 // The fewest levels that make `rise` on the wall.
-pub fn levels_needed(gauge: Gauge, rise: Rise) -> Int {
+fn levels_needed(gauge: Gauge, rise: Rise) -> Size {
   claim result > 0
   claim every levels: Int {
     (levels < result) == falls_short(gauge, levels, rise, gauge.height)
@@ -76,8 +125,10 @@ pub fn rise_of(gauge: Gauge, levels: Int) -> Int {
   levels * gauge.height / gauge.span()
 }
 
-// Faint trials that are within `bridge` of each other make one stretch, and so one warning.
-pub fn stretches(tried: [Trial], needed: Int, bridge: Money) -> List<Stretch> {
+// Faint trials that are within `bridge` of each other make one stretch, so that a lift which hovers
+// at the limit gets one warning. A trial that lifts twice what's needed shows well, and parts them.
+fn stretches(tried: [Trial], needed: Size, bridge: Money) -> List<Stretch> {
+  proved require are_in_order(tried)
   claim every trial in tried {
     if trial.levels < needed {
       any stretch in result { covers(stretch, trial) }
@@ -86,15 +137,40 @@ pub fn stretches(tried: [Trial], needed: Int, bridge: Money) -> List<Stretch> {
 
   claim every stretch in result { stretch.levels < needed }
   claim result.is_empty() == every trial in tried { trial.levels >= needed }
+  claim every stretch in result { is_earned(stretch, tried, needed, bridge) }
+  claim every i in 1..result.size {
+    is_parted(result[i - 1].to, result[i].from, tried, needed, bridge)
+  }
 
-  var found = List<Stretch>()
-  for trial in tried {
-    if trial.levels >= needed { continue }
-    if edit found.last() is some(last) and last.to <= trial.raised <= last.to + bridge {
+  var found = List<Stretch>(), has_shown_well = false
+  for at, trial in tried {
+    invariant every stretch in found {
+      stretch.levels < needed and is_earned(stretch, tried, needed, bridge)
+    }
+
+    invariant every i in 1..found.size {
+      is_parted(found[i - 1].to, found[i].from, tried, needed, bridge)
+    }
+
+    invariant if found.size > 0 { at > 0 and found[found.size - 1].to <= tried[at - 1].raised }
+    invariant if found.size > 0 {
+      has_shown_well == any done in 0..at {
+        found[found.size - 1].to < tried[done].raised and tried[done].levels >= 2 * needed
+      }
+    }
+
+    if trial.levels >= needed {
+      if trial.levels >= 2 * needed { has_shown_well = true }
+      continue
+    }
+
+    if edit found.last() is some(last) and not has_shown_well and trial.raised <= last.to + bridge {
       (last.to, last.levels) = (trial.raised, min(last.levels, trial.levels))
     } else {
       found.push(Stretch { from: trial.raised, to: trial.raised, levels: trial.levels })
     }
+
+    has_shown_well = false
 
     // This trial is in the last stretch. Stretches only grow, so the earlier ones stay covered.
     prove covers(found[found.size - 1], trial)
@@ -105,6 +181,31 @@ pub fn stretches(tried: [Trial], needed: Int, bridge: Money) -> List<Stretch> {
 
 spec fn covers(stretch: Stretch, trial: Trial) -> Bool {
   stretch.from <= trial.raised <= stretch.to and stretch.levels <= trial.levels
+}
+
+// A stretch's ends are faint, and its figure is one of its trials'. No total in it is far from a
+// faint trial, and no trial in it shows well.
+spec fn is_earned(stretch: Stretch, tried: [Trial], needed: Int, bridge: Int) -> Bool {
+  (any trial in tried { trial.raised == stretch.from and trial.levels < needed })
+    and (any trial in tried { trial.raised == stretch.to and trial.levels < needed })
+    and (any trial in tried {
+      stretch.from <= trial.raised <= stretch.to and trial.levels == stretch.levels
+    })
+    and (every total in stretch.from..stretch.to {
+      any trial in tried {
+        total < trial.raised <= total + bridge and trial.levels < needed
+      }
+    })
+    and (every trial in tried {
+      if stretch.from <= trial.raised <= stretch.to { trial.levels < 2 * needed }
+    })
+}
+
+// Whether there's a reason for one stretch to stop at `end`, and the next to begin at `start`.
+spec fn is_parted(end: Int, start: Int, tried: [Trial], needed: Int, bridge: Int) -> Bool {
+  end < start
+    and (start > end + bridge
+      or any trial in tried { end < trial.raised < start and trial.levels >= 2 * needed })
 }
 
 // The least whole number of units that the gauge could be tall for a lift of `levels` to make

@@ -1,5 +1,6 @@
 import ./design { Design }
 import ./samples { box, gauge_of }
+import ./shape { Coordinate }
 
 // A dumbbell that's 2 m tall. Its ends are 800 wide, and each holds 400 of the 1000. Its bar is 100
 // wide and holds 200, so a gift of 10 lifts the level 2.5 units at the ends, and 20 on the bar.
@@ -30,6 +31,35 @@ test "the height to suggest is whole, and there's none if even 30 m is too low" 
   expect height_needed(gauge, 250, 1000, :inch) == 95 * 2540
   expect height_needed(gauge, 20, 1000, :cm) == 3_000_000
   expect height_needed(gauge, 19, 1000, :cm) is none and height_needed(gauge, 0, 1000, :cm) is none
+}
+
+// A dollar is 100 square units, and a unit is 1 cm. So a gift of $8 lifts the level 1 cm at the
+// ends and 2 cm at the waist, and is faint if less than half of it goes on the waist.
+fn warnings_with_waist(tall: Coordinate) -> List<(Int, Int)> {
+  top = Coordinate(700 - tall)
+  shape = [box(100, 700, 900, 800), box(300, top, 700, 700), box(100, top - 100, 900, top)]
+  gauge = gauge_of(Design { shape, goal: 1600 + 4 * tall, height: (200 + tall) * 1000 })
+  survey(gauge, 8, 1500).stretches.map(stretch => (Int(stretch.from), Int(stretch.to)))
+}
+
+test "a warning bridges 2% of the goal where the gift only just shows, and no more" {
+  expect warnings_with_waist(7) == [(0, 1620)]
+  expect warnings_with_waist(8) == [(0, 795), (830, 1624)]
+}
+
+test "a trial that lifts twice what's needed parts two warnings, however near they are" {
+  between = each(199, 200)
+  tried = [
+    Trial { raised: 0, levels: 99 },
+    Trial { raised: 1, levels: between },
+    Trial { raised: 2, levels: 50 },
+  ]
+  expect stretches(tried, 100, 20)
+    == if between == 199 {
+      [Stretch { from: 0, to: 2, levels: 50 }]
+    } else {
+      [Stretch { from: 0, to: 0, levels: 99 }, Stretch { from: 2, to: 2, levels: 50 }]
+    }
 }
 
 test "a rise of just what's needed isn't faint" {

@@ -1,7 +1,7 @@
 // The warnings about large gifts, and the settings that they depend on.
 import icons { Icon }
 import ../rules/design { max_height, max_rise, min_height, min_rise }
-import ../rules/faint { Stretch }
+import ../rules/faint { Stretch, Survey }
 import ../rules/gauge { Gauge }
 import ../rules/lengths { Unit }
 import ../rules/money { Money }
@@ -9,28 +9,27 @@ import ../studio
 import ./fields { AmountField, LengthField }
 import ./figure { Strip }
 
-live trials = studio.gauge.map(gauge => faint.trials(gauge, studio.design.large_gift)) else []
-live needed = studio.gauge.map(gauge => faint.levels_needed(gauge, studio.design.least_rise)) else 0
-live stretches = faint.stretches(@trials, @needed, max(studio.design.goal / 50, 1))
+live survey: Survey? =
+  studio.gauge.map(gauge => faint.survey(gauge, studio.design.large_gift, studio.design.least_rise))
 
 pub view Visibility() {
   <section>
     <h2>"Will large gifts show?"</h2>
-    if studio.gauge is some(gauge) { <Verdict gauge={gauge}/><Chart gauge={gauge}/> }
+    if studio.gauge is some(gauge) and @survey is some(survey) {
+      <Verdict gauge={gauge} survey={survey}/><Chart gauge={gauge} survey={survey}/>
+    }
     <Settings/>
   </section>
 }
 
-view Verdict(gauge: Gauge) {
-  design = studio.design
-  gift = studio.money_text(design.large_gift)
-  fewest = @trials.map(trial => trial.levels).min() else return
+view Verdict(gauge: Gauge, survey: Survey) {
+  gift = studio.money_text(studio.design.large_gift)
 
-  if @stretches.is_empty() {
+  if survey.stretches.is_empty() {
     <div class="verdict clear">
       <p>
         <Icon name={icons.circle_check}/>
-        "A gift of {gift} lifts the level by {rise_text(gauge, fewest)} or more."
+        "A gift of {gift} lifts the level by {rise_text(gauge, survey.fewest)} or more."
       </p>
     </div>
   } else {
@@ -40,14 +39,14 @@ view Verdict(gauge: Gauge) {
         "A gift of {gift} would barely show in the striped parts."
       </p>
       <ul>
-        for stretch in @stretches {
+        for stretch in survey.stretches {
           <li>
             <span>{totals_text(stretch)}</span>
             <span>"as little as {rise_text(gauge, stretch.levels)}"</span>
           </li>
         }
       </ul>
-      <Remedy gauge={gauge} fewest={fewest}/>
+      <Remedy gauge={gauge} fewest={survey.fewest}/>
     </div>
   }
 }
@@ -81,10 +80,10 @@ const chart_height = 56.0
 
 // The rise at each total. Narrow necks run off the top, which leaves room for the part that
 // matters.
-view Chart(gauge: Gauge) {
-  ceiling = F64(max(3 * @needed, 2 * (@trials.map(trial => trial.levels).min() else 0)))
-  limit = chart_height * (1.0 - F64(@needed) / ceiling)
-  points = @trials.map(trial => {
+view Chart(gauge: Gauge, survey: Survey) {
+  ceiling = F64(max(3 * survey.needed, 2 * survey.fewest))
+  limit = chart_height * (1.0 - F64(survey.needed) / ceiling)
+  points = survey.trials.map(trial => {
     x = chart_width * F64(trial.raised) / F64(gauge.goal)
     y = chart_height * (1.0 - min(F64(trial.levels) / ceiling, 1.0))
     "{x.round_to(1)} {y.round_to(1)}"
@@ -151,6 +150,8 @@ view Settings() {
 
 // Shades what the faint gifts would paint. It goes inside a Figure.
 pub view Stripes(gauge: Gauge) {
+  found = @survey else return
+
   <pattern
     id="stripes"
     width="16"
@@ -160,7 +161,7 @@ pub view Stripes(gauge: Gauge) {
   >
     <rect width="4" height="16"/>
   </pattern>
-  for stretch in @stretches {
+  for stretch in found.stretches {
     end = Money(min(stretch.to + studio.design.large_gift, gauge.goal))
     <Strip
       class="faint"
