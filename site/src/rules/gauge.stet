@@ -71,7 +71,16 @@ pub fn Gauge.new(design: Design, take profile: Profile) -> Gauge {
   Gauge { profile, goal, height: design.height, marks }
 }
 
-pub fn Gauge.level_for(self, raised: Money) -> Level { @profile.level_for(raised, @goal) }
+pub fn Gauge.level_for(self, raised: Money) -> Level {
+  // It's the level of this gauge's own picture and goal, so the paint meets each mark at its
+  // amount.
+  claim result == @profile.level_for(raised, @goal)
+  claim every mark in @marks {
+    if raised == mark.band.to { result == mark.level }
+  }
+
+  @profile.level_for(raised, @goal)
+}
 
 // Where the line that marks an amount leaves the paint for the last time, and its leader starts.
 pub fn Gauge.right_end(self, amount: Amount) -> Cell {

@@ -36,6 +36,7 @@ spec fn has_widths_of(below: [Int], outlines: [Outline]) -> Bool {
 // A row's width is taken along its middle.
 pub fn middle_of(row: Int) -> Cell {
   require 0 <= row < rows
+  claim 2 * (board_cells - result) == (2 * row + 1) * cells_per_unit
 
   board_cells - row * cells_per_unit - cells_per_unit / 2
 }
