@@ -1,4 +1,6 @@
 import test_tabs { css, open_tab }
+import ./rules/design { Design }
+import ./rules/samples { box }
 import ./steps { add_milestone, enter, labels, mark_ys, open_with, paint_y, tee }
 
 with test_tabs
@@ -11,6 +13,35 @@ test "marks and paint are drawn by area" {
   tab.type("Try a total", "25")
   expect paint_y(tab) == "600"
   expect tab.texts(css(".trial dd")) == ["$125", "12.5%", "12.5%", "37.5%"]
+}
+
+test "the share of the picture is measured, and isn't just the share of the money" {
+  // This is one row tall, so its 100 levels can't match every amount.
+  tab = open_with(Design { shape: [box(0, 0, 900, 1)], goal: 1000 })
+  tab.type("Try a total", "25")
+  expect tab.texts(css(".trial dd")) == ["$125", "12.5%", "13.0%", "13.0%"]
+}
+
+test "on every screen, the paint and the marks are trimmed to the parts, and covered by the holes" {
+  tab = open_with(steps.arch())
+  screen = each("Design", "Live show", "Painting guide")
+  tab.click(screen)
+  expect tab.count(css("clipPath#parts > path")) == 1
+  expect tab.attribute(css("clipPath#parts > path"), "d") == "M300 100L700 100L700 900L300 900Z"
+  expect tab.attribute(css(".figure > .hole:last-child"), "d")
+    == "M400 500L600 500L600 950L400 950Z"
+
+  trimmed = `.figure > [clip-path="url(#parts)"] >`
+  if screen == "Painting guide" {
+    expect tab.count(css("{trimmed} rect.band")) == 6
+  } else {
+    expect tab.count(css("{trimmed} rect.paint")) == 1
+    for i, y in ["700", "500", "400", "300", "200", "100"] {
+      line = css("{trimmed} line.mark:nth-of-type({i + 1})")
+      expect ["x1", "y1", "x2", "y2"].map(name => tab.attribute(line, name) else "").join(" ")
+        == "0 {y} 1000 {y}"
+    }
+  }
 }
 
 test "the labels follow the goal, the steps and the currency" {

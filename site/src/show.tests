@@ -24,7 +24,7 @@ test "gifts fill the gauge, pass a milestone and overflow the goal" {
   tab = open_show()
   expect score(tab) == ["$0", "0% of $1,000", "$125 to go: Door"] and paint_y(tab) == "900"
   give(tab, "100")
-  expect tab.count(css(".confetti")) == 0
+  expect tab.count(css(".confetti")) == 0 and tab.count(css(".label.reached")) == 0
   give(tab, "25")
   expect score(tab) == ["$125", "12% of $1,000", "Reached: Door", "$875 to go: The goal"]
   expect paint_y(tab) == "600" and tab.count(css(".confetti")) == 1

@@ -23,6 +23,35 @@ test "a thin neck between two wide parts isn't warned about, or striped" {
   expect tab.count(css("rect.faint")) == 2
 }
 
+// It's 1.8 m tall, and a gift of $10 lifts the level 0.75 cm in its foot, 3 cm in its stem and
+// 0.375 cm in its bowl.
+const goblet = Design {
+  shape: [box(300, 700, 700, 800), box(450, 300, 550, 700), box(100, 200, 900, 300)],
+  goal: 1600,
+  large_gift: 10,
+  height: 180_000,
+}
+
+test "each warning has its own figure and stripes, and the suggested height ends them all" {
+  tab = open_with(goblet)
+  expect tab.texts(css(".verdict li span"))
+    == ["$0 to $390", "as little as 0.7 cm", "$800 to $1,590", "as little as 0.3 cm"]
+  for (which, top) in [("nth-of-type(2)", "700"), ("last-of-type", "200")] {
+    expect tab.attribute(css("rect.faint:{which}"), "y") == top
+    expect tab.attribute(css("rect.faint:{which}"), "height") == "100"
+  }
+
+  expect tab.is_visible("make it 720 cm tall")
+  tab.type("Measure in", "Inches")
+  tab.click("make it 284 in tall")
+  expect saved_design(tab).height == 284 * 2540 and tab.count(css(".verdict.clear")) == 1
+}
+
+test "a gift that's larger than the goal is only tried on the empty gauge" {
+  tab = open_with(Design { ..goblet, large_gift: 5000, height: 10_000, least_rise: 20_000 })
+  expect tab.texts(css(".verdict li span")) == ["At $0", "as little as 10.0 cm"]
+}
+
 test "the chart dips below the limit where the warning starts" {
   tab = open_with(tee())
   path = tab.attribute(css(".rises path"), "d") else ""
