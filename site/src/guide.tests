@@ -1,5 +1,7 @@
 import test_tabs { BrowserTab, css }
 import ./rules/design { Design, Milestone }
+import ./rules/lengths { Unit }
+import ./rules/samples { box, hole }
 import ./steps { open_with, tee }
 
 with test_tabs
@@ -128,15 +130,77 @@ test "on paper, each band, number and leader is where its mark is" {
   expect (middles[0] - 417).abs() <= 3 and (middles[1] - 918).abs() <= 3
 }
 
-test "on paper, a mark across two legs has its leader start at the right one" {
+test "on paper, each leader starts at the right end of its mark" {
+  // At 1:20, the first mark is on the stem, and three of those on the bar cross the hole.
+  shape = tee().shape + [hole(600, 150, 700, 280)]
+  tab = open_guide(Design { ..tee(), shape, steps: 5 })
+  tab.set_printing(true)
+  expect printed_widths(tab, ".callout path").map(it => it.0) == [125, 625, 625, 625, 625]
+}
+
+// The left and right of each match, in tenths of a millimeter from the first part's left side.
+fn printed_widths(tab: BrowserTab, selector: Str) -> List<(Int, Int)> {
+  part = tab.bounding_boxes(css(".blank"))[0]
+  tab.bounding_boxes(css(selector)).map(box => {
+    (in_tenths(box.x - part.x), in_tenths(box.x + box.width - part.x))
+  })
+}
+
+test "on paper, the grid's lines are a square apart both ways" {
   tab = open_guide(steps.arch())
   tab.set_printing(true)
-  shape = tab.bounding_boxes(css(".blank"))[0]
-  for leader in tab.bounding_boxes(css(".callout path")) {
-    expect leader.x.is_near(shape.x + shape.width, 0.5)
+
+  // At 1:10 the arch is 95 by 190 mm, and each square of 10 cm is 10 mm.
+  expect printed_heights(tab, ".grid path")[..20].map(it => it.0)
+    == List.filled_by(20, i => i * 100)
+  expect printed_widths(tab, ".grid path")[20..].map(it => it.0) == List.filled_by(10, i => i * 100)
+  expect tab.texts(css(".grid .across")) == List.filled_by(10, i => "{i * 10}")
+}
+
+test "the bar that checks the printer is as long as it says" {
+  (unit, words, tenths) = each((Unit.cm, "5 cm", 500), (Unit.inch, "2 in", 508))
+  tab = open_guide(Design { ..tee(), unit })
+  tab.set_printing(true)
+  expect tab.has_text(css(".check-bar"), "This bar is {words} long")
+  expect in_tenths(tab.bounding_box(css(".check-bar path")).width) == tenths
+}
+
+test "the instructions give the grid's size, and the table every name on a mark" {
+  milestones = [Milestone { amount: 250, name: "Door" }, Milestone { amount: 250, name: "Roof" }]
+  tab = open_guide(Design { ..tee(), unit: :inch, height: 80 * 2540, milestones })
+  expect tab.has_text(css(".paper ol"), "Rule a grid of 10 in squares")
+  expect tab.texts(css("tbody td:last-child"))[0] == "Door · Roof"
+}
+
+test "on paper, each number is centered on its leg, and fits the room that was found for it" {
+  tab = open_guide(Design { ..steps.arch(), steps: 24 })
+  tab.set_printing(true)
+  numbers = printed_widths(tab, ".band-number")
+
+  // The legs have eight bands. Their middles are 11.9 and 83.1 mm across, and the top's is 47.5.
+  expect numbers.size == 2 * 8 + 16
+  for i, number in numbers {
+    middle = if i >= 16 { 475 } else if i % 2 == 0 { 119 } else { 831 }
+    expect ((number.0 + number.1) / 2 - middle).abs() <= 2 and number.1 - number.0 <= 60
+  }
+}
+
+test "on paper, crowded labels are 5 mm apart, at their leaders' ends and on the sheet" {
+  // The shape is 7 mm tall on the paper, so its 36 labels stand far above it.
+  milestones = List.filled_by(12, i => Milestone { amount: i + 1, name: "Brick" })
+  tab = open_guide(Design { shape: [box(0, 0, 900, 50)], steps: 24, milestones })
+  tab.set_printing(true)
+  circles = printed_heights(tab, ".callout circle").map(((top, bottom)) => (top + bottom) / 2)
+  expect circles == List.filled_by(36, i => i * 50)
+  expect printed_heights(tab, ".callout path")[1..].map(it => it.0) == circles[1..]
+  for selector in [".callout .ordinal", ".callout text:last-child"] {
+    for i, words in printed_heights(tab, selector) {
+      expect ((words.0 + words.1) / 2 - circles[i]).abs() <= 3
+    }
   }
 
-  expect tab.count(css(".callout path")) == 6
+  sheet = tab.bounding_box(css(".blueprint"))
+  expect tab.bounding_boxes(css(".callout")).all(label => label.y >= sheet.y)
 }
 
 // Letter is the shorter sheet, and A4 the narrower. Each has a margin of 11 mm.
