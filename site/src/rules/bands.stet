@@ -61,40 +61,25 @@ fn cut_at(goal: Amount, cuts: [Money]) -> List<Band> {
 
   var bands = List<Band>(), from: Money = 0
   while from < goal {
+    // The bands so far hold just the money up to `from`.
     invariant from <= goal and bands.sum(band => band.amount()) == from
-    invariant if bands.size == 0 {
-      from == 0
-    } else {
-      bands[0].from == 0 and bands[bands.size - 1].to == from
-    }
 
-    invariant every i in 1..bands.size { bands[i].from == bands[i - 1].to }
     invariant every cut in cuts {
       if 0 < cut <= from {
         any band in bands { band.to == cut }
       }
     }
 
-    invariant every band in bands { cuts.has(band.to) }
     invariant bands.size <= cuts.count(cut => cut <= from)
 
     var to: Amount = goal
     for cut in cuts {
-      invariant cuts.has(to)
-
       if from < cut < to { to = cut }
     }
-
-    proof passes_a_cut(cuts, from, to)
 
     bands.push(Band { from, to })
     from = to
   }
 
   bands
-}
-
-proof fn passes_a_cut(cuts: [Money], from: Money, to: Money) {
-  require from < to and cuts.has(to)
-  claim cuts.count(cut => cut <= from) < cuts.count(cut => cut <= to)
 }

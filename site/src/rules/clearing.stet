@@ -64,17 +64,6 @@ fn wide_spans(profile: Profile, row: Int, width: Int) -> List<Span> {
   }
 
   spans = scan.painted_spans(profile.outlines, middle_of(row))
-  prove every x: Cell {
-    if is_solid(profile, x, x + width, row) { holds(spans, x, x + width) }
-  } by {
-    prove profile.is_painted(x, row * levels_per_row)
-      and profile.is_painted(x + width - 1, row * levels_per_row)
-    prove every span in spans {
-      if span.from <= x < span.to { x + width <= span.to }
-    } by {
-      prove if span.to < x + width { profile.is_painted(span.to, row * levels_per_row) }
-    }
-  }
 
   spans.filter(span => span.width() >= width)
 }

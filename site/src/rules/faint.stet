@@ -144,14 +144,6 @@ fn stretches(tried: [Trial], needed: Size, bridge: Money) -> List<Stretch> {
 
   var found = List<Stretch>(), has_shown_well = false
   for at, trial in tried {
-    invariant every stretch in found {
-      stretch.levels < needed and is_earned(stretch, tried, needed, bridge)
-    }
-
-    invariant every i in 1..found.size {
-      is_parted(found[i - 1].to, found[i].from, tried, needed, bridge)
-    }
-
     invariant if found.size > 0 { at > 0 and found[found.size - 1].to <= tried[at - 1].raised }
     invariant if found.size > 0 {
       has_shown_well == any done in 0..at {

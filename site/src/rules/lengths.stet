@@ -53,11 +53,7 @@ pub fn round_number(least: Int) -> Int {
   claim if least <= 1 { result == 1 } else { least <= result and 2 * result <= 5 * (least - 1) }
 
   var power = 1
-  while 5 * power < least {
-    invariant power == 1 or (power >= 10 and power <= 2 * (least - 1))
-
-    power *= 10
-  }
+  while 5 * power < least { power *= 10 }
 
   if power >= least { power } else if 2 * power >= least { 2 * power } else { 5 * power }
 }

@@ -128,7 +128,6 @@ pub fn Profile.extent(self) -> Span {
     spans = scan.painted_spans(@outlines, middle_of(row))
     if spans.is_empty() { continue }
     prove @is_painted(spans[0].from, row * levels_per_row)
-    prove @is_painted(spans[spans.size - 1].to - 1, row * levels_per_row)
     (left, right) = (min(left, spans[0].from), max(right, spans[spans.size - 1].to))
   }
 

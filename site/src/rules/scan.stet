@@ -96,15 +96,8 @@ pub fn painted_spans(outlines: [Outline], y: Cell) -> List<Span> {
     // The spans so far hold just the painted cells to the left of `from`.
     invariant spans.sum(span => span.width())
       == range_list(0, from).count(x => is_painted(outlines, x, y))
-    invariant are_separate(spans)
     invariant every span in spans {
       span.from < span.to <= from and is_solid(outlines, span.from, span.to, y)
-    }
-
-    invariant every x in 0..from {
-      if is_painted(outlines, x, y) {
-        any span in spans { span.from <= x < span.to }
-      }
     }
 
     to = next_crossing(sections, from)

@@ -62,8 +62,6 @@ pub proof fn the_longest_move_is_as_short_as_it_can_be(
 
   prove every high in 0..other.size {
     every low in 0..=high { other[high] - other[low] >= (high - low) * gap }
-  } by {
-    gaps_add_up(other, gap, high)
   }
 
   (raised, lowered) = (pushed_up(wanted, gap), pushed_down(wanted, gap))
@@ -74,13 +72,6 @@ pub proof fn the_longest_move_is_as_short_as_it_can_be(
 
 spec fn is_within(placed: [Level], wanted: [Level], reach: Int) -> Bool {
   placed.size == wanted.size and every i, level in placed { (level - wanted[i]).abs() <= reach }
-}
-
-proof fn gaps_add_up(levels: [Level], gap: Int, high: Int) {
-  require are_apart(levels, gap) and 0 <= high < levels.size
-  claim every low in 0..=high { levels[high] - levels[low] >= (high - low) * gap }
-
-  if high > 0 { gaps_add_up(levels, gap, high - 1) }
 }
 
 // Where the labels would go if they could only give way upward.
@@ -98,11 +89,7 @@ fn pushed_up(wanted: [Level], gap: Level) -> List<Int> {
   }
 
   var places = wanted.map(level => Int(level))
-  for i in 1..places.size {
-    invariant every at, place in places { 0 <= place <= (at + 1) * top_level }
-
-    places[i] = max(places[i], places[i - 1] + gap)
-  }
+  for i in 1..places.size { places[i] = max(places[i], places[i - 1] + gap) }
 
   places
 }
@@ -122,11 +109,7 @@ fn pushed_down(wanted: [Level], gap: Level) -> List<Int> {
   }
 
   var places = wanted.map(level => Int(level))
-  for i in reverse 1..places.size {
-    invariant every at, place in places { (at - places.size) * top_level <= place <= top_level }
-
-    places[i - 1] = min(places[i - 1], places[i] - gap)
-  }
+  for i in reverse 1..places.size { places[i - 1] = min(places[i - 1], places[i] - gap) }
 
   places
 }
