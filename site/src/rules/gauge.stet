@@ -72,9 +72,15 @@ pub fn Gauge.new(design: Design, take profile: Profile) -> Gauge {
 }
 
 pub fn Gauge.level_for(self, raised: Money) -> Level {
-  // It's the level of this gauge's own picture and goal, so the paint meets each mark at its
-  // amount.
-  claim result == @profile.level_for(raised, @goal)
+  // The paint keeps pace with this gauge's own goal, and meets each mark at its amount.
+  spec due = @profile.area() * min(raised, @goal)
+  claim @profile.area_below(result) * @goal >= due
+  claim if raised == 0 {
+    result == @profile.bottom()
+  } else {
+    result > 0 and @profile.area_below(result - 1) * @goal < due
+  }
+
   claim every mark in @marks {
     if raised == mark.band.to { result == mark.level }
   }
@@ -118,6 +124,7 @@ pub fn Gauge.labels(self, room: Level) -> List<Label> {
 pub fn Gauge.label_gap(self, room: Level) -> Level {
   // Labels only get less room than they ask for if any more wouldn't fit on the board.
   claim result == room or (result < room and (result + 1) * max(@marks.size - 1, 1) > top_level)
+  claim result * (@marks.size - 1) <= top_level
 
   min(room, top_level / max(@marks.size - 1, 1))
 }
@@ -131,6 +138,9 @@ pub fn Gauge.span(self) -> Int {
 
 // How long a number of levels is on the wall.
 pub fn Gauge.on_wall(self, levels: Int) -> Int {
+  require -top_level <= levels <= top_level
+  claim never panics
+
   // It's in proportion, to the nearest hundredth of a millimeter.
   claim 2 * (result * @span() - levels * @height).abs() <= @span()
 

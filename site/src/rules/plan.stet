@@ -77,6 +77,7 @@ pub fn Plan.across_to(self, x: Cell) -> F64 {
 // A short shape with many bands is given more height, for its labels.
 pub fn Plan.frame_height(self) -> Int {
   claim result * @scale >= @gauge.height and result <= max_height
+  claim (result - 1) * @scale < @gauge.height or result <= 5 * millimeter * @gauge.marks.size
 
   max(@gauge.height.ceil_div(@scale), label_height * @gauge.marks.size)
 }
