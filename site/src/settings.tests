@@ -1,6 +1,6 @@
 import test_tabs { css, open_tab }
 import ./rules/design { Design }
-import ./rules/samples { box }
+import ./rules/samples { box, hole }
 import ./steps { add_milestone, enter, labels, mark_ys, open_with, paint_y, tee }
 
 with test_tabs
@@ -84,6 +84,14 @@ test "a crowded label moves, and its leader starts at the mark" {
 test "a mark across two legs has its leader start at the right one" {
   tab = open_with(steps.arch())
   expect tab.attribute(css(".label:nth-of-type(1) .leader"), "d") == "M700 700H1000L1040 700H1055"
+}
+
+test "a leader is drawn over a hole that bites into the right side" {
+  shape = [box(100, 100, 700, 900), hole(300, 300, 900, 700)]
+  tab = open_with(Design { ..tee(), shape, steps: 2 })
+  tab.click(each("Design", "Live show"))
+  expect tab.count(css(`.leader[d^="M300 500H1000"]`)) == 1
+  expect tab.count(css(".figure ~ * .leader")) == 2
 }
 
 test "a half-filled milestone says what's missing, and keeps the rest" {
