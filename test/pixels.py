@@ -1,0 +1,159 @@
+#!/usr/bin/env -S python3 -B
+"""Draws tangles of parts and holes, and checks the pixels that each screen shows for them.
+
+What to expect is worked out here from the design's corners, and not from the page's rules.
+"""
+import base64
+import math
+import random
+import tempfile
+
+from chromium import Browser, Window, give
+
+RED = (0xE0, 0x34, 0x4B)
+STEPS = 8
+
+# Pixels this near to an outline or a mark, in the board's units, may be inked.
+MARGIN = 8
+
+
+def tangle(seed):
+    """Its outlines run either way, cross themselves and each other, and stick out of the parts."""
+    dice = random.Random(seed)
+
+    def ring(is_hole):
+        points = [{"x": dice.randint(0, 1000), "y": dice.randint(0, 1000), "is_corner": True}
+                  for _ in range(dice.randint(3, 4 if is_hole else 6))]
+        return {"points": points, "is_hole": is_hole}
+
+    shape = [ring(is_hole) for is_hole in (False, True, False, False, True, False)]
+
+    # The large gift is the whole goal, so that nothing is striped.
+    return {"shape": shape, "title": f"Tangle {seed}", "goal": 1000, "steps": STEPS,
+            "large_gift": 1000}
+
+
+def sides(ring):
+    corners = [(point["x"], point["y"]) for point in ring["points"]]
+    return zip(corners, corners[1:] + corners[:1])
+
+
+def crossings(ring, y):
+    return [(x0 + (x1 - x0) * (y - y0) / (y1 - y0), 1 if y1 > y0 else -1)
+            for (x0, y0), (x1, y1) in sides(ring) if (y0 <= y) != (y1 <= y)]
+
+
+def is_painted(shape, x, y):
+    around = [ring for ring in shape if sum(way for at, way in crossings(ring, y) if at < x)]
+    return bool(around) and not any(ring["is_hole"] for ring in around)
+
+
+def spans(shape, y):
+    cuts = sorted(at for ring in shape for at, _ in crossings(ring, y))
+    return [(a, b) for a, b in zip(cuts, cuts[1:]) if is_painted(shape, (a + b) / 2, y)]
+
+
+def mark_ys(shape):
+    """Where each even step's share of the area ends, to within a unit."""
+    below = [0]
+    for row in range(1000):
+        below.append(below[-1] + sum(b - a for a, b in spans(shape, 999.5 - row)))
+    return [1000.5 - next(row for row, area in enumerate(below) if area >= below[-1] * step / STEPS)
+            for step in range(1, STEPS + 1)]
+
+
+def is_near_outline(shape, x, y):
+    def distance(x0, y0, x1, y1):
+        along = ((x - x0) * (x1 - x0) + (y - y0) * (y1 - y0)) / ((x1 - x0) ** 2 + (y1 - y0) ** 2)
+        along = min(max(along, 0), 1)
+        return math.hypot(x - x0 - along * (x1 - x0), y - y0 - along * (y1 - y0))
+
+    return any(distance(*a, *b) < MARGIN for ring in shape for a, b in sides(ring))
+
+
+def photograph(window):
+    """Returns a function that gives the color at a place on the board."""
+    png = window.call("Page.captureScreenshot")["data"]
+    width, scale, left, top, encoded = window.run(f"""(async () => {{
+        const bytes = Uint8Array.from(atob('{png}'), letter => letter.charCodeAt(0))
+        const image = await createImageBitmap(new Blob([bytes]))
+        const canvas = new OffscreenCanvas(image.width, image.height).getContext('2d')
+        canvas.drawImage(image, 0, 0)
+        const pixels = canvas.getImageData(0, 0, image.width, image.height).data
+        const place = document.querySelector('.figure').getScreenCTM()
+        return [image.width, place.a, place.e, place.f, new Uint8Array(pixels.buffer).toBase64()]
+    }})()""")
+    pixels = base64.b64decode(encoded)
+
+    def color_at(x, y):
+        column, row = int(left + x * scale), int(top + y * scale)
+        return tuple(pixels[4 * (row * width + column):][:3])
+
+    return color_at
+
+
+def check_gauge(screen, color_at, shape, marks, places):
+    paper, half = color_at(-15, 500), marks[STEPS // 2 - 1]
+    for x, y, has_paint in places:
+        seen = {RED: "colored", paper: "bare"}.get(color_at(x, y), "waiting")
+        wanted = "bare" if not has_paint else "colored" if y > half else "waiting"
+        assert seen == wanted, f"{screen}: ({x}, {y}) is {seen}, and not {wanted}"
+
+    # The top mark may only touch a tip, so it has no end to find.
+    for y in marks[:-1]:
+        end = max(b for near in (y - 1, y, y + 1) for _, b in spans(shape, near))
+        for x in range(int(end) + MARGIN, 1000, 10):
+            assert any(color_at(x, y + near) != paper for near in range(-3, 4)), \
+                f"{screen}: the leader at y = {y} is missing at x = {x}"
+
+
+def check_guide(color_at, marks, places):
+    shades = {}
+    for x, y, has_paint in places:
+        if has_paint:
+            shades.setdefault(sum(y < mark for mark in marks), set()).add(color_at(x, y))
+    for band, colors in shades.items():
+        assert len(colors) == 1 and colors not in ({(255, 255, 255)}, shades.get(band + 1)), \
+            f"the guide's band {band + 1} isn't one shade of its own: {colors}"
+
+    # The drawing only spans the paint.
+    xs, ys = zip(*[(x, y) for x, y, has_paint in places if has_paint])
+    for x, y, has_paint in places:
+        if not has_paint and min(xs) < x < max(xs) and min(ys) < y < max(ys):
+            assert color_at(x, y) == (255, 255, 255), f"the guide has paint at ({x}, {y})"
+
+
+def hide(window, selector):
+    window.run(f"document.querySelectorAll('{selector}').forEach(it => it.style.display = 'none')")
+
+
+with tempfile.TemporaryDirectory(ignore_cleanup_errors=True) as profile, Browser(profile) as browser:
+    window = Window(browser)
+    window.call("Emulation.setEmulatedMedia",
+                features=[{"name": "prefers-reduced-motion", "value": "reduce"}])
+    for seed in range(6):
+        design = tangle(seed)
+        shape = design["shape"]
+        marks = mark_ys(shape)
+        places = [(x, y, is_painted(shape, x, y))
+                  for x in range(10, 1000, 20) for y in range(10, 1000, 20)
+                  if not is_near_outline(shape, x, y) and all(abs(y - it) > MARGIN for it in marks)]
+        assert sum(has_paint for _, _, has_paint in places) > 100
+
+        # The slider starts at half the goal.
+        window.open_design(design)
+        hide(window, ".handles")
+        check_gauge(f"tangle {seed}, Design", photograph(window), shape, marks, places)
+
+        window.click("Live show")
+        window.expect_text(".scoreboard h2", design["title"])
+        if seed == 0:
+            window.run(give(500))
+        window.expect_text(".raised", "$500")
+        hide(window, ".confetti")
+        check_gauge(f"tangle {seed}, Live show", photograph(window), shape, marks, places)
+
+        window.click("Painting guide")
+        window.expect_text(".paper h2", design["title"])
+        hide(window, ".grid, .band-number, .callout")
+        check_guide(photograph(window), marks, places)
