@@ -91,9 +91,6 @@ view Sketch() {
 }
 
 view Picture(raised: Money) {
-  if studio.gauge is some(gauge) {
-    <Labels gauge={gauge} raised={raised}/>
-  }
   <Figure outlines={studio.outlines}>
     if studio.gauge is some(gauge) {
       <Strip class="paint" floor={0} level={gauge.level_for(raised)}/>
@@ -101,4 +98,7 @@ view Picture(raised: Money) {
       <MarkLines gauge={gauge}/>
     }
   </Figure>
+  if studio.gauge is some(gauge) {
+    <Labels gauge={gauge} raised={raised}/>
+  }
 }

@@ -52,21 +52,24 @@ pub view MarkLines(gauge: Gauge) {
   }
 }
 
+// These go after the Figure, whose holes would cover a leader that crosses them.
 pub view Labels(gauge: Gauge, raised: Money) {
   live room = Level(@margin.line_height * levels_per_row)
   live font_size = 0.74 * F64(gauge.label_gap(@room)) / F64(levels_per_row)
 
-  for label in gauge.labels(@room) key label.mark.number {
-    mark = label.mark
-    <g
-      class="label"
-      class.milestone={not mark.names.is_empty()}
-      class.reached={raised >= mark.band.to}
-    >
-      <Leader gauge={gauge} label={label}/>
-      <Words label={label} font_size={@font_size}/>
-    </g>
-  }
+  <g>
+    for label in gauge.labels(@room) key label.mark.number {
+      mark = label.mark
+      <g
+        class="label"
+        class.milestone={not mark.names.is_empty()}
+        class.reached={raised >= mark.band.to}
+      >
+        <Leader gauge={gauge} label={label}/>
+        <Words label={label} font_size={@font_size}/>
+      </g>
+    }
+  </g>
 }
 
 // Runs from the right end of a mark to wherever its label has gone.

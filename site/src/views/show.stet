@@ -47,11 +47,11 @@ pub view Show(gauge: Gauge, edit is_presenting: Bool) {
 
   <div class="show dark">
     <svg class="picture" viewBox={marks.margin.view_box()} role="img" aria-label="The gauge">
-      <Labels gauge={gauge} raised={raised}/>
       <Figure outlines={studio.outlines}>
         <Strip class="paint" floor={0} level={gauge.level_for(raised)}/>
         <MarkLines gauge={gauge}/>
       </Figure>
+      <Labels gauge={gauge} raised={raised}/>
     </svg>
     <div class="scoreboard">
       <Score gauge={gauge} total={@shown}/>
