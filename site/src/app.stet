@@ -5,6 +5,7 @@ import widgets/tabs
 import widgets/toasts
 import widgets/tooltips
 import ./editor
+import ./gifts
 import ./pen
 import ./studio
 import ./views/file_buttons { FileButtons }
@@ -86,7 +87,7 @@ view CurrentScreen() {
   } else if studio.gauge is some(gauge) {
     if @screen == :guide {
       <Guide gauge={gauge}/>
-    } else {
+    } else if not gifts.is_loading {
       <Show gauge={gauge} is_presenting={edit @is_presenting}/>
     }
   } else {

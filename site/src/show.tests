@@ -91,6 +91,52 @@ test "gifts from two windows add up, and outlast a reload" {
   expect score(desk)[0] == "$250"
 }
 
+test "gifts are taken back from the last to the first, even after a reload" {
+  tab = open_show()
+  amounts = ["7", "300", "7", "40", "1", "90"]
+  for amount in amounts { enter(tab, "Gift", amount) }
+  wait(2s)
+  tab.reload()
+  tab.click("Live show")
+  expect tab.count(css(".confetti")) == 0
+  for amount in amounts.reversed() {
+    tab.click("Take back ${amount}")
+    wait(2s)
+  }
+
+  expect score(tab)[0] == "$0"
+}
+
+test "gifts that an earlier version listed still count, and can be taken back or cleared" {
+  tab = open_show()
+  tab.store(:local, "takings", `{"gifts":[100,20]}`)
+  give(tab, "3")
+  expect score(tab)[0] == "$123"
+  for (button, left) in [("Take back $3", "$120"), ("Take back $20", "$100")] {
+    tab.click(button)
+    wait(2s)
+    expect score(tab)[0] == left
+  }
+
+  give(tab, "5")
+  tab.click("Start over")
+  tab.click("Empty it")
+  wait(2s)
+  tab.reload()
+  tab.click("Live show")
+  expect score(tab)[0] == "$0"
+}
+
+test "the show goes on when storage is full, and says that it isn't saved" {
+  tab = open_show()
+  give(tab, "100")
+  expect not tab.has_text(css("body"), "saved")
+  tab.set_storage_full(true)
+  give(tab, "20")
+  give(tab, "3")
+  expect score(tab)[0] == "$123" and tab.has_text(css("body"), "saved")
+}
+
 test "presenting hides the controls until Escape" {
   tab = open_show()
   tab.click("Present")
