@@ -5,6 +5,12 @@ import time
 
 from chromium import Browser, Window, give
 
+WEDGE = {
+    "title": "Wedge",
+    "shape": [{"points": [{"x": x, "y": y, "is_corner": True}
+                          for x, y in [(0, 0), (900, 0), (0, 900)]]}],
+}
+
 
 def enter_gifts(window):
     window.click("Live show")
@@ -20,7 +26,15 @@ def expect_gifts(window):
     window.expect_text(".raised", "$230")
 
 
-for work, expect_work in [(enter_gifts, expect_gifts)]:
+def draw(window):
+    window.open_design(WEDGE)
+
+
+def expect_drawing(window):
+    window.expect("document.querySelector('.blank').getAttribute('d')", "M0 0L900 0L0 900Z")
+
+
+for work, expect_work in [(enter_gifts, expect_gifts), (draw, expect_drawing)]:
     with tempfile.TemporaryDirectory(ignore_cleanup_errors=True) as profile:
         with Browser(profile) as browser:
             work(Window(browser))
