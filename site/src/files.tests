@@ -35,10 +35,20 @@ test "a file that isn't a sound design changes nothing" {
 }
 
 test "damaged storage falls back on the sample" {
-  tab = open_blank_tab()
-  tab.store(:local, "design", `{"shape":[{"points":[]}]}`)
-  tab.visit("/")
+  tab = open_tab("/")
+  tab.store(each(:unsent, :local), "design", `{"shape":[{"points":[]}]}`)
+  tab.reload()
   expect labels(tab).last() == "$250,000"
+}
+
+test "a design that an earlier version kept is opened, and its changes are kept" {
+  tab = open_blank_tab()
+  tab.store(:local, "design", json.encode(tee()))
+  tab.visit("/")
+  expect labels(tab).last() == "$1,000"
+  steps.enter(tab, "Goal", "2000")
+  tab.reload()
+  expect labels(tab).last() == "$2,000" and saved_design(tab).shape == tee().shape
 }
 
 test "a picture is traced over, and put away" {

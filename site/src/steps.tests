@@ -1,6 +1,6 @@
 // Steps and questions that the page tests share.
 import json
-import test_tabs { BrowserTab, css, open_blank_tab }
+import test_tabs { BrowserTab, css, open_tab }
 import ./rules/design { Design }
 import ./rules/samples { box, hole }
 
@@ -27,14 +27,14 @@ pub fn arch() -> Design {
 }
 
 pub fn open_with(design: Design) -> BrowserTab {
-  tab = open_blank_tab()
-  tab.store(:local, "design", json.encode(design))
-  tab.visit("/")
+  tab = open_tab("/")
+  tab.store(:unsent, "design", json.encode(design))
+  tab.reload()
   tab
 }
 
 pub fn saved_design(tab: BrowserTab) -> Design {
-  json.try_decode<Design>(tab.stored(:local, "design") else "") else panic("no design is saved")
+  json.try_decode<Design>(tab.stored(:unsent, "design") else "") else panic("no design is saved")
 }
 
 pub fn enter(tab: BrowserTab, field: Str, text: Str) {

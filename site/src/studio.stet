@@ -10,7 +10,11 @@ import ./rules/shape { Shape }
 
 var history = undo.History<Design>.new(max_steps: 200)
 
-live saved = storage.slot("design", presets.sample, on.outside_change: start_afresh())
+// The area `:unsent` outlasts a crash. Earlier versions of the page kept the design in `:local`.
+live kept_before = storage.slot("design", presets.sample)
+
+live saved =
+  storage.slot("design", @kept_before.value, area: :unsent, on.outside_change: start_afresh())
 
 pub live design: Design = @saved.value
 pub live title = if @design.title.is_empty() { "Our fundraiser" } else { @design.title }
