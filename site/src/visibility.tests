@@ -23,6 +23,21 @@ test "a thin neck between two wide parts isn't warned about, or striped" {
   expect tab.count(css("rect.faint")) == 2
 }
 
+// A unit is 3 cm, and a square unit is $3. So a gift of $1,200 lifts the level 3 cm in the post,
+// and 1.2 cm in the shelf, which holds the $3,000 after $601,200.
+test "a thin shelf is warned about, though it holds very little of the goal" {
+  shape = [box(300, 0, 700, 1000), box(0, 498, 1000, 499)]
+  tab = open_with(Design { shape, goal: 1_201_800, large_gift: 1200, height: 3_000_000 })
+  expect tab.texts(css(".verdict li span")) == ["$601,009 to $603,192", "as little as 1.2 cm"]
+}
+
+// The neck is most of the height, but only holds the $3,000 after $606,000.
+test "a thin neck isn't striped, though it holds very little of the goal" {
+  shape = [box(0, 699, 1000, 800), box(500, 199, 501, 699), box(0, 100, 1000, 199)]
+  tab = open_with(Design { shape, goal: 1_203_000, large_gift: 600 })
+  expect tab.count(css("rect.faint")) == 2
+}
+
 // It's 1.8 m tall, and a gift of $10 lifts the level 0.75 cm in its foot, 3 cm in its stem and
 // 0.375 cm in its bowl.
 const goblet = Design {
