@@ -47,6 +47,20 @@ pub fn survey(gauge: Gauge, gift: Amount, rise: Rise) -> Survey {
   claim any trial in result.trials { result.fewest == lift(gauge, gift, trial.raised) }
   claim result.stretches.is_empty() == not falls_short(gauge, result.fewest, rise, height)
 
+  // At every total where the gift fits, it lifts as much as the page says, and is warned about if
+  // that's too little. No warning covers a total where it lifts twice what's needed.
+  claim every total in 0..=max(gauge.goal - gift, 0) { result.fewest <= lift(gauge, gift, total) }
+
+  claim every total in 0..=max(gauge.goal - gift, 0) {
+    if falls_short(gauge, lift(gauge, gift, total), rise, height) {
+      any stretch in result.stretches { stretch.from <= total <= stretch.to }
+    }
+  }
+
+  claim every stretch in result.stretches {
+    every total in stretch.from..=stretch.to { lift(gauge, gift, total) < 2 * result.needed }
+  }
+
   // Wherever the gift was tried and rises too little on the wall, there's a warning.
   claim every trial in result.trials {
     if falls_short(gauge, lift(gauge, gift, trial.raised), rise, height) {
