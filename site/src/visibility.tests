@@ -5,13 +5,13 @@ import ./steps { enter, open_with, saved_design, tee }
 
 with test_tabs
 
-// On the T, a gift of $10 lifts the level 6 cm in the stem, and 2/3 cm in the bar. It's tried at
-// every $2, and at $248 it still makes 1.2 cm in the stem and 0.5 cm in the bar.
+// On the T, a gift of $10 lifts the level 6 cm in the stem, and 2/3 cm in the bar. At $248 it still
+// makes 1.2 cm in the stem and 0.5 cm in the bar, and at $249 just 0.6 cm in each.
 test "the wide part is warned about, and striped" {
   tab = open_with(tee())
-  expect tab.texts(css(".verdict li span")) == ["$250 to $990", "as little as 0.6 cm"]
+  expect tab.texts(css(".verdict li span")) == ["$249 to $990", "as little as 0.6 cm"]
   expect tab.attribute(css("rect.faint"), "y") == "100"
-  expect tab.attribute(css("rect.faint"), "height") == "200"
+  expect tab.attribute(css("rect.faint"), "height") == "202.4"
 }
 
 // Each end holds $4,975, and the neck only $50. A gift of $100 lifts the level 0.6 cm in the ends,
@@ -19,7 +19,7 @@ test "the wide part is warned about, and striped" {
 test "a thin neck between two wide parts isn't warned about, or striped" {
   shape = [box(2, 700, 997, 800), box(499, 200, 501, 700), box(2, 100, 997, 200)]
   tab = open_with(Design { shape, goal: 10_000, large_gift: 100 })
-  expect tab.texts(css(".verdict li span:first-child")) == ["$0 to $4,860", "$5,040 to $9,900"]
+  expect tab.texts(css(".verdict li span:first-child")) == ["$0 to $4,875", "$5,025 to $9,900"]
   expect tab.count(css("rect.faint")) == 2
 }
 
@@ -50,10 +50,10 @@ const goblet = Design {
 test "each warning has its own figure and stripes, and the suggested height ends them all" {
   tab = open_with(goblet)
   expect tab.texts(css(".verdict li span"))
-    == ["$0 to $390", "as little as 0.7 cm", "$800 to $1,590", "as little as 0.3 cm"]
-  for (which, top) in [("nth-of-type(2)", "700"), ("last-of-type", "200")] {
+    == ["$0 to $393", "as little as 0.7 cm", "$796 to $1,590", "as little as 0.3 cm"]
+  for (which, top, height) in [("nth-of-type(2)", "697", "103"), ("last-of-type", "200", "104")] {
     expect tab.attribute(css("rect.faint:{which}"), "y") == top
-    expect tab.attribute(css("rect.faint:{which}"), "height") == "100"
+    expect tab.attribute(css("rect.faint:{which}"), "height") == height
   }
 
   expect tab.is_visible("make it 720 cm tall")

@@ -1,122 +1,60 @@
-// Finds where a large gift would barely lift the level. It tries the gift at evenly spaced totals.
+// Finds where a large gift would barely lift the level.
 import ./design { Rise, WallHeight, max_height }
 import ./gauge { Gauge }
-import ./lengths { Unit, round_number }
+import ./lengths { Unit }
+import ./lifts { Lifts, Stretch, Trial, last_total, lift }
 import ./money { Amount, Money }
-import ./profile { more_money_never_lowers_the_level }
-
-const max_intervals = 500
-
-// `levels` is how far a gift lifts the level when `raised` has already come in.
-pub data Trial { raised: Money, levels: Int }
-
-// A gift that comes at totals from `from` to `to` may lift the level by as few as `levels`.
-pub data Stretch { key from: Money, to: Money, levels: Int }
-
-// How many levels a gift adds to the picture.
-spec fn lift(gauge: Gauge, gift: Amount, raised: Money) -> Int {
-  claim result >= 0
-
-  after = Money(min(raised + gift, gauge.goal))
-  if raised <= after {
-    more_money_never_lowers_the_level(gauge.profile, raised, after, gauge.goal)
-  }
-
-  gauge.level_for(after) - gauge.level_for(raised)
-}
 
 // Whether a lift is less than `rise` on a wall where the gauge is `height` tall.
 spec fn falls_short(gauge: Gauge, levels: Int, rise: Int, height: Int) -> Bool {
   levels * height < rise * gauge.span()
 }
 
-spec fn are_in_order(tried: [Trial]) -> Bool {
-  every later in 0..tried.size {
-    every earlier in 0..later { tried[earlier].raised < tried[later].raised }
-  }
-}
-
-// All that the page says about a large gift. `fewest` is the least lift of any trial.
+// All that the page says about a large gift. `fewest` is its least lift, and `trials` are for the
+// chart.
 pub data Survey { trials: List<Trial>, needed: Int, fewest: Int, stretches: List<Stretch> }
 
 pub fn survey(gauge: Gauge, gift: Amount, rise: Rise) -> Survey {
   spec height = gauge.height
+  spec last = last_total(gauge, gift)
+  spec bridge = max(gauge.goal / 50, 1)
   claim never panics
-  claim result.trials == trials(gauge, gift) and result.needed == levels_needed(gauge, rise)
-  claim every trial in result.trials { 0 <= result.fewest <= lift(gauge, gift, trial.raised) }
-  claim any trial in result.trials { result.fewest == lift(gauge, gift, trial.raised) }
+  claim result.trials == lifts.trials(gauge, gift) and result.needed == levels_needed(gauge, rise)
+  claim every total in 0..=last { 0 <= result.fewest <= lift(gauge, gift, total) }
+  claim any total in 0..=last { result.fewest == lift(gauge, gift, total) }
   claim result.stretches.is_empty() == not falls_short(gauge, result.fewest, rise, height)
 
-  // At every total where the gift fits, it lifts as much as the page says, and is warned about if
-  // that's too little. No warning covers a total where it lifts twice what's needed.
-  claim every total in 0..=max(gauge.goal - gift, 0) { result.fewest <= lift(gauge, gift, total) }
-
-  claim every total in 0..=max(gauge.goal - gift, 0) {
+  // Wherever the gift rises too little on the wall, there's a warning.
+  claim every total in 0..=last {
     if falls_short(gauge, lift(gauge, gift, total), rise, height) {
-      any stretch in result.stretches { stretch.from <= total <= stretch.to }
-    }
-  }
-
-  claim every stretch in result.stretches {
-    every total in stretch.from..=stretch.to { lift(gauge, gift, total) < 2 * result.needed }
-  }
-
-  // Wherever the gift was tried and rises too little on the wall, there's a warning.
-  claim every trial in result.trials {
-    if falls_short(gauge, lift(gauge, gift, trial.raised), rise, height) {
-      any stretch in result.stretches { covers(stretch, trial) }
+      is_warned(total, result.stretches)
     }
   }
 
   // A warning starts and ends where the gift really is faint, and bridges 2% of the goal at most.
   claim every stretch in result.stretches {
-    falls_short(gauge, lift(gauge, gift, stretch.from), rise, height)
-      and falls_short(gauge, lift(gauge, gift, stretch.to), rise, height)
-      and is_earned(stretch, result.trials, result.needed, max(gauge.goal / 50, 1))
+    stretch.to <= last and is_earned(stretch, gauge, gift, result.needed, bridge)
   }
 
   claim every i in 1..result.stretches.size {
     is_parted(
       result.stretches[i - 1].to,
       result.stretches[i].from,
-      result.trials,
+      gauge,
+      gift,
       result.needed,
-      max(gauge.goal / 50, 1),
+      bridge,
     )
   }
 
-  (tried, needed) = (trials(gauge, gift), levels_needed(gauge, rise))
-  fewest = tried.map(trial => trial.levels).min() else panic("there's always a trial")
-  found = stretches(tried, needed, max(gauge.goal / 50, 1))
-  Survey { trials: tried, needed, fewest, stretches: found }
-}
+  needed = levels_needed(gauge, rise)
+  divided = Lifts(gauge, gift, needed)
+  fewest = divided.pieces.map(piece => piece.levels).min() else panic("there's always a total")
+  found = warnings(divided, max(gauge.goal / 50, 1))
+  prove every total in 0..=last_total(gauge, gift) { fewest <= lift(gauge, gift, total) }
+  prove if not found.is_empty() { fewest <= lift(gauge, gift, found[0].from) < needed }
 
-// Only gifts that fit under the goal are tried, since the picture is full after that.
-fn trials(gauge: Gauge, gift: Amount) -> List<Trial> {
-  spec last_total = max(gauge.goal - gift, 0)
-  claim 1 <= result.size <= 501 and are_in_order(result)
-  claim result[0].raised == 0 and result[result.size - 1].raised == last_total
-  claim every trial in result { trial.levels == lift(gauge, gift, trial.raised) }
-
-  // Every total has a trial within 0.5% of the goal.
-  claim every total in 0..=last_total {
-    any trial in result { total <= trial.raised <= total + gauge.goal / 200 }
-  }
-
-  last = max(gauge.goal - gift, 0)
-  interval = round_number(last.ceil_div(max_intervals))
-  tried = List.filled_by(last.ceil_div(interval) + 1, i => {
-    raised = Money(min(i * interval, last))
-    after = Money(min(raised + gift, gauge.goal))
-    Trial { raised, levels: gauge.level_for(after) - gauge.level_for(raised) }
-  })
-
-  prove interval - 1 <= gauge.goal / 200
-  prove every total in 0..=last {
-    total <= tried[total.ceil_div(interval)].raised < total + interval
-  }
-
-  tried
+  Survey { trials: lifts.trials(gauge, gift), needed, fewest, stretches: found }
 }
 
 // The fewest levels that make `rise` on the wall.
@@ -139,79 +77,116 @@ pub fn rise_of(gauge: Gauge, levels: Int) -> Int {
   levels * gauge.height / gauge.span()
 }
 
-// Faint trials that are within `bridge` of each other make one stretch, so that a lift which hovers
-// at the limit gets one warning. A trial that lifts twice what's needed shows well, and parts them.
-fn stretches(tried: [Trial], needed: Size, bridge: Money) -> List<Stretch> {
-  proved require are_in_order(tried)
-  claim every trial in tried {
-    if trial.levels < needed {
-      any stretch in result { covers(stretch, trial) }
-    }
+// Faint pieces that are within `bridge` of each other make one warning, so that a lift which hovers
+// at the limit gets just one. A piece that lifts twice what's needed shows well, and parts them.
+fn warnings(divided: Lifts, bridge: Amount) -> List<Stretch> {
+  spec gauge = divided.gauge
+  spec gift = divided.gift
+  claim never panics
+  claim every total in 0..=last_total(gauge, gift) {
+    if divided.at(total) < divided.needed { is_warned(total, result) }
   }
 
-  claim every stretch in result { stretch.levels < needed }
-  claim result.is_empty() == every trial in tried { trial.levels >= needed }
-  claim every stretch in result { is_earned(stretch, tried, needed, bridge) }
+  claim every stretch in result {
+    stretch.to <= last_total(gauge, gift)
+      and is_earned(stretch, gauge, gift, divided.needed, bridge)
+  }
+
   claim every i in 1..result.size {
-    is_parted(result[i - 1].to, result[i].from, tried, needed, bridge)
+    is_parted(result[i - 1].to, result[i].from, gauge, gift, divided.needed, bridge)
   }
 
+  (pieces, needed) = (divided.pieces, divided.needed)
   var found = List<Stretch>(), has_shown_well = false
-  for at, trial in tried {
-    invariant if found.size > 0 { at > 0 and found[found.size - 1].to <= tried[at - 1].raised }
+  for at, piece in pieces {
+    invariant if found.size > 0 { at > 0 and found[found.size - 1].to <= pieces[at - 1].to }
     invariant if found.size > 0 {
-      has_shown_well == any done in 0..at {
-        found[found.size - 1].to < tried[done].raised and tried[done].levels >= 2 * needed
+      has_shown_well == any total in found[found.size - 1].to + 1..=pieces[at - 1].to {
+        divided.at(total) >= 2 * needed
       }
     }
 
-    if trial.levels >= needed {
-      if trial.levels >= 2 * needed { has_shown_well = true }
+    invariant if found.size > 0 {
+      every total in found[found.size - 1].to + 1..=pieces[at - 1].to {
+        divided.at(total) >= needed
+      }
+    }
+
+    invariant every done in 0..at {
+      if pieces[done].levels < needed {
+        any stretch in found {
+          stretch.from <= pieces[done].from and pieces[done].to <= stretch.to
+        }
+      }
+    }
+
+    invariant every stretch in found {
+      stretch.to <= last_total(gauge, gift) and is_earned(stretch, gauge, gift, needed, bridge)
+    }
+
+    if piece.levels >= needed {
+      if piece.levels >= 2 * needed { has_shown_well = true }
       continue
     }
 
-    if edit found.last() is some(last) and not has_shown_well and trial.raised <= last.to + bridge {
-      (last.to, last.levels) = (trial.raised, min(last.levels, trial.levels))
+    prove is_earned(piece, gauge, gift, needed, bridge) by {
+      faint_piece_is_earned(divided, at, bridge)
+    }
+
+    if edit found.last() is some(last) and not has_shown_well and piece.from <= last.to + bridge {
+      (last.to, last.levels) = (piece.to, min(last.levels, piece.levels))
     } else {
-      found.push(Stretch { from: trial.raised, to: trial.raised, levels: trial.levels })
+      found.push(piece)
     }
 
     has_shown_well = false
 
-    // This trial is in the last stretch. Stretches only grow, so the earlier ones stay covered.
-    prove covers(found[found.size - 1], trial)
+    // This piece is in the last warning. Warnings only grow, so the earlier pieces stay covered.
+    prove found[found.size - 1].from <= piece.from and piece.to <= found[found.size - 1].to
   }
 
   found
 }
 
-spec fn covers(stretch: Stretch, trial: Trial) -> Bool {
-  stretch.from <= trial.raised <= stretch.to and stretch.levels <= trial.levels
+spec fn is_warned(total: Int, stretches: [Stretch]) -> Bool {
+  any stretch in stretches { stretch.from <= total <= stretch.to }
 }
 
-// A stretch's ends are faint, and its figure is one of its trials'. No total in it is far from a
-// faint trial, and no trial in it shows well.
-spec fn is_earned(stretch: Stretch, tried: [Trial], needed: Int, bridge: Int) -> Bool {
-  (any trial in tried { trial.raised == stretch.from and trial.levels < needed })
-    and (any trial in tried { trial.raised == stretch.to and trial.levels < needed })
-    and (any trial in tried {
-      stretch.from <= trial.raised <= stretch.to and trial.levels == stretch.levels
+// A warning's ends are faint, and its figure is its least lift. No total in it is far from a faint
+// one, and none shows well.
+spec fn is_earned(stretch: Stretch, gauge: Gauge, gift: Amount, needed: Int, bridge: Int) -> Bool {
+  lift(gauge, gift, stretch.from) < needed
+    and lift(gauge, gift, stretch.to) < needed
+    and (any total in stretch.from..=stretch.to { lift(gauge, gift, total) == stretch.levels })
+    and (every total in stretch.from..=stretch.to {
+      stretch.levels <= lift(gauge, gift, total) < 2 * needed
     })
     and (every total in stretch.from..stretch.to {
-      any trial in tried {
-        total < trial.raised <= total + bridge and trial.levels < needed
+      any near in total + 1..=stretch.to {
+        near <= total + bridge and lift(gauge, gift, near) < needed
       }
-    })
-    and (every trial in tried {
-      if stretch.from <= trial.raised <= stretch.to { trial.levels < 2 * needed }
     })
 }
 
-// Whether there's a reason for one stretch to stop at `end`, and the next to begin at `start`.
-spec fn is_parted(end: Int, start: Int, tried: [Trial], needed: Int, bridge: Int) -> Bool {
+proof fn faint_piece_is_earned(divided: Lifts, at: Int, bridge: Amount) {
+  require 0 <= at < divided.pieces.size and divided.pieces[at].levels < divided.needed
+  claim is_earned(divided.pieces[at], divided.gauge, divided.gift, divided.needed, bridge)
+
+  piece = divided.pieces[at]
+  prove every total in piece.from..piece.to { divided.at(total + 1) < divided.needed }
+}
+
+// Whether there's a reason for one warning to stop at `end`, and the next to begin at `start`.
+spec fn is_parted(
+  end: Money,
+  start: Money,
+  gauge: Gauge,
+  gift: Amount,
+  needed: Int,
+  bridge: Int,
+) -> Bool {
   end < start
-    and (start > end + bridge
-      or any trial in tried { end < trial.raised < start and trial.levels >= 2 * needed })
+    and (start > end + bridge or any total in end..start { lift(gauge, gift, total) >= 2 * needed })
 }
 
 // The least whole number of units that the gauge could be tall for a lift of `levels` to make

@@ -10,7 +10,7 @@ const dumbbell = Design {
 }
 
 test "a gift lifts the level least where the shape is widest" {
-  tried = trials(gauge_of(dumbbell), 10)
+  tried = lifts.trials(gauge_of(dumbbell), 10)
   expect tried.size == 496
   expect tried[0] == Trial { raised: 0, levels: 250 }
   expect tried[250] == Trial { raised: 500, levels: 2000 }
@@ -21,7 +21,7 @@ test "each wide place gets one warning" {
   gauge = gauge_of(dumbbell)
   needed = levels_needed(gauge, 1000)
   expect needed == 300
-  expect stretches(trials(gauge, 10), needed, 20)
+  expect survey(gauge, 10, 1000).stretches
     == [Stretch { from: 0, to: 390, levels: 250 }, Stretch { from: 600, to: 990, levels: 250 }]
   expect height_needed(gauge, 250, 1000, :cm) == 240_000
 }
@@ -44,28 +44,29 @@ fn warnings_with_waist(tall: Coordinate) -> List<(Int, Int)> {
 
 test "a warning bridges 2% of the goal where the gift only just shows, and no more" {
   expect warnings_with_waist(7) == [(0, 1620)]
-  expect warnings_with_waist(8) == [(0, 795), (830, 1624)]
+  expect warnings_with_waist(8) == [(0, 795), (829, 1624)]
 }
 
-test "a trial that lifts twice what's needed parts two warnings, however near they are" {
-  between = each(199, 200)
-  tried = [
-    Trial { raised: 0, levels: 99 },
-    Trial { raised: 1, levels: between },
-    Trial { raised: 2, levels: 50 },
-  ]
-  expect stretches(tried, 100, 20)
-    == if between == 199 {
-      [Stretch { from: 0, to: 2, levels: 50 }]
-    } else {
-      [Stretch { from: 0, to: 0, levels: 99 }, Stretch { from: 2, to: 2, levels: 50 }]
-    }
+test "a total that lifts twice what's needed parts two warnings, however near they are" {
+  // Each of four dollars lifts the level in turn by 100, 300, 50 and 50.
+  shape = [box(0, 4, 300, 5), box(0, 1, 100, 4), box(0, 0, 600, 1)]
+  gauge = gauge_of(Design { shape, goal: 4 })
+  expect warnings(Lifts(gauge, 1, 151), 20) == [Stretch { from: 0, to: 3, levels: 50 }]
+  expect warnings(Lifts(gauge, 1, 150), 20)
+    == [Stretch { from: 0, to: 0, levels: 100 }, Stretch { from: 2, to: 3, levels: 50 }]
 }
 
 test "a rise of just what's needed isn't faint" {
-  expect stretches(trials(gauge_of(dumbbell), 10), 250, 20).is_empty()
+  expect warnings(Lifts(gauge_of(dumbbell), 10, 250), 20).is_empty()
 }
 
 test "a gift that's larger than the goal fills the whole shape" {
-  expect trials(gauge_of(dumbbell), 5000) == [Trial { raised: 0, levels: 60_000 }]
+  expect lifts.trials(gauge_of(dumbbell), 5000) == [Trial { raised: 0, levels: 60_000 }]
+  expect Lifts(gauge_of(dumbbell), 5000, 1).pieces == [Stretch { from: 0, to: 0, levels: 60_000 }]
+}
+
+test "the largest goal is surveyed from end to end" {
+  found = survey(gauge_of(Design { ..dumbbell, goal: 1_000_000_000 }), 10_000_000, 1000)
+  expect found.fewest == 250 and found.stretches.size == 2
+  expect (found.stretches[0].from, found.stretches[1].to) == (0, 990_000_000)
 }

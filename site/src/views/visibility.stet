@@ -1,9 +1,10 @@
 // The warnings about large gifts, and the settings that they depend on.
 import icons { Icon }
 import ../rules/design { max_height, max_rise, min_height, min_rise }
-import ../rules/faint { Stretch, Survey }
+import ../rules/faint { Survey }
 import ../rules/gauge { Gauge }
 import ../rules/lengths { Unit }
+import ../rules/lifts { Stretch }
 import ../rules/money { Money }
 import ../studio
 import ./fields { AmountField, LengthField }
