@@ -9,6 +9,11 @@ test "anything doubtful is refused" {
   expect Currency.dollar.read(typed) is none
 }
 
+test "a space or a comma that doesn't mark off thousands is refused" {
+  typed = each("12 50", "1 5k", "0,500", ",500", "1,2,345", "2500,000", "1,000 250")
+  expect Currency.dollar.read(typed) is none
+}
+
 test "whatever is written reads back" (currency: Currency, amount: Amount) {
   expect currency.read(currency.write(amount)) == amount
 }
