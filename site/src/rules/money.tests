@@ -14,6 +14,42 @@ test "a space or a comma that doesn't mark off thousands is refused" {
   expect Currency.dollar.read(typed) is none
 }
 
+// How the digits of a whole number are written in India: 12,34,567.
+fn in_lakhs(digits: Str) -> Text {
+  var written = ""
+  for i, digit in digits.bytes {
+    left = digits.size - i
+    if i > 0 and left >= 3 and left % 2 == 1 { written.add(",") }
+    written.push(digit)
+  }
+
+  written
+}
+
+test "however marks are put among digits, they're read just if that's how the number is written" {
+  digits = "1020304".first_bytes(each(1..=7))
+  number = digits.to_int() else panic("it's all digits")
+  commas = [number.with_commas(), in_lakhs(digits)]
+  spellings = commas.list() + commas.map(it => it.replace(",", " ")) + [digits]
+
+  // Each gap between two digits gets nothing, a comma or a space.
+  for choices in 0..3.pow(digits.size - 1) {
+    var typed = "", left = choices
+    for i, digit in digits.bytes {
+      if i > 0 {
+        typed.add(["", ",", " "][left % 3])
+        left /= 3
+      }
+
+      typed.push(digit)
+    }
+
+    read_as = Currency.dollar.read(typed).map(amount => Int(amount))
+    expect (typed, read_as) == (typed, if spellings.has(typed) { number } else { none })
+    expect (Currency.dollar.read("{typed}k") is none) == (typed != digits or number > 1_000_000)
+  }
+}
+
 test "whatever is written reads back" (currency: Currency, amount: Amount) {
   expect currency.read(currency.write(amount)) == amount
 }
