@@ -1,5 +1,6 @@
 test "amounts are read as people write them" {
-  typed = each("25000", " 25,000 ", "$25,000", "$ 25 000", "25,000.00", "25k", "25K", "0.025m")
+  typed =
+    each("25000", " 25,000 ", "$25,000", "$ 25 000", "25,000.00", "25k", "25K", "25 k", "0.025m")
   expect Currency.dollar.read(typed) == 25_000
 }
 
