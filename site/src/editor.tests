@@ -131,6 +131,15 @@ test "Delete acts on what has the focus, and not on what was selected before" {
   expect saved_design(tab).shape == [box(450, 300, 550, 900)]
 }
 
+test "holding Delete on one part leaves the others" {
+  tab = open_with(tee())
+  tab.focus("Part 1")
+  tab.key_down("delete")
+  tab.key_repeat("delete")
+  tab.key_up("delete")
+  expect saved_design(tab).shape == [box(50, 100, 950, 300)]
+}
+
 test "a clicked point takes the arrow keys, and a held key is one step for Undo" {
   tab = open_with(tee())
   steps.drag(tab, (550.0, 900.0), (550.0, 900.0))
