@@ -1,7 +1,7 @@
 import test_tabs { css, open_tab }
 import ./rules/design { Design }
 import ./rules/samples { box, hole }
-import ./rules/shape { Point }
+import ./rules/shape { Point, oval }
 import ./steps { enter, mark_ys, open_with, positions, pull, saved_design, tee }
 
 with test_tabs
@@ -138,6 +138,27 @@ test "holding Delete on one part leaves the others" {
   tab.key_repeat("delete")
   tab.key_up("delete")
   expect saved_design(tab).shape == [box(50, 100, 950, 300)]
+}
+
+test "wherever the focus is, one Undo takes back all that a held key did" {
+  key = each("delete", "backspace", "up")
+  target = each("Part 1", "Hole 1", "Point 2", "Resize", "Mirror")
+  design = Design {
+    ..tee(),
+    shape: [oval(500, 600, 200, 200), hole(450, 550, 550, 650)] + tee().shape,
+  }
+
+  tab = open_with(design)
+  tab.press_in("Point 2", "enter")
+  tab.focus(target)
+  tab.key_down(key)
+  for _ in 0..3 { tab.key_repeat(key) }
+  tab.key_up(key)
+
+  // The arrows only act on a handle.
+  expect (saved_design(tab) == design) == (key == "up" and target == "Mirror")
+  tab.press("ctrl+z")
+  expect saved_design(tab) == design
 }
 
 test "a clicked point takes the arrow keys, and a held key is one step for Undo" {
