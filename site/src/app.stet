@@ -52,7 +52,7 @@ fn press(key: KeyEvent) {
     :undo => studio.step_back()
     :redo => studio.step_forward()
     :cancel => if pen.tool == :reshape { editor.escape() } else { pen.choose(:reshape) }
-    :delete => editor.delete_selected()
+    :delete => if not key.repeat { editor.delete_selected() }
   }
 }
 

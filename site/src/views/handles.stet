@@ -108,7 +108,11 @@ fn press_key(key: KeyEvent, ring: Int, grip: Grip) {
 
   key.prevent_default()
   key.stop_propagation()
+
+  // A held Delete would go on to whichever handle takes the place of this one.
+  deletes = key.key is "Delete" | "Backspace"
+  if deletes and key.repeat { return }
   editor.select(ring, point: if grip is :point(index) { index } else { none })
-  if key.key is "Delete" | "Backspace" { return editor.delete_selected() }
+  if deletes { return editor.delete_selected() }
   editor.nudge(ring, grip, dx, dy, key.repeat)
 }
