@@ -103,6 +103,14 @@ test "a half-filled milestone says what's missing, and keeps the rest" {
   expect tab.is_visible("Give the milestone a name.") and labels(tab).size == 4
 }
 
+test "a milestone that's half typed outlasts a look at the guide" {
+  tab = open_with(tee())
+  tab.type("New milestone’s name", "A roof for the playroom")
+  tab.click("Painting guide")
+  tab.click("Design")
+  expect tab.value("New milestone’s name") == "A roof for the playroom"
+}
+
 test "a milestone past the goal waits until the goal is raised" {
   tab = open_with(tee())
   add_milestone(tab, "1,500", "Pool")
