@@ -53,6 +53,28 @@ test "the most labels that there can be neither overlap nor leave the picture" {
   }
 }
 
+test "what's typed in any field is still there after a visit to another screen" {
+  (home, field) = each(
+    ("Design", "Goal"),
+    ("Design", "Title"),
+    ("Design", "Amount for A new playroom"),
+    ("Design", "Name of milestone 1"),
+    ("Design", "New milestone’s amount"),
+    ("Design", "New milestone’s name"),
+    ("Design", "Height on the wall"),
+    ("Design", "A large gift is"),
+    ("Design", "It barely shows under"),
+    ("Live show", "Gift"),
+  )
+
+  tab = open_tab("/")
+  tab.click(home)
+  tab.type(field, "75")
+  tab.click("Painting guide")
+  tab.click(home)
+  expect tab.value(field) == "75"
+}
+
 test "random use doesn't break the page" {
   set_time_limit(120s)
   open_tab("/").run_random_steps(80)
