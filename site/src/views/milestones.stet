@@ -56,9 +56,11 @@ view Row(index: Int, milestone: Milestone) {
   </li>
 }
 
+// These are outside the view, so that they outlast a visit to another screen.
+var amount = ""
+var name = ""
+
 view NewMilestone() {
-  var amount = ""
-  var name = ""
   var problem = ""
 
   fn add() {

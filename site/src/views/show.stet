@@ -91,8 +91,10 @@ fn name_of(mark: Mark) -> Text {
   if mark.names.is_empty() { "The goal" } else { mark.names.join(" · ") }
 }
 
+// This is outside the view, so that it outlasts a visit to another screen.
+var typed = ""
+
 view Controls(on.present) {
-  var typed = ""
   var is_refused = false
 
   fn add() {
