@@ -178,3 +178,9 @@ test "a part that's dropped near the mirror snaps to it" {
   steps.drag(tab, (500.0, 600.0), (506.0, 650.0))
   expect saved_design(tab).shape[0] == box(450, 350, 550, 950)
 }
+
+test "a part that's just off the mirror can be put on it with the keys" {
+  tab = open_with(Design { ..tee(), shape: [box(452, 300, 552, 900)] })
+  for _ in 0..2 { tab.press_in("Part 1", "alt+left") }
+  expect saved_design(tab).shape == [box(450, 300, 550, 900)]
+}
