@@ -184,3 +184,28 @@ test "a part that's just off the mirror can be put on it with the keys" {
   for _ in 0..2 { tab.press_in("Part 1", "alt+left") }
   expect saved_design(tab).shape == [box(450, 300, 550, 900)]
 }
+
+test "wherever a drag puts a handle, the keys can too" {
+  (handle, x, y) =
+    each(("Part 1", 480.0, 600.0), ("Point 3", 550.0, 900.0), ("Resize", 572.0, 922.0))
+  (across, down, sign) = each(("right", "down", 1.0), ("left", "up", -1.0))
+  dragged = open_with(tee())
+  steps.drag(dragged, (x, y), (x + 32.0 * sign, y + 11.0 * sign))
+  wanted = saved_design(dragged)
+  dragged.close()
+
+  tab = open_with(tee())
+  for key in [
+    "shift+{across}",
+    "{across}",
+    "alt+{across}",
+    "alt+{across}",
+    "{down}",
+    "{down}",
+    "alt+{down}",
+  ] {
+    tab.press_in(handle, key)
+  }
+
+  expect saved_design(tab) == wanted and wanted != tee()
+}
