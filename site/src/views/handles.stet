@@ -96,7 +96,7 @@ view Selected(selection: Selection, scale: F64, on.press: Target) {
 
 // A key acts on the handle that has the focus, which Tab may have moved off the selection.
 fn press_key(key: KeyEvent, ring: Int, grip: Grip) {
-  step = if key.shift { 25 } else { 5 }
+  step = if key.shift { 25 } else if key.alt { 1 } else { 5 }
   (dx, dy) = match key.key {
     "ArrowLeft" => (-step, 0)
     "ArrowRight" => (step, 0)
