@@ -26,12 +26,12 @@ test "on every screen, the paint and the marks are trimmed to the parts, and cov
   tab = open_with(steps.arch())
   screen = each("Design", "Live show", "Painting guide")
   tab.click(screen)
-  expect tab.count(css("clipPath#parts > path")) == 1
-  expect tab.attribute(css("clipPath#parts > path"), "d") == "M300 100L700 100L700 900L300 900Z"
+  expect tab.count(css("mask#parts > path")) == 1
+  expect tab.attribute(css("mask#parts > path"), "d") == "M300 100L700 100L700 900L300 900Z"
   expect tab.attribute(css(".figure > .hole:last-child"), "d")
     == "M400 500L600 500L600 950L400 950Z"
 
-  trimmed = `.figure > [clip-path="url(#parts)"] >`
+  trimmed = `.figure > [mask="url(#parts)"] >`
   if screen == "Painting guide" {
     expect tab.count(css("{trimmed} rect.band")) == 6
   } else {

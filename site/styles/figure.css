@@ -1,4 +1,5 @@
 .figure {
+  mask { mask-type: alpha }
   .ink { fill: none; stroke: var(--ink); stroke-width: var(--ink-width, 9); stroke-linejoin: round }
   .blank { fill: color-mix(in srgb, var(--paint) 15%, white) }
   .hole { fill: var(--paper) }

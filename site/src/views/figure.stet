@@ -20,12 +20,13 @@ pub view Figure(outlines: [Outline], children: view()) {
   live holes = outlines.filter(outline => outline.is_hole).map(path_of)
 
   <g class="figure">
-    <clipPath id="parts">
+    // A clipPath would do, but Chromium takes seconds to join the outlines of a detailed one.
+    <mask id="parts" maskUnits="userSpaceOnUse" x="0" y="0" width={board_size} height={board_size}>
       for i, path in @parts key i { <path d={path}/> }
-    </clipPath>
+    </mask>
     for i, path in @parts key i { <path class="ink" d={path}/> }
     for i, path in @parts key i { <path class="blank" d={path}/> }
-    <g clip-path="url(#parts)">
+    <g mask="url(#parts)">
       children()
       for i, path in @holes key i { <path class="ink" d={path}/> }
     </g>

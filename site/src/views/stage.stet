@@ -10,7 +10,9 @@ import ./board { Board }
 import ./toolbar { Toolbar }
 
 const slider_steps = 200
-const point_hint = "Arrow keys nudge a point (finely with Alt), and a double click makes it sharp or smooth."
+
+const point_hint =
+  "Arrow keys nudge a point (finely with Alt), and a double click makes it sharp or smooth."
 
 var slider = slider_steps / 2
 live tried = Money(rounded(studio.design.goal * @slider, slider_steps))
