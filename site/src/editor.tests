@@ -64,6 +64,15 @@ test "an interrupted drag leaves nothing behind" {
   expect mark_ys(tab)[0] == "300" and saved_design(tab).shape == tee().shape
 }
 
+test "an arrow key on a point that a drag has only just added does no harm" {
+  tab = open_with(tee())
+  pull(tab, (550.0, 600.0), (700.0, 600.0))
+  tab.press_in("Point 6", "right")
+  tab.pointer_up()
+  expect positions(tab, 0)
+    == [(450, 300), (550, 300), (700, 600), (550, 900), (450, 900), (300, 600)]
+}
+
 test "a drag doesn't write over another tab's new shape" {
   tab = open_with(tee())
   other = open_tab("/")
