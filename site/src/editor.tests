@@ -1,6 +1,6 @@
 import test_tabs { css, open_tab }
 import ./rules/design { Design }
-import ./rules/samples { box, hole }
+import ./rules/samples { box, hole, polygon }
 import ./rules/shape { Point, oval }
 import ./steps { enter, mark_ys, open_with, positions, pull, saved_design, tee }
 
@@ -71,6 +71,26 @@ test "an arrow key on a point that a drag has only just added does no harm" {
   tab.pointer_up()
   expect positions(tab, 0)
     == [(450, 300), (550, 300), (700, 600), (550, 900), (450, 900), (300, 600)]
+}
+
+test "no edit of a point or a part gets in the way of a drag" {
+  (control, key) = each(
+    ("Point 3", "right"),
+    ("Point 3", "delete"),
+    ("Part 2", "up"),
+    ("Resize", "down"),
+    ("Make smooth", "enter"),
+    ("Add point", "enter"),
+    ("Delete point", "enter"),
+  )
+
+  tab = open_with(tee())
+  pull(tab, (550.0, 600.0), (650.0, 600.0))
+  tab.press_in(control, key)
+  tab.point_at(css("#board"), 700.0, 600.0)
+  tab.pointer_up()
+  stem = polygon([(450, 300), (550, 300), (700, 600), (550, 900), (450, 900), (300, 600)])
+  expect saved_design(tab).shape == [stem, tee().shape[1]]
 }
 
 test "a drag doesn't write over another tab's new shape" {
