@@ -92,6 +92,7 @@ pub fn escape() {
 
 // A key that's held down makes one step for Undo.
 pub fn nudge(index: Int, grip: Grip, dx: Int, dy: Int, is_repeat: Bool) {
+  if @current_drag is not none { return }
   var ring = copy (studio.design.shape.get(index) else return)
   reshape.pull(edit ring, grip, dx, dy, @mirrors)
   next = with_ring(index, ring)
@@ -133,7 +134,9 @@ fn delete_ring() {
   deselect()
 }
 
+// A drag may have added points, so until it ends their numbers aren't those of the saved shape.
 fn selected_point() -> (Int, Int)? {
+  if @current_drag is not none { return none }
   found = try still_there(@chosen, studio.design.shape)
   (found.ring, try found.point)
 }
