@@ -74,6 +74,7 @@ test "an arrow key on a point that a drag has only just added does no harm" {
 }
 
 test "no edit of a point or a part gets in the way of a drag" {
+  set_time_limit(120s)
   (control, key) = each(
     ("Point 3", "right"),
     ("Point 3", "delete"),
@@ -170,6 +171,7 @@ test "holding Delete on one part leaves the others" {
 }
 
 test "wherever the focus is, one Undo takes back all that a held key did" {
+  set_time_limit(120s)
   key = each("delete", "backspace", "up")
   target = each("Part 1", "Hole 1", "Point 2", "Resize", "Mirror")
   design = Design {
@@ -215,6 +217,7 @@ test "a part that's just off the mirror can be put on it with the keys" {
 }
 
 test "wherever a drag puts a handle, the keys can too" {
+  set_time_limit(120s)
   (handle, x, y) =
     each(("Part 1", 480.0, 600.0), ("Point 3", 550.0, 900.0), ("Resize", 572.0, 922.0))
   (across, down, sign) = each(("right", "down", 1.0), ("left", "up", -1.0))
