@@ -1,6 +1,6 @@
-import test_tabs { css }
+import test_tabs { css, open_tab }
 import ./rules/design { Design }
-import ./rules/samples { box }
+import ./rules/samples { box, hole }
 import ./steps { enter, open_with, saved_design, tee }
 
 with test_tabs
@@ -36,6 +36,58 @@ test "a thin neck isn't striped, though it holds very little of the goal" {
   shape = [box(0, 699, 1000, 800), box(500, 199, 501, 699), box(0, 100, 1000, 199)]
   tab = open_with(Design { shape, goal: 1_203_000, large_gift: 600 })
   expect tab.count(css("rect.faint")) == 2
+}
+
+// Each slat is 4 cm tall and holds $20,000, so a gift of $25,000 always paints 5 cm.
+const slats = Design {
+  shape: [
+    box(100, 0, 900, 20),
+    box(100, 245, 900, 265),
+    box(100, 490, 900, 510),
+    box(100, 735, 900, 755),
+    box(100, 980, 900, 1000),
+  ],
+  large_gift: 25_000,
+  least_rise: 10_000,
+}
+
+test "the bare wall between slats isn't counted as rise" {
+  tab = open_with(slats)
+  expect tab.texts(css(".verdict li span")) == ["$0 to $75,000", "as little as 5.0 cm"]
+  expect tab.is_visible("make it 400 cm tall")
+  expect ["y", "height"].map(name => tab.attribute(css("rect.faint"), name) else "")
+    == ["0", "1000"]
+
+  // The chart is 30 cm tall, so 5 cm is 9.3 of its 56 units.
+  path = tab.attribute(css(".rises path"), "d") else ""
+  expect path.split('L').list().all(point => point.ends_with(" 46.7"))
+
+  enter(tab, "It barely shows under", "5")
+  expect tab.texts(css(".verdict")) == ["A gift of $25,000 lifts the level by 5.0 cm or more."]
+}
+
+test "the painter's heights include the bare wall between slats" {
+  tab = open_with(slats)
+  tab.click("Painting guide")
+  expect tab.texts(css("tbody tr"))[2] == "3 $20,000 $30,000 $10,000 51.0 cm 0.032 m²"
+}
+
+test "a hole that cuts right across doesn't part two warnings" {
+  shape = [box(100, 0, 900, 1000), hole(0, 400, 1000, 600)]
+  tab = open_with(Design { shape, least_rise: 2000 })
+  expect tab.texts(css(".verdict li span")) == ["$0 to $99,000", "as little as 1.6 cm"]
+  expect tab.is_visible("make it 250 cm tall")
+}
+
+test "a neck counts in full, and so does part two warnings" {
+  shape = [box(100, 0, 900, 400), box(100, 600, 900, 1000), box(495, 400, 505, 600)]
+  tab = open_with(Design { shape, least_rise: 2000 })
+  expect tab.texts(css(".verdict li span:first-child")) == ["$0 to $48,847", "$50,153 to $99,000"]
+}
+
+test "the first visit's bear has two warnings" {
+  expect open_tab("/").texts(css(".verdict li span:first-child"))
+    == ["$50,991 to $65,322", "$124,548 to $141,863"]
 }
 
 // It's 1.8 m tall, and a gift of $10 lifts the level 0.75 cm in its foot, 3 cm in its stem and
