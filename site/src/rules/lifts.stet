@@ -2,23 +2,19 @@
 import ./gauge { Gauge }
 import ./lengths { round_number }
 import ./money { Amount, Money }
-import ./profile { Level, area_never_shrinks, more_money_never_lowers_the_level, top_level }
+import ./profile { Level, area_never_shrinks, top_level }
 
 const max_intervals = 500
 
 // A gift that comes at totals from `from` to `to` may lift the level by as few as `levels`.
 pub data Stretch { key from: Money, to: Money, levels: Int }
 
-// How many levels a gift adds to the picture, when `raised` has already come in.
+// How many levels a gift paints, when `raised` has already come in. Bare wall doesn't count.
 pub spec fn lift(gauge: Gauge, gift: Amount, raised: Money) -> Int {
   claim result >= 0
 
   after = Money(min(raised + gift, gauge.goal))
-  if raised <= after {
-    more_money_never_lowers_the_level(gauge.profile, raised, after, gauge.goal)
-  }
-
-  gauge.level_for(after) - gauge.level_for(raised)
+  gauge.profile.painted_levels(gauge.level_for(raised), gauge.level_for(after))
 }
 
 // Only gifts that fit under the goal matter, since the picture is full after that.

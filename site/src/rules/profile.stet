@@ -96,6 +96,11 @@ pub spec fn Profile.is_painted(self, x: Int, level: Int) -> Bool {
     and scan.is_painted(@outlines, x, middle_of(level / levels_per_row))
 }
 
+// How many of the levels from `low` up to `high` have any paint, however little.
+pub spec fn Profile.painted_levels(self, low: Int, high: Int) -> Int {
+  range_list(low, high).count(level => any x in 0..board_cells { @is_painted(x, level) })
+}
+
 // Where the paint that's just under a level ends, on the right.
 pub fn Profile.right_end_under(self, level: Level) -> Cell {
   proved require level > 0 and @area_below(level - 1) < @area_below(level)
