@@ -2,7 +2,7 @@
 import ./gauge { Gauge }
 import ./lengths { round_number }
 import ./money { Amount, Money }
-import ./profile { Level, area_never_shrinks, top_level }
+import ./profile { Level, area_never_shrinks, more_money_never_lowers_the_level, top_level }
 
 const max_intervals = 500
 
@@ -78,13 +78,21 @@ pub fn Lifts.new(take gauge: Gauge, gift: Amount, needed: Size) -> Lifts {
 
     low = climb(gauge, held, low, Money(from))
     high = climb(gauge, held, high, Money(from + added))
+    proof more_money_never_lowers_the_level(
+      gauge.profile,
+      Money(from),
+      Money(from + added),
+      gauge.goal,
+    )
     step = Stretch {
       from: Money(from),
       to: Money(min(held[low], held[high] - added)),
-      levels: high - low,
+      levels: gauge.profile.painted_between(low, high),
     }
 
-    prove every total in step.from..=step.to { lift(gauge, gift, total) == step.levels }
+    prove every total in step.from..=step.to { lift(gauge, gift, total) == step.levels } by {
+      prove gauge.level_for(total) == low and gauge.level_for(Money(total + added)) == high
+    }
 
     if edit found.last() is some(last)
         and showing(last.levels, needed) == showing(step.levels, needed) {
@@ -167,7 +175,9 @@ pub fn trials(gauge: Gauge, gift: Amount) -> List<Trial> {
   tried = List.filled_by(last.ceil_div(interval) + 1, i => {
     raised = Money(min(i * interval, last))
     after = Money(min(raised + gift, gauge.goal))
-    Trial { raised, levels: gauge.level_for(after) - gauge.level_for(raised) }
+    proof more_money_never_lowers_the_level(gauge.profile, raised, after, gauge.goal)
+    levels = gauge.profile.painted_between(gauge.level_for(raised), gauge.level_for(after))
+    Trial { raised, levels }
   })
 
   prove interval - 1 <= gauge.goal / 200

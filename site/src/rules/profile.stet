@@ -15,10 +15,15 @@ pub type Level = Int where 0 <= it <= top_level
 // This counts pieces that are one cell wide and one level tall.
 pub type Area = Int where 0 <= it <= board_cells * top_level
 
-// `below[row]` is the sum of the painted widths of the rows under that one. The outlines are kept
-// with it, so that a level is never looked up in one shape and drawn on another.
-pub type Profile { pub readonly outlines: Frozen<List<Outline>>, below: List<Int> }
-  claim has_widths_of(@below, @outlines)
+// `below[row]` is the sum of the painted widths of the rows under that one, and `painted_rows[row]`
+// is how many of those have any paint. The outlines are kept with them, so that a level is never
+// looked up in one shape and drawn on another.
+pub type Profile {
+  pub readonly outlines: Frozen<List<Outline>>,
+  below: List<Int>,
+  painted_rows: List<Int>,
+}
+  claim has_widths_of(@below, @outlines) and counts_rows_of(@painted_rows, @below)
   claim @below.size == rows + 1 and @below[0] == 0 and @below[rows] > 0
   claim every row in 0..=rows { 0 <= @below[row] <= row * board_cells }
   claim every high in 0..=rows {
@@ -30,6 +35,15 @@ spec fn has_widths_of(below: [Int], outlines: [Outline]) -> Bool {
 
   below.size == rows + 1 and every row in 0..rows {
     below[row + 1] - below[row] == painted_count(outlines, middle_of(row))
+  }
+}
+
+spec fn counts_rows_of(painted_rows: [Int], below: [Int]) -> Bool {
+  opaque
+
+  painted_rows.size == below.size and every row in 0..below.size - 1 {
+    0 <= painted_rows[row] <= row
+      and painted_rows[row + 1] == painted_rows[row] + Int(below[row + 1] > below[row])
   }
 }
 
@@ -74,7 +88,17 @@ pub fn measure(outlines: [Outline]) -> Profile? {
   }
 
   if below[rows] == 0 { return none }
-  Profile { outlines: Frozen.of(outlines.list()), below }
+  Profile { outlines: Frozen.of(outlines.list()), painted_rows: count_painted_rows(below), below }
+}
+
+fn count_painted_rows(below: [Int]) -> List<Int> {
+  proved require below.size > 0
+  claim counts_rows_of(result, below)
+
+  var counts: List<Int> = [0]
+  for row in 0..below.size - 1 { counts.push(counts[row] + Int(below[row + 1] > below[row])) }
+
+  counts
 }
 
 pub fn Profile.area(self) -> Area {
@@ -99,6 +123,36 @@ pub spec fn Profile.is_painted(self, x: Int, level: Int) -> Bool {
 // How many of the levels from `low` up to `high` have any paint, however little.
 pub spec fn Profile.painted_levels(self, low: Int, high: Int) -> Int {
   range_list(low, high).count(level => any x in 0..board_cells { @is_painted(x, level) })
+}
+
+pub fn Profile.painted_between(self, low: Level, high: Level) -> Int {
+  proved require low <= high
+  claim never panics
+  claim result == @painted_levels(low, high) by { painted_levels_add_up(self, low, high) }
+
+  @painted_under(high) - @painted_under(low)
+}
+
+fn Profile.painted_under(self, level: Level) -> Level {
+  (row, part) = (level / levels_per_row, level % levels_per_row)
+  if part == 0 { return @painted_rows[row] * levels_per_row }
+  @painted_rows[row] * (levels_per_row - part) + @painted_rows[row + 1] * part
+}
+
+proof fn painted_levels_add_up(profile: Profile, low: Level, high: Level) {
+  require low <= high
+  claim profile.painted_levels(low, high)
+    == profile.painted_under(high) - profile.painted_under(low)
+
+  if low == high { return }
+  painted_levels_add_up(profile, low, high - 1)
+  a_level_counts_if_painted(profile, high - 1)
+}
+
+proof fn a_level_counts_if_painted(profile: Profile, level: Level) {
+  require level < top_level
+  claim profile.painted_under(level + 1) - profile.painted_under(level)
+    == Int(any x in 0..board_cells { profile.is_painted(x, level) })
 }
 
 // Where the paint that's just under a level ends, on the right.
