@@ -1,16 +1,9 @@
 import json
-import test_tabs { BrowserTab, css, open_blank_tab, open_tab, wait }
-import ./steps { labels, open_with, saved_design, tee }
+import test_tabs { css, open_blank_tab, open_tab }
+import ./steps { choose, design_field, labels, open_with, saved_design, tee }
 
 with test_tabs
 
-fn choose(tab: BrowserTab, field: Str, name: Str, kind: Str, contents: [u8]) {
-  tab.add_file(name, kind, contents)
-  tab.type(field, name)
-  wait(1s)
-}
-
-const design_field = css(".top-bar input[type=file]")
 const picture_field = css(".sidebar input[type=file]")
 
 test "a saved file opens in another browser, and Undo brings back what was there" {

@@ -1,6 +1,6 @@
 // Steps and questions that the page tests share.
 import json
-import test_tabs { BrowserTab, css, open_tab }
+import test_tabs { BrowserTab, css, open_tab, wait }
 import ./rules/design { Design }
 import ./rules/samples { box, hole }
 
@@ -40,6 +40,14 @@ pub fn saved_design(tab: BrowserTab) -> Design {
 pub fn enter(tab: BrowserTab, field: Str, text: Str) {
   tab.type(field, text)
   tab.press_in(field, "enter")
+}
+
+pub const design_field = css(".top-bar input[type=file]")
+
+pub fn choose(tab: BrowserTab, field: Str, name: Str, kind: Str, contents: [u8]) {
+  tab.add_file(name, kind, contents)
+  tab.type(field, name)
+  wait(1s)
 }
 
 pub fn labels(tab: BrowserTab) -> List<Text> { tab.texts(css(".label")) }
