@@ -2,7 +2,8 @@
 import json
 import test_tabs { BrowserTab, css, open_tab }
 import ./rules/design { Design }
-import ./rules/presets { Preset }
+import ./rules/presets { Preset, sample }
+import ./rules/samples { hole }
 import ./steps { choose, design_field, enter, open_with, saved_design, tee }
 
 with test_tabs
@@ -56,4 +57,136 @@ test "a file is only asked about if it would replace work, and isn't refused" {
   choose(tab, design_field, "notes.json", "application/json", "not a design".bytes)
   expect question(tab) is none and tab.has_text(css(".toast"), "isn’t a design")
   expect saved_design(tab) == Design { ..tee(), goal: 2000 }
+}
+
+// What the designer has done since the first visit.
+type Work =
+  | nothing
+  | chose(Preset)
+  | emptied
+  | changed_goal
+  | changed_paint
+  | removed_milestone
+  | moved_point
+  | sharpened_point
+  | removed_hole
+  | left_only_a_hole
+  | drew_a_tee
+
+fn after(work: Work) -> Design {
+  var design = copy sample
+  match work {
+    :nothing => {}
+    :chose(preset) => design.shape = preset.shape()
+    :emptied => design.shape = []
+    :changed_goal => design.goal += 1
+    :changed_paint => design.paint = :blue
+    :removed_milestone => _ = design.milestones.pop()
+    :moved_point => design.shape[3].points[2].x += 1
+    :sharpened_point => design.shape[0].points[0].is_corner = true
+    :removed_hole => _ = design.shape.pop()
+    :left_only_a_hole => design.shape = [hole(100, 100, 200, 200)]
+    :drew_a_tee => design = tee()
+  }
+
+  design
+}
+
+type Replacement = preset(Preset) | blank | other_file | same_file
+type Answer = accept | cancel | escape
+
+table expected_question(work: Work, replacement: Replacement) -> Str? {
+  _                                  | :same_file     => none
+  :nothing or :chose(:bear)          | :other_file    => none
+  _                                  | :other_file    => design_question
+  :moved_point or :sharpened_point or :drew_a_tee | _ => outline_question
+  :removed_hole or :left_only_a_hole | _              => outline_question
+  _                                  | _              => none
+}
+
+// Starts the replacement, and returns the design that it would leave.
+fn start(tab: BrowserTab, replacement: Replacement) -> Design {
+  var wanted = saved_design(tab)
+  match replacement {
+    :preset(preset) => {
+      wanted.shape = preset.shape()
+      tab.click(preset.label)
+    }
+    :blank => {
+      wanted.shape = []
+      tab.click("Draw my own")
+    }
+    :other_file => {
+      wanted = steps.arch()
+      open_file(tab, wanted)
+    }
+    :same_file => open_file(tab, wanted)
+  }
+
+  wanted
+}
+
+fn give(tab: BrowserTab, answer: Answer) {
+  match answer {
+    :accept => tab.click("Replace")
+    :cancel => tab.click("Cancel")
+    :escape => tab.press("escape")
+  }
+}
+
+test "any of the designer's own work is asked about, and nothing else is" {
+  set_time_limit(120s)
+  work = each(
+    Work.nothing,
+    :chose(:bear),
+    :chose(:thermometer),
+    :emptied,
+    :changed_goal,
+    :changed_paint,
+    :removed_milestone,
+    :moved_point,
+    :sharpened_point,
+    :removed_hole,
+    :left_only_a_hole,
+    :drew_a_tee,
+  )
+
+  replacement = each(Replacement.preset(:bear), :preset(:star), :blank, :other_file, :same_file)
+  before = after(work)
+  tab = open_with(before)
+  wanted = start(tab, replacement)
+  expect question(tab) == expected_question(work, replacement)
+  if question(tab) is not none {
+    expect saved_design(tab) == before
+    give(tab, :accept)
+  }
+
+  expect saved_design(tab) == wanted
+  if wanted != before { tab.click("Undo") }
+  expect saved_design(tab) == before and tab.is_disabled("Undo")
+}
+
+test "saying no changes nothing, whatever was pressed while the page asked" {
+  set_time_limit(120s)
+  tab = open_with(tee())
+  for goal in ["2000", "3000"] { enter(tab, "Goal", goal) }
+  tab.click("Undo")
+  tab.click(each("Part 2", "Cut a hole"))
+  before = tab.screen()
+
+  _ = start(tab, each(Replacement.preset(:star), :blank, :other_file))
+  expect question(tab) is not none
+  for key in ["delete", "ctrl+z", "ctrl+y", "ctrl+y", "backspace"] {
+    tab.press(key)
+    expect saved_design(tab) == Design { ..tee(), goal: 2000 }
+  }
+
+  give(tab, each(Answer.cancel, :escape))
+  expect tab.screen() == before
+  for (button, goal) in [("Redo", 3000), ("Undo", 2000), ("Undo", 1000)] {
+    tab.click(button)
+    expect saved_design(tab) == Design { ..tee(), goal }
+  }
+
+  expect tab.is_disabled("Undo")
 }
