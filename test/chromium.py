@@ -106,16 +106,20 @@ class Window:
         self.run(f"{button(label)}.click()")
 
     def open_design(self, design):
+        title = "document.querySelector('.sidebar input[maxlength]').value"
         file = f"new File([{json.dumps(json.dumps(design))}], 'design.json')"
         self.click("Design")
         self.expect("!!document.querySelector('.top-bar input')", True)
+        is_first_visit = self.run(title) == "Teddy Bear Telethon"
         self.run(f"""{{
             const field = document.querySelector('.top-bar input'), chosen = new DataTransfer()
             chosen.items.add({file})
             field.files = chosen.files
             field.dispatchEvent(new Event('change', {{ bubbles: true }}))
         }}""")
-        self.expect("document.querySelector('.sidebar input[maxlength]').value", design["title"])
+        if not is_first_visit:
+            self.click("Replace")
+        self.expect(title, design["title"])
 
 
 def button(label):

@@ -99,6 +99,7 @@ test "a drag doesn't write over another tab's new shape" {
   other = open_tab("/")
   pull(tab, (550.0, 900.0), (650.0, 900.0))
   other.click("Star")
+  other.click("Replace")
   tab.point_at(css("#board"), 700.0, 900.0)
   tab.pointer_up()
   expect saved_design(tab).shape.size == 1

@@ -72,6 +72,7 @@ test "the guide follows another tab's changes" {
   tab = open_guide(tee())
   other = test_tabs.open_tab("/")
   other.click("Star")
+  other.click("Replace")
   expect tab.count(css(".blank")) == 1 and tab.count(css(".callout")) == 4
   other.click("Draw my own")
   expect tab.is_visible("There’s nothing to fill yet.")

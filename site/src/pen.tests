@@ -13,6 +13,7 @@ fn sketch_box(tab: BrowserTab, left: F64, top: F64, right: F64, bottom: F64) {
 test "a gauge is drawn from nothing, and a hole is cut in it" {
   tab = open_with(tee())
   tab.click("Draw my own")
+  tab.click("Replace")
   expect tab.has_text(css(".board"), "nothing to fill") and mark_ys(tab).is_empty()
   sketch_box(tab, 300.0, 100.0, 700.0, 900.0)
   tab.pointer_up()
@@ -53,6 +54,7 @@ test "Escape drops a stroke" {
 test "a circle is added without a pointer" {
   tab = open_with(tee())
   tab.click("Draw my own")
+  tab.click("Replace")
   tab.click("Add a circle")
   expect mark_ys(tab)[1] == "500" and mark_ys(tab)[3] == "410"
 }

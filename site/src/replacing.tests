@@ -166,6 +166,13 @@ test "any of the designer's own work is asked about, and nothing else is" {
   expect saved_design(tab) == before and tab.is_disabled("Undo")
 }
 
+test "an outline that was drawn in another tab is asked about" {
+  tab = open_tab("/")
+  open_file(open_tab("/"), tee())
+  tab.click("Heart")
+  expect question(tab) == outline_question and saved_design(tab) == tee()
+}
+
 test "saying no changes nothing, whatever was pressed while the page asked" {
   set_time_limit(120s)
   tab = open_with(tee())

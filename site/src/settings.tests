@@ -130,6 +130,7 @@ test "changes are undone, redone and kept after a reload" {
   tab = open_with(tee())
   enter(tab, "Goal", "2000")
   tab.click("Heart")
+  tab.click("Replace")
   tab.press("ctrl+z")
   expect mark_ys(tab)[0] == "300" and tab.value("Goal") == "2,000"
   tab.click("Undo")

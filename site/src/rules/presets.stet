@@ -57,6 +57,16 @@ pub fn Preset.shape(self) -> Shape {
   }
 }
 
+// An empty board or an untouched preset is one click away, so replacing it loses nothing.
+pub fn is_own_outline(shape: Shape) -> Bool {
+  not shape.is_empty() and Preset.all.all(preset => preset.shape() != shape)
+}
+
+// Nothing is lost by opening a file over the first visit's design, or over the file's own.
+pub fn is_own_design(open: Design, from_file: Design) -> Bool {
+  open != sample and open != from_file
+}
+
 fn bear() -> Shape {
   head = oval(500, 245, 205, 175)
   ear = oval(668, 105, 76, 76)

@@ -3,8 +3,10 @@ import browser
 import icons { Icon }
 import json
 import uploads
+import widgets/dialog
 import widgets/toasts
 import ../rules/design { Design }
+import ../rules/presets
 import ../studio
 
 // The largest design is well under this.
@@ -41,6 +43,17 @@ action open(file: File) {
   text = if Files.size(file) <= max_file_size { await Files.read_text(file) } else { none }
   opened = json.try_decode<Design>(text else "")
     else return toasts.show("That file isn’t a design that was saved from this page.", kind: :error)
+
+  if presets.is_own_design(studio.design, opened) {
+    is_accepted = await dialog.confirm(
+      "Replace your whole design?",
+      detail: "That includes its outline, goal and milestones. Undo can bring it back, but not after a reload.",
+      accept: "Replace",
+      is_destructive: true,
+    )
+
+    if not is_accepted { return }
+  }
 
   studio.change(it => it = opened)
 }

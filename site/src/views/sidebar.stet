@@ -1,4 +1,5 @@
 // The settings beside the picture.
+import widgets/dialog
 import ../editor
 import ../rules/presets { Preset }
 import ../pen
@@ -20,7 +21,20 @@ pub view Sidebar() {
   </aside>
 }
 
-fn start_from(shape: Shape) {
+action start_from(shape: Shape) {
+  skip if running
+
+  if presets.is_own_outline(studio.design.shape) {
+    is_accepted = await dialog.confirm(
+      "Replace your outline?",
+      detail: "Your settings are kept. Undo can bring the outline back, but not after a reload.",
+      accept: "Replace",
+      is_destructive: true,
+    )
+
+    if not is_accepted { return }
+  }
+
   studio.set_shape(shape)
   editor.select(0)
   pen.choose(if shape.is_empty() { :part } else { :reshape })
