@@ -21,23 +21,22 @@ const post = Design {
   ],
 }
 
-// The font sizes of a label's amount and of its names, in tenths of the board's units.
-fn sizes(tab: BrowserTab, number: Int) -> (Int, Int) {
-  text = ".label:nth-of-type({number}) text"
-  [amount, names] = [".amount", ".name"].map(part => {
-    size =
-      tab.attribute(css("{text} {part}"), "font-size") else tab.attribute(css(text), "font-size")
-    ((size?.to_float() else panic("it has no size")) * 10.0).round().to_int_clamped()
-  })[..] else panic("a label has two parts")
+// A font size, in tenths of the board's units.
+fn size_of(tab: BrowserTab, number: Int, part: Str) -> Int {
+  size = tab.attribute(css(".label:nth-of-type({number}) {part}"), "font-size")?.to_float()
+  ((size else panic("it has no size")) * 10.0).round().to_int_clamped()
+}
 
-  (amount, names)
+// The sizes of a label's amount and of its names.
+fn sizes(tab: BrowserTab, number: Int) -> (Int, Int) {
+  (size_of(tab, number, "text"), size_of(tab, number, ".name"))
 }
 
 test "long names shrink and are cut off, and leave their amount as large as the others" {
   tab = open_with(post)
   tab.click(each("Design", "Live show"))
   labels = steps.labels(tab)
-  expect labels[4] == "$40,000" and sizes(tab, 5).0 == 266
+  expect labels[4] == "$40,000" and size_of(tab, 5, "text") == 266
   expect sizes(tab, 6) == (266, 160)
   expect labels[5].starts_with("$50,000 New playground") and labels[5].ends_with("…")
   expect labels[2] == "$25,000 Roof" and sizes(tab, 3) == (266, 266)
@@ -82,14 +81,14 @@ test "no name shrinks its amount, gets too small to read, or leaves the picture"
   is_phone = each(false, true)
   if is_phone { tab.resize(390, 800) }
   tab.click(each("Design", "Live show"))
-  alone = List.filled_by(7, i => sizes(tab, i + 1).0)
+  alone = List.filled_by(7, i => size_of(tab, i + 1, "text"))
   amounts = tab.bounding_boxes(css(".label .amount"))
 
   // The post is 800 wide, and the picture ends 620 to its right, or 440 on a phone.
   part = tab.bounding_box(css(".blank"))
   edge = part.x + part.width * (800.0 + if is_phone { 440.0 } else { 620.0 }) / 800.0
 
-  for letters in ["A roof for the ward. ", "il", "W", "GOQ", "@", "Щж", "漢", "😀"] {
+  for letters in ["A roof for the ward. ", "il", "W", "GOQ", "@", "Щж", "—", "😀"] {
     design = with_names(plain, letters)
     tab.store(:unsent, "design", json.encode(design))
     shown = tab.texts(css(".label .name"))

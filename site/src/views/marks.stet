@@ -1,4 +1,5 @@
 // The lines across a figure, and their labels to the right of the board.
+import unicode
 import ../rules/curve { cells_per_unit }
 import ../rules/gauge { Gauge, Label }
 import ../rules/money { Money }
@@ -9,6 +10,9 @@ import ./figure { y_of }
 
 const elbow_x = board_size + 50
 const words_x = elbow_x + 14
+
+// Names shrink to this much of their amount's size, and no further.
+const least_name_percent = 60.0
 
 // How much room a picture gives its labels, in the board's units. On a phone the board is small, so
 // its words and handles are drawn larger.
@@ -83,37 +87,71 @@ view Leader(gauge: Gauge, label: Label) {
   />
 }
 
+// The amount is sized as if it had no names, and they get the room that's left.
 view Words(label: Label, font_size: F64) {
   amount = studio.money_text(label.mark.band.to)
-  names = label.mark.names
-  name = if names.is_empty() {
-    ""
-  } else if @margin.shows_names {
-    " {names.join(" · ")}"
-  } else {
-    " ★"
-  }
-
-  size = fitted(font_size, amount + name, board_size + @margin.width - words_x)
+  width = board_size + @margin.width - words_x
+  size = fitted(font_size, amount, width)
 
   <text x={words_x} y={y_of(label.level)} font-size={size}>
     <tspan class="amount">{amount}</tspan>
-    <tspan class="name">{name}</tspan>
+    if not label.mark.names.is_empty() {
+      <Names names={label.mark.names} amount_size={size} room={F64(width) - size * ems_of(amount)}/>
+    }
   </text>
 }
 
-// Shrinks words that would run off the picture. Their width is estimated, on the generous side.
+view Names(names: [Text], amount_size: F64, room: F64) {
+  words = if @margin.shows_names { " {names.join(" · ")}" } else { " ★" }
+
+  // Sizes are in tenths, and each limit is rounded to its safe side.
+  least = (amount_size * least_name_percent / 10.0).ceil() / 10.0
+  most = (10.0 * room / ems_of(words)).floor() / 10.0
+
+  if least <= most {
+    <tspan class="name" font-size={min(most, amount_size)}>{words}</tspan>
+  } else if @margin.shows_names {
+    <tspan class="name" font-size={least}>{cut_off(words, room / least)}</tspan>
+  } else {
+    // A star can't be cut off, so it goes in front of an amount that leaves it no room.
+    <tspan class="name" x={F64(words_x) - least * ems_of(words)} font-size={least}>{words}</tspan>
+  }
+}
+
+// The start of some words and an ellipsis, which together are no wider than `ems`.
+fn cut_off(words: Str, ems: F64) -> Text {
+  var kept = "", left = ems - ems_of("…")
+  for letter in unicode.graphemes(words) {
+    left -= ems_of(letter)
+    if left < 0.0 { break }
+    kept.add(letter)
+  }
+
+  "{kept.trim_end()}…"
+}
+
+// Shrinks words that would run off the picture.
 pub fn fitted(font_size: F64, words: Str, width: Int) -> F64 {
+  min(font_size, F64(width) / max(ems_of(words), 1.0)).round_to(1)
+}
+
+// How wide some words are at a size of 1. It's an estimate, on the generous side.
+fn ems_of(words: Str) -> F64 {
   var ems = 0.0
   for letter in words.chars {
     ems += match letter {
-      ' ' | ',' | '.' | 'i' | 'l' => 0.32
+      ' ' | ',' | '.' | '·' | '\'' | '’' | 'i' | 'j' | 'l' => 0.32
+      'f' | 't' => 0.4
+      'G' | 'O' | 'Q' => 0.8
       'm' | 'w' | 'M' | 'W' => 0.95
       'a'..='z' | '0'..='9' => 0.6
       'A'..='Z' => 0.74
+      '★' => 1.0
+      // Emoji are wider than they're tall.
+      '@' | '\u{2600}'..='\u{2bff}' | '\u{1f000}'..='\u{1faff}' => 1.4
       else => 1.0
     }
   }
 
-  min(font_size, F64(width) / max(ems, 1.0)).round_to(1)
+  ems
 }
