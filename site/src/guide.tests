@@ -35,6 +35,27 @@ test "the guide can be in inches" {
     and tab.texts(css(".grid .across")).last() == "90"
 }
 
+fn areas(tab: BrowserTab) -> List<Text> { tab.texts(css("tbody td:nth-child(6)")) }
+
+test "a small gauge's areas are in square centimeters or inches" {
+  (height, unit, band, total) = each(
+    (10_000, Unit.cm, "3.3 cm²", "80.0 cm²"),
+    (10_000, Unit.inch, "0.5 in²", "12.4 in²"),
+    (40_000, Unit.cm, "0.005 m²", "0.128 m²"),
+  )
+
+  tab = open_guide(Design {
+    shape: [box(100, 0, 900, 1000)],
+    goal: 120_000,
+    steps: 24,
+    height,
+    unit,
+  })
+
+  expect areas(tab) == List.filled_by(24, _ => "{band}")
+  expect tab.texts(css(".total")) == ["In all: 24 bands, worth $120,000, with {total} to paint."]
+}
+
 test "all 36 bands are listed" {
   milestones = List.filled_by(12, i => Milestone { amount: i + 1, name: "Brick" })
   tab = open_guide(Design { ..tee(), steps: 24, milestones })
