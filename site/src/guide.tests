@@ -56,6 +56,37 @@ test "a small gauge's areas are in square centimeters or inches" {
   expect tab.texts(css(".total")) == ["In all: 24 bands, worth $120,000, with {total} to paint."]
 }
 
+table square_centimeters_in(symbol: Str) -> F64 {
+  "cm²" => 1.0
+  "in²" => 6.4516
+  "ft²" => 929.0304
+  else  => 10_000.0
+}
+
+fn area_in(square_centimeters: F64, symbol: Str, decimals: Int) -> Text {
+  "{(square_centimeters / square_centimeters_in(symbol)).to_fixed(decimals)} {symbol}"
+}
+
+// The hole leaves 0.4 of a square, so 50 cm makes exactly 0.1 m².
+test "the whole painted area decides the unit of every area, at 0.1 m² in inches too" {
+  side = each(70, 290, 1000)
+  height = each(10_000, 49_990, 50_000, 300_000)
+  unit = each(Unit.cm, Unit.inch)
+  shape = [box(0, 0, side, side), hole(side / 5, 0, side * 4 / 5, side)]
+  tab = open_guide(Design { shape, steps: 5, height, unit })
+
+  (symbol, decimals) = match (height < 50_000, unit) {
+    (true, :cm) => ("cm²", 1)
+    (true, :inch) => ("in²", 1)
+    (false, :cm) => ("m²", 3)
+    (false, :inch) => ("ft²", 2)
+  }
+
+  total = 0.4 * F64(height) * F64(height) / 1e6
+  expect areas(tab) == List.filled_by(5, _ => area_in(total / 5.0, symbol, decimals))
+  expect tab.has_text(css(".total"), "with {area_in(total, symbol, decimals)} to paint")
+}
+
 test "all 36 bands are listed" {
   milestones = List.filled_by(12, i => Milestone { amount: i + 1, name: "Brick" })
   tab = open_guide(Design { ..tee(), steps: 24, milestones })
