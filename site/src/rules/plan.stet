@@ -162,3 +162,10 @@ pub fn Plan.area_between(self, floor: Level, level: Level) -> F64 {
   level_in_meters = F64(@gauge.height) / F64(@gauge.span()) / F64(1000 * millimeter)
   F64(pieces * levels_per_cell) * level_in_meters * level_in_meters
 }
+
+// Whether all the paint on the wall is under 0.1 m². A float could put exactly that on either side.
+pub fn Plan.is_small(self) -> Bool {
+  (height, span, meter) = (i128(@gauge.height), i128(@gauge.span()), i128(1000 * millimeter))
+  square_levels = i128(@gauge.profile.area() * levels_per_cell)
+  10 * square_levels * height * height < meter * meter * span * span
+}

@@ -4,10 +4,12 @@ import icons { Icon }
 import extra/data_table
 import ../rules/gauge { Gauge, Mark }
 import ../rules/plan { Plan }
+import ../rules/profile { Level }
 import ../studio
 import ./blueprint { Blueprint }
 
 const square_feet_per_meter = 10.7639
+const square_inches_per_meter = 1550.0031
 
 data Row {
   number: Int,
@@ -79,7 +81,7 @@ view BandTable(plan: Plan) {
 
   marks = plan.gauge.marks
   total = studio.money_text(marks.sum(mark => mark.band.amount()))
-  area = area_text(plan.area_between(0, plan.gauge.profile.top()))
+  area = area_text(plan, 0, plan.gauge.profile.top())
 
   <data_table.Table table={@table} label="Bands" cards={false}/>
   <p class="total">
@@ -94,14 +96,17 @@ fn row_for(plan: Plan, mark: Mark) -> Row {
     to: studio.money_text(mark.band.to),
     amount: studio.money_text(mark.band.amount()),
     height: studio.design.unit.write(plan.gauge.height_of(mark.level)),
-    area: area_text(plan.area_between(mark.floor, mark.level)),
+    area: area_text(plan, mark.floor, mark.level),
     milestone: mark.names.join(" · "),
   }
 }
 
-fn area_text(square_meters: F64) -> Text {
-  match studio.design.unit {
-    :cm => "{square_meters.to_fixed(3)} m²"
-    :inch => "{(square_meters * square_feet_per_meter).to_fixed(2)} ft²"
+fn area_text(plan: Plan, floor: Level, level: Level) -> Text {
+  square_meters = plan.area_between(floor, level)
+  match (studio.design.unit, plan.is_small()) {
+    (:cm, true) => "{(square_meters * 10_000.0).to_fixed(1)} cm²"
+    (:cm, false) => "{square_meters.to_fixed(3)} m²"
+    (:inch, true) => "{(square_meters * square_inches_per_meter).to_fixed(1)} in²"
+    (:inch, false) => "{(square_meters * square_feet_per_meter).to_fixed(2)} ft²"
   }
 }
