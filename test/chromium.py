@@ -73,8 +73,7 @@ class Window:
         self.browser = browser
         target = browser.call("Target.createTarget", {"url": "about:blank", "newWindow": True})
         self.session = browser.call("Target.attachToTarget", {**target, "flatten": True})
-        self.call("Emulation.setDeviceMetricsOverride",
-                  width=1280, height=1100, deviceScaleFactor=1, mobile=False)
+        self.resize(1280, 1100)
         self.call("Page.navigate", url=site_address())
 
         # The first screen comes as HTML, and only the script can change it.
@@ -84,6 +83,10 @@ class Window:
 
     def call(self, method, **params):
         return self.browser.call(method, params, **self.session)
+
+    def resize(self, width, height):
+        self.call("Emulation.setDeviceMetricsOverride",
+                  width=width, height=height, deviceScaleFactor=1, mobile=False)
 
     def run(self, script):
         reply = self.call("Runtime.evaluate", expression=script, awaitPromise=True,

@@ -123,9 +123,35 @@ def check_guide(color_at, marks, places):
             assert color_at(x, y) == (255, 255, 255), f"the guide has paint at ({x}, {y})"
 
 
+def check_no_hairline(screen, color_at):
+    """The bear's feet end above y = 975, and its arms are well clear of the board's sides."""
+    paper = color_at(-15, 500)
+    across = [near / 2 for near in range(-8, 9)]
+    for along in range(10, 1000, 20):
+        for x, y in [(along, 1000 + it) for it in across] + [(it, along) for it in across]:
+            assert color_at(x, y) == paper, f"{screen}: there's a stray line at ({x}, {y})"
+
+
+def check_first_visit(window):
+    sizes = [(1400, 900), (1280, 720), (1366, 768), (1101, 833), (1920, 1080)]
+    for screen in ["Design", "Live show"]:
+        window.click(screen)
+        if screen == "Live show":
+            window.expect_text(".raised", "$0")
+            window.run(give(37250))
+            window.expect_text(".raised", "$37,250")
+        hide(window, ".handles, .label")
+        for width, height in sizes:
+            window.resize(width, height)
+            check_no_hairline(f"{screen} at {width} by {height}", photograph(window))
+
+
 def hide(window, selector):
     window.run(f"document.querySelectorAll('{selector}').forEach(it => it.style.display = 'none')")
 
+
+with tempfile.TemporaryDirectory(ignore_cleanup_errors=True) as profile, Browser(profile) as browser:
+    check_first_visit(Window(browser))
 
 with tempfile.TemporaryDirectory(ignore_cleanup_errors=True) as profile, Browser(profile) as browser:
     window = Window(browser)

@@ -4,6 +4,10 @@ import ../rules/profile { Level, levels_per_row, top_level }
 import ../rules/scan { Outline }
 import ../rules/shape { board_size }
 
+// Paint leaks through the pixels along a mask's own edge, so that's kept well clear of the board.
+const bleed = 50
+const mask_size = board_size + 2 * bleed
+
 pub fn y_of(level: Level) -> F64 { F64(top_level - level) / F64(levels_per_row) }
 
 pub fn path_of(outline: Outline) -> Text {
@@ -21,7 +25,14 @@ pub view Figure(outlines: [Outline], children: view()) {
 
   <g class="figure">
     // A clipPath would do, but Chromium takes seconds to join the outlines of a detailed one.
-    <mask id="parts" maskUnits="userSpaceOnUse" x="0" y="0" width={board_size} height={board_size}>
+    <mask
+      id="parts"
+      maskUnits="userSpaceOnUse"
+      x={-bleed}
+      y={-bleed}
+      width={mask_size}
+      height={mask_size}
+    >
       for i, path in @parts key i { <path d={path}/> }
     </mask>
     for i, path in @parts key i { <path class="ink" d={path}/> }
