@@ -1,10 +1,10 @@
 // Lays a gauge out on paper. Whole lengths are in hundredths of a millimeter, as on the wall, and
 // floats are millimeters of paper, for drawing.
 import ./clearing { clearings, is_clear }
-import ./curve { Cell, cells_per_unit }
+import ./curve { Cell }
 import ./gauge { Gauge, Mark }
 import ./lengths { Unit, millimeter, round_number, rounded }
-import ./profile { Level, levels_per_row }
+import ./profile { Level, levels_per_cell, levels_per_row }
 import ./scan { Span }
 import ./spread { are_apart, moves_only_when_pushed, spread }
 
@@ -15,8 +15,6 @@ const least_square = 9 * millimeter
 const label_height = 5 * millimeter
 const number_height = 36 * millimeter / 10
 const number_width = 6 * millimeter
-
-const levels_per_cell = levels_per_row / cells_per_unit
 
 // The wall is `scale` times the size of the paper, and each square of the grid is `square` units.
 pub type Plan {

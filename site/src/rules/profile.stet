@@ -7,6 +7,7 @@ import ./shape { board_size }
 // The board is measured in rows that are one unit tall, and a level may be partway up a row.
 const rows = board_size
 pub const levels_per_row = 100
+pub const levels_per_cell = levels_per_row / cells_per_unit
 pub const top_level = rows * levels_per_row
 
 // A height above the bottom of the board.
@@ -238,6 +239,17 @@ fn Profile.first_level_with(self, area: Area) -> Level {
 
 pub proof fn area_never_shrinks(profile: Profile, low: Level, high: Level) {
   claim if low <= high { profile.area_below(low) <= profile.area_below(high) }
+}
+
+pub proof fn paint_is_between_bottom_and_top(profile: Profile, x: Int, level: Int) {
+  claim if profile.is_painted(x, level) { profile.bottom() <= level < profile.top() }
+
+  if not profile.is_painted(x, level) { return }
+  a_level_counts_if_painted(profile, level)
+  prove profile.area_below(level) < profile.area_below(level + 1)
+  area_never_shrinks(profile, level + 1, profile.bottom())
+  area_never_shrinks(profile, profile.top(), level)
+  area_never_shrinks(profile, level + 1, top_level)
 }
 
 pub proof fn more_money_never_lowers_the_level(

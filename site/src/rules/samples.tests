@@ -1,9 +1,11 @@
 // Shapes whose areas are easy to work out by hand.
 import ./design { Design }
 import ./gauge { Gauge }
+import ./paper { Paper }
 import ./profile
 import ./scan
 import ./shape { Coordinate, Point, Ring }
+import ./template { Cutting, Template }
 
 pub fn polygon(corners: [(Coordinate, Coordinate)], is_hole: Bool = false) -> Ring {
   Ring { points: corners.map(((x, y)) => Point { x, y, is_corner: true }), is_hole }
@@ -19,4 +21,25 @@ pub fn hole(left: Coordinate, top: Coordinate, right: Coordinate, bottom: Coordi
 
 pub fn gauge_of(design: Design) -> Gauge {
   Gauge(design, profile.measure(design.shape.map(scan.outline_of)) else panic("nothing is painted"))
+}
+
+pub fn template_of(design: Design, paper: Paper = :small) -> Template {
+  template.cut(Cutting(gauge_of(design), paper, design.unit)) else panic("it's too large")
+}
+
+// It's 72 cm wide and 90 cm tall, so each band is 9 cm.
+pub fn panel() -> Design { Design { shape: [box(100, 0, 900, 1000)], height: 90_000 } }
+
+// It's 72 by 96 cm, and its hole is 14.4 cm from each side and 19.2 cm from the top and bottom.
+pub fn frame() -> Design {
+  Design { shape: [box(0, 0, 750, 1000), hole(150, 200, 600, 800)], height: 96_000 }
+}
+
+// The panel, with no paint from 18 cm up to 72 cm.
+pub fn shelves() -> Design {
+  Design { ..panel(), shape: [box(100, 0, 900, 200), box(100, 800, 900, 1000)] }
+}
+
+pub fn post(centimeters: Int) -> Design {
+  Design { shape: [box(0, 0, 375, 1000)], height: centimeters * 1000 }
 }

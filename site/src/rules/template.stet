@@ -1,0 +1,269 @@
+// Cuts the picture into pieces at its size on the wall, and finds the ones that get a sheet.
+import ./axis { Axis, Reach }
+import ./gauge { Gauge }
+import ./lengths { Unit }
+import ./paper { Paper, Piece, Side }
+import ./profile {
+  Profile, levels_per_cell, levels_per_row, middle_of, paint_is_between_bottom_and_top,
+}
+import ./scan { Span }
+import ./shape { board_size }
+
+pub const max_sheets = 200
+
+// Each piece is `width` by `height`, in hundredths of a millimeter.
+pub type Cutting {
+  pub readonly gauge: Gauge,
+  pub readonly width: Int,
+  pub readonly height: Int,
+  pub readonly across: Axis,
+  pub readonly up: Axis,
+  pub readonly rows: Int,
+  pub readonly columns: Int,
+}
+  claim 17_780 <= @width <= 25_400 and 22_860 <= @height <= 38_100
+  // The pieces start at the scale drawing's corner, and the paint is the gauge's height on them.
+  claim @up
+    == Axis { origin: @gauge.profile.bottom(), step: @gauge.height, side: @height * @gauge.span() }
+  claim @across.origin == @gauge.profile.extent().from
+  claim @across.step == @gauge.height * levels_per_cell and @across.side == @width * @gauge.span()
+  // There are just enough rows and columns to hold it.
+  claim (@rows - 1) * @height < @gauge.height <= @rows * @height
+  claim (@columns - 1) * @across.side
+    < @across.start_of(@gauge.profile.extent().to)
+    <= @columns * @across.side
+
+pub fn Cutting.new(take gauge: Gauge, paper: Paper, unit: Unit) -> Cutting {
+  claim result.gauge == gauge
+  claim result.width == paper.piece_width(unit) and result.height == paper.piece_height(unit)
+
+  (width, height) = (paper.piece_width(unit), paper.piece_height(unit))
+  Span { from: left, to: right } = gauge.profile.extent()
+  across = Axis { origin: left, step: gauge.height * levels_per_cell, side: width * gauge.span() }
+  up = Axis { origin: gauge.profile.bottom(), step: gauge.height, side: height * gauge.span() }
+  (rows, columns) = (gauge.height.ceil_div(height), across.start_of(right).ceil_div(across.side))
+  Cutting { gauge, width, height, across, up, rows, columns }
+}
+
+pub spec fn Cutting.has_paint(self, piece: Piece) -> Bool {
+  any level: Int {
+    any x: Int {
+      @gauge.profile.is_painted(x, level)
+        and @up.overlaps(level, piece.row)
+        and @across.overlaps(x, piece.column)
+    }
+  }
+}
+
+// Row by row from the bottom, and left to right, with no piece twice.
+pub spec fn are_in_order(pieces: [Piece]) -> Bool {
+  every later in 0..pieces.size {
+    every earlier in 0..later {
+      (pieces[earlier].row, pieces[earlier].column) < (pieces[later].row, pieces[later].column)
+    }
+  }
+}
+
+pub proof fn paint_is_inside_the_grid(cutting: Cutting, piece: Piece) {
+  claim if cutting.has_paint(piece) {
+    0 <= piece.row < cutting.rows and 0 <= piece.column < cutting.columns
+  }
+
+  profile = cutting.gauge.profile
+  prove cutting.up.start_of(profile.top()) <= cutting.rows * cutting.up.side
+  prove every level: Int {
+    every x: Int {
+      if profile.is_painted(x, level) { profile.bottom() <= level < profile.top() }
+    }
+  } by {
+    paint_is_between_bottom_and_top(profile, x, level)
+  }
+}
+
+// Whether these are just the pieces with paint that come before a row and column.
+spec fn Cutting.are_first_painted(self, pieces: [Piece], row: Int, column: Int) -> Bool {
+  are_in_order(pieces) and every piece: Piece {
+    pieces.has(piece) == (@has_paint(piece) and (piece.row, piece.column) < (row, column))
+  }
+}
+
+// It stops at one more than a template can have, since a long, low shape may cover millions.
+fn Cutting.painted_pieces(self) -> List<Piece> {
+  claim are_in_order(result) and every piece in result { @has_paint(piece) }
+  claim if result.size <= max_sheets {
+    every piece: Piece {
+      if @has_paint(piece) { result.has(piece) }
+    }
+  }
+
+  prove every piece: Piece {
+    if @has_paint(piece) { 0 <= piece.row < @rows and 0 <= piece.column }
+  } by {
+    paint_is_inside_the_grid(self, piece)
+  }
+
+  var pieces = List<Piece>()
+  for row in 0..@rows {
+    invariant @are_first_painted(pieces, row, 0)
+
+    painted = @painted_columns(row)
+    var from = 0
+    while first_from(painted, from) is some(column) {
+      invariant from >= 0 and @are_first_painted(pieces, row, from)
+
+      pieces.push(Piece { row, column })
+      if pieces.size > max_sheets { return pieces }
+      from = column + 1
+    }
+  }
+
+  pieces
+}
+
+// The columns that have paint in a row of pieces. They're in no order, and many are repeated.
+fn Cutting.painted_columns(self, row: Int) -> List<Reach> {
+  require row >= 0
+  claim every column: Int {
+    (any reach in result { reach.has(column) }) == @has_paint(Piece { row, column })
+  }
+
+  levels = @up.places_in(row)
+  (first, end) = (levels.from / levels_per_row, min(levels.to.ceil_div(levels_per_row), board_size))
+  var columns = List<Reach>()
+  for board_row in first..end {
+    invariant every column: Int {
+      (any reach in columns { reach.has(column) })
+        == any done in first..board_row { @is_painted_along(done, column) }
+    }
+
+    columns.append(@columns_along(board_row))
+  }
+
+  prove every column: Int {
+    (any done in first..end { @is_painted_along(done, column) })
+      == @has_paint(Piece { row, column })
+  } by {
+    rows_speak_for_their_levels(self, Piece { row, column }, first, end)
+  }
+
+  columns
+}
+
+spec fn Cutting.is_painted_along(self, board_row: Int, column: Int) -> Bool {
+  any x: Int {
+    @gauge.profile.is_painted(x, board_row * levels_per_row) and @across.overlaps(x, column)
+  }
+}
+
+proof fn rows_speak_for_their_levels(cutting: Cutting, piece: Piece, first: Int, end: Int) {
+  spec levels = cutting.up.places_in(piece.row)
+
+  require piece.row >= 0 and first == levels.from / levels_per_row
+  require end == min(levels.to.ceil_div(levels_per_row), board_size)
+
+  claim (any row in first..end { cutting.is_painted_along(row, piece.column) })
+    == cutting.has_paint(piece)
+
+  prove every row in first..end {
+    cutting.up.overlaps(max(levels.from, row * levels_per_row), piece.row)
+      and max(levels.from, row * levels_per_row) / levels_per_row == row
+  }
+}
+
+fn Cutting.columns_along(self, board_row: Int) -> List<Reach> {
+  require 0 <= board_row < board_size
+  claim every column: Int {
+    (any reach in result { reach.has(column) }) == @is_painted_along(board_row, column)
+  }
+
+  spans = scan.painted_spans(@gauge.profile.outlines, middle_of(board_row))
+  spans.map(span => @across.pieces_over(span.from, span.to))
+}
+
+// The least number, from `from` on, that's in any of the reaches.
+fn first_from(reaches: [Reach], from: Int) -> Int? {
+  claim if result is some(first) {
+    first >= from and any reach in reaches { reach.has(first) }
+  }
+
+  claim every number: Int {
+    if number >= from and (any reach in reaches { reach.has(number) }) {
+      result is some(first) and first <= number
+    }
+  }
+
+  var first: Int? = none
+  for reach in reaches {
+    start = max(reach.from, from)
+    if start < reach.to { first = min(first else start, start) }
+  }
+
+  first
+}
+
+// `pieces` are the ones that are printed, in the order of their sheets.
+pub type Template { pub readonly cutting: Cutting, pub readonly pieces: List<Piece> }
+  claim @pieces.size <= 200 and are_in_order(@pieces)
+  claim every piece: Piece { @pieces.has(piece) == @cutting.has_paint(piece) }
+
+// Returns none if it would take too many sheets.
+pub fn cut(take cutting: Cutting) -> Template? {
+  claim if result is some(template) { template.cutting == cutting }
+  claim if result is none {
+    any painted: List<Piece> {
+      painted.size > 200
+        and are_in_order(painted)
+        and every piece in painted { cutting.has_paint(piece) }
+    }
+  }
+
+  pieces = cutting.painted_pieces()
+  if pieces.size > max_sheets { return none }
+  Template { cutting, pieces }
+}
+
+// The printed piece that adjoins one side of a piece.
+pub fn Template.neighbor(self, piece: Piece, side: Side) -> Piece? {
+  claim result
+    == if @cutting.has_paint(piece.next_to(side)) { some(piece.next_to(side)) } else { none }
+
+  next = piece.next_to(side)
+  if @pieces.has(next) { next } else { none }
+}
+
+// Whether a point is in a piece. It's measured from the picture's corner, in the axes' units.
+spec fn Cutting.holds(self, piece: Piece, across: Int, up: Int) -> Bool {
+  piece.column * @across.side <= across < (piece.column + 1) * @across.side
+    and piece.row * @up.side <= up < (piece.row + 1) * @up.side
+}
+
+// A cell may lie across a border, so this is said of each point in it.
+pub proof fn each_bit_of_paint_is_on_one_sheet(
+  template: Template,
+  x: Int,
+  level: Int,
+  across: Int,
+  up: Int,
+) {
+  spec cutting = template.cutting
+
+  require cutting.gauge.profile.is_painted(x, level)
+  require cutting.across.start_of(x) <= across < cutting.across.start_of(x + 1)
+  require cutting.up.start_of(level) <= up < cutting.up.start_of(level + 1)
+
+  claim any piece in template.pieces { cutting.holds(piece, across, up) }
+  claim every i, first in template.pieces {
+    every j, second in template.pieces {
+      if cutting.holds(first, across, up) and cutting.holds(second, across, up) { i == j }
+    }
+  }
+
+  piece = Piece {
+    row: up.floor_div(cutting.up.side),
+    column: across.floor_div(cutting.across.side),
+  }
+
+  prove cutting.holds(piece, across, up)
+  prove cutting.up.overlaps(level, piece.row) and cutting.across.overlaps(x, piece.column)
+  prove template.pieces.has(piece)
+}
