@@ -4,6 +4,7 @@
 @import "./styles/handles.css";
 @import "./styles/workshop.css";
 @import "./styles/guide.css";
+@import "./styles/template.css";
 @import "./styles/show.css";
 @import "./styles/phone.css";
 

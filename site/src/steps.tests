@@ -33,6 +33,13 @@ pub fn open_with(design: Design) -> BrowserTab {
   tab
 }
 
+pub fn open_template(design: Design) -> BrowserTab {
+  tab = open_with(design)
+  tab.click("Painting guide")
+  tab.click("Full-size template")
+  tab
+}
+
 pub fn saved_design(tab: BrowserTab) -> Design {
   json.try_decode<Design>(tab.stored(:unsent, "design") else "") else panic("no design is saved")
 }

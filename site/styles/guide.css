@@ -1,5 +1,8 @@
 .guide { min-height: 100%; padding: 0.75rem 1.25rem 2rem; background: var(--muted) }
 
+.guide > [role="tablist"] { justify-content: center; margin: 0 0 0.75rem }
+.guide > [role="tabpanel"] { margin: 0; padding: 0 }
+
 .print-bar {
   display: flex;
   flex-wrap: wrap;
@@ -82,7 +85,7 @@
 @page { margin: 11mm }
 
 @media print {
-  .app > header.top-bar, .print-bar { display: none }
+  .app > header.top-bar, .guide > [role="tablist"], .print-bar { display: none }
   .app, .sheets { display: block; height: auto }
   .app > main > [role="tabpanel"] { height: auto; overflow: visible }
   .guide { padding: 0; background: none }

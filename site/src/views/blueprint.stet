@@ -8,7 +8,7 @@ import ./figure { Figure, Strip, y_of }
 import ./marks { fitted }
 
 // This has to match the printed width in guide.css.
-const sheet_width = 186.0
+pub const sheet_width = 186.0
 const ruler_width = 13.0
 const labels_width = 41.0
 

@@ -1,12 +1,14 @@
-// The painting guide: a sheet with the scale drawing, and a sheet that lists its bands.
+// The painting guide: a sheet with the scale drawing and a sheet that lists its bands, or else the full-size template.
 import fields
 import icons { Icon }
+import widgets/tabs
 import extra/data_table
 import ../rules/gauge { Gauge, Mark }
 import ../rules/plan { Plan }
 import ../rules/profile { Level }
 import ../studio
 import ./blueprint { Blueprint }
+import ./template { FullSize }
 
 const square_feet_per_meter = 10.7639
 const square_inches_per_meter = 1550.0031
@@ -33,20 +35,45 @@ const columns = [
   data_table.column("milestone", "Milestone", sortable: false),
 ]
 
+table Printout | label: Str {
+  scale_guide  | "Scale guide"
+  template     | "Full-size template"
+}
+
 pub view Guide(gauge: Gauge) {
-  live plan = Plan(gauge, studio.design.unit)
+  var printout = Printout.scale_guide
 
   <div class="guide">
-    <div class="print-bar">
-      <p>"Print at 100%, on A4 or Letter. The size and the units are set on the Design tab."</p>
-      <button class="primary" on.click={Window.print()}>
-        <Icon name={icons.printer}/>"Print the guide"
-      </button>
-    </div>
-    <div class="sheets">
-      <article class="paper light"><Heading plan={@plan}/><Blueprint plan={@plan}/></article>
-      <article class="paper light"><Instructions plan={@plan}/><BandTable plan={@plan}/></article>
-    </div>
+    <tabs.Tabs
+      id="printouts"
+      aria-label="What to print"
+      items={Printout.all}
+      selected={@printout}
+      on.select={@printout = value}
+    >
+      view label(printout) { {printout.label} }
+    </tabs.Tabs>
+    <tabs.Panel id="printouts">
+      match @printout {
+        :scale_guide => <ScaleGuide gauge={gauge}/>
+        :template => <FullSize gauge={gauge}/>
+      }
+    </tabs.Panel>
+  </div>
+}
+
+view ScaleGuide(gauge: Gauge) {
+  live plan = Plan(gauge, studio.design.unit)
+
+  <div class="print-bar">
+    <p>"Print at 100%, on A4 or Letter. The size and the units are set on the Design tab."</p>
+    <button class="primary" on.click={Window.print()}>
+      <Icon name={icons.printer}/>"Print the guide"
+    </button>
+  </div>
+  <div class="sheets">
+    <article class="paper light"><Heading plan={@plan}/><Blueprint plan={@plan}/></article>
+    <article class="paper light"><Instructions plan={@plan}/><BandTable plan={@plan}/></article>
   </div>
 }
 

@@ -1,0 +1,49 @@
+// The full-size template: a map, and then a sheet for each piece that has paint.
+import icons { Icon }
+import storage
+import ../rules/gauge { Gauge }
+import ../rules/paper { Paper }
+import ../rules/template { Cutting, cut, max_sheets }
+import ../studio
+import ./sheet_map { MapPage }
+
+// This belongs to the printer and not to the design, so files and Undo don't have it.
+live kept_paper = storage.slot("paper", Paper.small)
+
+pub view FullSize(gauge: Gauge) {
+  live paper = @kept_paper.value
+  live found = cut(Cutting(gauge, @paper, studio.design.unit))
+
+  <div class="print-bar">
+    <label class="paper-choice">
+      "Paper"
+      <select value={@paper} on.change={@kept_paper.set(value)}>
+        for choice in Paper.all { <option value={choice.name}>{choice.label}</option> }
+      </select>
+    </label>
+    if @found is not none {
+      <p>"Print at 100%, upright, on one side of the paper."</p>
+      <button class="primary" on.click={Window.print()}>
+        <Icon name={icons.printer}/>"Print the template"
+      </button>
+    }
+  </div>
+  if @found is some(template) {
+    <div class="sheets"><MapPage template={template} paper={@paper}/></div>
+  } else {
+    <TooLarge gauge={gauge} paper={@paper}/>
+  }
+}
+
+view TooLarge(gauge: Gauge, paper: Paper) {
+  live larger = if paper == :large { none } else { cut(Cutting(gauge, :large, studio.design.unit)) }
+
+  <div class="empty too-large" role="status">
+    <p>"This gauge is too large for a template. It would take over {max_sheets} sheets of {paper.label}."</p>
+    if @larger is some(template) {
+      <p>"Choose {Paper.large.label}, where it takes {template.pieces.size.with_noun("sheet", "sheets")}."</p>
+    } else {
+      <p>"Use the scale guide, or make the gauge smaller on the Design tab."</p>
+    }
+  </div>
+}

@@ -1,0 +1,22 @@
+/* On the template, black is traced and blue is only read. */
+.guide { --note: #1f62ad }
+
+.paper-choice { display: flex; align-items: center; gap: 0.5rem; margin: 0 }
+.paper-choice select { width: auto }
+
+.map-page ol { margin: 0 }
+
+.map {
+  display: block;
+  width: 100%;
+  fill: var(--ink);
+
+  text { dominant-baseline: central; text-anchor: middle }
+  .row-name { text-anchor: end }
+  .blank { fill: color-mix(in srgb, var(--paint) 25%, white) }
+  .left-out { fill: #777; fill-opacity: 0.3; fill-rule: evenodd }
+  .rulers { font-weight: 700 }
+  .rulers path { stroke: white; stroke-width: 0.2 }
+  .piece path { fill: transparent; stroke: var(--note); stroke-width: 0.2 }
+  .piece text { fill: var(--note); stroke: white; stroke-width: 0.5; stroke-linejoin: round; paint-order: stroke }
+}
