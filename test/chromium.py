@@ -124,6 +124,22 @@ class Window:
             self.click("Replace")
         self.expect(title, design["title"])
 
+    def open_template(self, design, paper):
+        self.open_design(design)
+        self.click("Painting guide")
+        self.click("Full-size template")
+        self.expect("!!document.querySelector('.paper-choice')", True)
+        self.run(f"""{{
+            const field = document.querySelector('.paper-choice select')
+            field.value = '{paper}'
+            field.dispatchEvent(new Event('change', {{ bubbles: true }}))
+        }}""")
+
+
+def box(left, top, right, bottom, is_hole=False):
+    corners = [(left, top), (right, top), (right, bottom), (left, bottom)]
+    return {"points": [{"x": x, "y": y, "is_corner": True} for x, y in corners], "is_hole": is_hole}
+
 
 def button(label):
     return ("[...document.querySelectorAll('button')]"

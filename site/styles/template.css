@@ -20,3 +20,29 @@
   .piece path { fill: transparent; stroke: var(--note); stroke-width: 0.2 }
   .piece text { fill: var(--note); stroke: white; stroke-width: 0.5; stroke-linejoin: round; paint-order: stroke }
 }
+
+.sheet-page {
+  svg { display: block; width: 100%; fill: var(--note) }
+  text { dominant-baseline: central; white-space: pre }
+  .trim { fill: none; stroke: var(--note); stroke-width: 0.15 }
+
+  .sheet-name { font-size: 6.5px; font-weight: 700 }
+  .title, .corner, .neighbor.right { text-anchor: end }
+  .neighbor { font-weight: 700 }
+  .neighbor:is(.above, .below) { text-anchor: middle }
+  .check-bar { font-size: 2.8px }
+  .check-bar path { fill: none; stroke: var(--note); stroke-width: 0.2 }
+}
+
+@media screen {
+  .sheet-page:not(#shown-sheet) { display: none }
+
+  .map .piece { cursor: pointer; outline: none }
+  .map .piece:hover path { fill: var(--note); fill-opacity: 0.12 }
+  .map .piece[aria-pressed="true"] path { fill: var(--note); fill-opacity: 0.3 }
+  .map .piece:focus-visible path { stroke: var(--ink); stroke-width: 0.9 }
+}
+
+@media print {
+  .paper.sheet-page { width: var(--width) }
+}

@@ -94,7 +94,7 @@ view Callouts(plan: Plan) {
 }
 
 // A printer that shrinks the sheet would spoil the scale, and this shows whether it has.
-view CheckBar(x: F64) {
+pub view CheckBar(x: F64) {
   (length, words) = if studio.design.unit == :cm { (50.0, "5 cm") } else { (50.8, "2 in") }
 
   <g class="check-bar">

@@ -31,7 +31,7 @@ fn Tile.path_of(self, piece: Piece) -> Text {
   "M{F64(piece.column) * @width} {F64(-piece.row) * @height}h{@width}v{-@height}h{-@width}z"
 }
 
-pub view MapPage(template: Template, paper: Paper) {
+pub view MapPage(template: Template, paper: Paper, shown: Piece, on.choose: Piece) {
   (cutting, unit) = (template.cutting, studio.design.unit)
 
   <article class="paper light map-page">
@@ -44,7 +44,7 @@ pub view MapPage(template: Template, paper: Paper) {
       </div>
       <div><dt>"After this map"</dt><dd>{template.pieces.size.with_noun("sheet", "sheets")}</dd></div>
     </dl>
-    <SheetMap template={template}/>
+    <SheetMap template={template} shown={shown} on.choose={on.choose(value)}/>
     <ol>
       <li>"Measure the check bar on a sheet, and then trim each one along its blue border."</li>
       <li>
@@ -58,7 +58,7 @@ pub view MapPage(template: Template, paper: Paper) {
   </article>
 }
 
-view SheetMap(template: Template) {
+view SheetMap(template: Template, shown: Piece, on.choose: Piece) {
   cutting = template.cutting
   tile = tile_for(cutting)
   (width, height) = (tile.width * F64(cutting.columns), tile.height * F64(cutting.rows))
@@ -74,9 +74,31 @@ view SheetMap(template: Template) {
     <path class="left-out" d="M0 0h{width}v{-height}h{-width}z{printed}"/>
     <Rulers cutting={cutting} tile={tile}/>
     for piece in template.pieces key (piece.row, piece.column) {
-      <MapPiece piece={piece} tile={tile}/>
+      <MapPiece
+        piece={piece}
+        tile={tile}
+        aria-pressed={piece == shown}
+        on.click={on.choose(piece)}
+        on.keydown.enter.prevent={on.choose(piece)}
+        on.keydown.space.prevent={on.choose(piece)}
+        on.keydown={move_focus(event, template.pieces, piece)}
+      />
     }
   </svg>
+}
+
+// An arrow key goes to the next printed piece that way, past any that are left out.
+fn move_focus(key: KeyEvent, pieces: [Piece], from: Piece) {
+  next = match key.key {
+    "ArrowLeft" => pieces.find_last_where(it => it.row == from.row and it.column < from.column)
+    "ArrowRight" => pieces.find_where(it => it.row == from.row and it.column > from.column)
+    "ArrowDown" => pieces.find_last_where(it => it.column == from.column and it.row < from.row)
+    "ArrowUp" => pieces.find_where(it => it.column == from.column and it.row > from.row)
+    else => return
+  }
+
+  key.prevent_default()
+  Window.focus_match(".map .piece", next else return)
 }
 
 view Picture(cutting: Cutting, tile: Tile) {
@@ -116,10 +138,10 @@ fn names_in(room: F64, ems: F64) -> (F64, Int) {
   (min(name_size, F64(apart) * room / ems), apart)
 }
 
-view MapPiece(piece: Piece, tile: Tile) {
+view MapPiece(piece: Piece, tile: Tile, ...g) {
   size = min(name_size, tile.width / (letter_ems * F64(piece.name().size)))
 
-  <g class="piece">
+  <g class="piece" tabindex="0" role="button" aria-label="Sheet {piece.name()}" ...>
     <path d={tile.path_of(piece)}/>
     if size >= least_name_size {
       <text

@@ -2,13 +2,17 @@
 import icons { Icon }
 import storage
 import ../rules/gauge { Gauge }
-import ../rules/paper { Paper }
-import ../rules/template { Cutting, cut, max_sheets }
+import ../rules/paper { Paper, Piece }
+import ../rules/template { Cutting, Template, cut, max_sheets }
 import ../studio
+import ./sheet { SheetPage }
 import ./sheet_map { MapPage }
 
 // This belongs to the printer and not to the design, so files and Undo don't have it.
 live kept_paper = storage.slot("paper", Paper.small)
+
+// Below this, guide.css has room for only one column of sheets.
+const narrow_query = "(max-width: 77rem)"
 
 pub view FullSize(gauge: Gauge) {
   live paper = @kept_paper.value
@@ -22,17 +26,37 @@ pub view FullSize(gauge: Gauge) {
       </select>
     </label>
     if @found is not none {
-      <p>"Print at 100%, upright, on one side of the paper."</p>
+      <p>"Print at 100%, upright, on one side. Choose a piece on the map to see its sheet."</p>
       <button class="primary" on.click={Window.print()}>
         <Icon name={icons.printer}/>"Print the template"
       </button>
     }
   </div>
   if @found is some(template) {
-    <div class="sheets"><MapPage template={template} paper={@paper}/></div>
+    <Pages template={template} paper={@paper}/>
   } else {
     <TooLarge gauge={gauge} paper={@paper}/>
   }
+}
+
+// Every sheet is here for the printer, and the screen shows the one that's chosen.
+view Pages(template: Template, paper: Paper) {
+  var chosen: Piece? = none
+  live shown = template.pieces.first_where(piece => piece == @chosen) else template.pieces[0]
+
+  fn choose(piece: Piece) {
+    @chosen = piece
+
+    // In a narrow window, the sheet is under the map.
+    if Window.matches_media(narrow_query) { Window.scroll_into_view("shown-sheet") }
+  }
+
+  <div class="sheets">
+    <MapPage template={template} paper={paper} shown={@shown} on.choose={choose(value)}/>
+    for piece in template.pieces key (piece.row, piece.column) {
+      <SheetPage template={template} piece={piece} id={if piece == @shown { "shown-sheet" } else { none }}/>
+    }
+  </div>
 }
 
 view TooLarge(gauge: Gauge, paper: Paper) {

@@ -1,0 +1,103 @@
+import test_tabs { BrowserTab, css }
+import ./rules/design { Design }
+import ./rules/lengths { Unit }
+import ./rules/samples { frame, panel, shelves }
+import ./steps { open_template }
+
+with test_tabs
+
+fn piece(name: Str) -> Text { css(".piece[aria-label='Sheet {name}']") }
+
+fn open_sheet(design: Design, name: Str) -> BrowserTab {
+  tab = open_template(design)
+  tab.click(piece(name))
+  tab
+}
+
+fn on_sheet(selector: Str) -> Text { css("#shown-sheet {selector}") }
+
+fn shown_names(tab: BrowserTab) -> Text { tab.texts(css(".sheet-name")).join(" ") }
+
+fn in_tenths(pixels: F64) -> Int { (pixels * 254.0 / 96.0).round().to_int_clamped() }
+
+test "a sheet says what it is, where it goes and which sheets adjoin it" {
+  tab = open_sheet(panel(), "2B")
+  expect shown_names(tab) == "2B"
+  expect tab.texts(on_sheet(".title")) == ["Our telethon · 90.0 cm tall"]
+  expect tab.texts(on_sheet(".corner")) == ["18.0 cm across, 24.0 cm up"]
+  expect tab.texts(on_sheet(".neighbor"))
+    == ["↑ Above: 3B", "← Left: 2A", "↓ Below: 1B", "Right: 2C →"]
+
+  inches = open_sheet(Design { ..panel(), unit: :inch }, "2B")
+  expect inches.texts(on_sheet(".corner")) == ["7 in across, 9 in up"]
+}
+
+test "a sheet names no neighbor that's left out" {
+  expect open_sheet(frame(), "2A").texts(on_sheet(".neighbor")) == ["↑ Above: 3A", "↓ Below: 1A"]
+  tab = open_sheet(shelves(), "4A")
+  expect tab.texts(on_sheet(".neighbor")) == ["Right: 4B →"]
+  expect tab.texts(on_sheet(".corner")) == ["0.0 cm across, 72.0 cm up"]
+}
+
+test "the keyboard chooses a piece, and the arrows skip those that are left out" {
+  tab = open_template(frame())
+  expect shown_names(tab) == "1A"
+  tab.focus(piece("1D"))
+  tab.press("tab")
+  tab.press("enter")
+  expect shown_names(tab) == "2A" and tab.attribute(piece("2A"), "aria-pressed") == "true"
+
+  for (key, name) in [
+    ("right", "2D"), ("right", "2D"), ("down", "1D"), ("left", "1C"), ("up", "4C"),
+  ] {
+    tab.press(key)
+    tab.press("space")
+    expect shown_names(tab) == name and tab.is_focused(piece(name))
+  }
+}
+
+test "the first sheet shows if the chosen one has gone" {
+  tab = open_sheet(panel(), "4D")
+  tab.type("Paper", "A3 or Tabloid")
+  expect shown_names(tab) == "1A"
+}
+
+test "on a phone, the template fits and the chosen sheet comes into view" {
+  tab = open_template(panel())
+  tab.resize(360, 740)
+  tab.click(piece("4B"))
+  sheet = tab.bounding_box(css("#shown-sheet"))
+  expect shown_names(tab) == "4B" and sheet.y >= 0.0 and sheet.y + sheet.height <= 741.0
+  expect not tab.overflows_horizontally(css("html"))
+}
+
+test "the map prints first, and then every sheet, row by row from the bottom" {
+  tab = open_sheet(frame(), "3D")
+  tab.set_printing(true)
+  expect shown_names(tab) == "1A 1B 1C 1D 2A 2D 3A 3D 4A 4B 4C 4D"
+  expect tab.count(css(".paper")) == 13 and tab.count(css(".map-page:first-child")) == 1
+  expect not tab.is_visible("Print the template") and not tab.is_visible("Scale guide")
+}
+
+test "on paper, a piece and the check bar are their true size, and the words are outside" {
+  (paper, unit, width, height, bar) = each(
+    ("A4 or Letter", Unit.cm, 1800, 2400, 500),
+    ("A4 or Letter", Unit.inch, 1778, 2286, 508),
+    ("A3 or Tabloid", Unit.cm, 2500, 3800, 500),
+    ("A3 or Tabloid", Unit.inch, 2540, 3810, 508),
+  )
+
+  tab = open_sheet(Design { ..panel(), unit, title: "W".repeat(40) }, "2B")
+  tab.type("Paper", paper)
+  tab.set_printing(true)
+  (page, trim) = (tab.bounding_box(css("#shown-sheet")), tab.bounding_box(on_sheet(".trim")))
+  expect (in_tenths(trim.width), in_tenths(trim.height)) == (width, height)
+  expect in_tenths(tab.bounding_box(on_sheet(".check-bar path")).width) == bar
+
+  words = tab.bounding_boxes(on_sheet(":is(.sheet-name, .title, .corner, .neighbor, .check-bar)"))
+  expect words.size == 8
+  for i, box in words {
+    expect not box.overlaps(trim) and words[..i].all(other => not box.overlaps(other))
+    expect page.y <= box.y and box.y + box.height <= page.y + page.height
+  }
+}

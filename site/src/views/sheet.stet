@@ -1,0 +1,63 @@
+// One sheet of the template. Its units are millimeters, and its origin is the piece's bottom left
+// corner.
+import ../rules/lengths { in_millimeters }
+import ../rules/paper { Piece, Side }
+import ../rules/template { Template }
+import ../studio
+import ./blueprint { CheckBar }
+import ./marks { fitted }
+
+// The room round the piece. Within the page's margins, Letter has 17.4 mm to spare in height, A3
+// has 17, and Tabloid has 3.4 in width.
+const head = 8.3
+const foot = 7.9
+const beside = 1.0
+
+const words_size = 3.0
+
+pub view SheetPage(template: Template, piece: Piece, ...article) {
+  (width, height) = (in_millimeters(template.cutting.width), in_millimeters(template.cutting.height))
+
+  <article class="paper light sheet-page" style.--width="{width + 2.0 * beside}mm" ...>
+    <svg
+      viewBox="{-beside} {-height - head} {width + 2.0 * beside} {height + head + foot}"
+      role="img"
+      aria-label="Sheet {piece.name()}"
+    >
+      <rect class="trim" y={-height} width={width} height={height}/>
+      <Heading template={template} piece={piece}/>
+      <Neighbors template={template} piece={piece}/>
+      <g transform="translate(0 -8.5)"><CheckBar x={0.0}/></g>
+    </svg>
+  </article>
+}
+
+view Heading(template: Template, piece: Piece) {
+  (cutting, unit) = (template.cutting, studio.design.unit)
+  (right, top) = (in_millimeters(cutting.width), -in_millimeters(cutting.height))
+  title = "{studio.title} · {unit.write(cutting.gauge.height)} tall"
+
+  <text class="sheet-name" y={top - 4.2}>{piece.name()}</text>
+  <text class="title" x={right} y={top - 6.1} font-size={fitted(words_size, title, 135)}>{title}</text>
+  <text class="corner" x={right} y={top - 2.3} font-size={words_size}>
+    "{unit.write(piece.column * cutting.width)} across, {unit.write(piece.row * cutting.height)} up"
+  </text>
+}
+
+// The sides have no room for words, so their neighbors are named under the bottom corners.
+view Neighbors(template: Template, piece: Piece) {
+  (right, top) = (in_millimeters(template.cutting.width), -in_millimeters(template.cutting.height))
+
+  for side in Side.all {
+    next = template.neighbor(piece, side) else continue
+    words = "{side.label}: {next.name()}"
+    (x, y, text) = match side {
+      :above => (right / 2.0, top - 2.3, "↑ {words}")
+      :left => (0.0, 2.4, "← {words}")
+      :below => (right / 2.0, 2.4, "↓ {words}")
+      :right => (right, 2.4, "{words} →")
+    }
+
+    <text class="neighbor {side.name}" x={x} y={y} font-size={words_size}>{text}</text>
+  }
+}
