@@ -101,3 +101,19 @@ test "on paper, a piece and the check bar are their true size, and the words are
     expect page.y <= box.y and box.y + box.height <= page.y + page.height
   }
 }
+
+// The left, bottom, right and top of each match, in tenths of a millimeter from the piece's corner.
+fn places(tab: BrowserTab, selector: Str) -> List<(Int, Int, Int, Int)> {
+  trim = tab.bounding_box(on_sheet(".trim"))
+  tab.bounding_boxes(on_sheet(selector)).map(box => {
+    (left, top) = (box.x - trim.x, trim.y + trim.height - box.y)
+    (in_tenths(left), in_tenths(top - box.height), in_tenths(left + box.width), in_tenths(top))
+  })
+}
+
+test "on paper, a hole's edge and its hatching are where the hole is" {
+  tab = open_sheet(frame(), "1B")
+  tab.set_printing(true)
+  expect places(tab, ".outline") == [(0, 0, 1800, 1920)]
+  expect places(tab, ".hatching") == [(0, 1920, 1800, 2400)]
+}

@@ -8,6 +8,9 @@ pub data Axis { origin: Int, step: Int, side: Int } where step > 0 and side > 0
 
 pub fn Axis.start_of(self, place: Int) -> Int { (place - @origin) * @step }
 
+// The place where a piece starts.
+pub fn Axis.border(self, piece: Int) -> F64 { F64(@origin) + F64(piece * @side) / F64(@step) }
+
 // Whether some of a place's length is inside a piece.
 pub spec fn Axis.overlaps(self, place: Int, piece: Int) -> Bool {
   (place - @origin) * @step < (piece + 1) * @side and piece * @side < (place + 1 - @origin) * @step

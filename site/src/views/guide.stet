@@ -1,8 +1,9 @@
-// The painting guide: a sheet with the scale drawing and a sheet that lists its bands, or else the full-size template.
+// The painting guide: a sheet with the scale drawing and a sheet that lists its bands, or else the
+// full-size template.
 import fields
 import icons { Icon }
-import widgets/tabs
 import extra/data_table
+import widgets/tabs
 import ../rules/gauge { Gauge, Mark }
 import ../rules/plan { Plan }
 import ../rules/profile { Level }

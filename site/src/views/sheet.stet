@@ -1,6 +1,8 @@
 // One sheet of the template. Its units are millimeters, and its origin is the piece's bottom left
 // corner.
+import ../rules/contour { Segment, Spot }
 import ../rules/lengths { in_millimeters }
+import ../rules/linework { Linework }
 import ../rules/paper { Piece, Side }
 import ../rules/template { Template }
 import ../studio
@@ -15,8 +17,9 @@ const beside = 1.0
 
 const words_size = 3.0
 
-pub view SheetPage(template: Template, piece: Piece, ...article) {
-  (width, height) = (in_millimeters(template.cutting.width), in_millimeters(template.cutting.height))
+pub view SheetPage(template: Template, linework: Linework, piece: Piece, ...article) {
+  (width, height) =
+    (in_millimeters(template.cutting.width), in_millimeters(template.cutting.height))
 
   <article class="paper light sheet-page" style.--width="{width + 2.0 * beside}mm" ...>
     <svg
@@ -25,6 +28,7 @@ pub view SheetPage(template: Template, piece: Piece, ...article) {
       aria-label="Sheet {piece.name()}"
     >
       <rect class="trim" y={-height} width={width} height={height}/>
+      <Drawing template={template} linework={linework} piece={piece}/>
       <Heading template={template} piece={piece}/>
       <Neighbors template={template} piece={piece}/>
       <g transform="translate(0 -8.5)"><CheckBar x={0.0}/></g>
@@ -32,13 +36,26 @@ pub view SheetPage(template: Template, piece: Piece, ...article) {
   </article>
 }
 
+view Drawing(template: Template, linework: Linework, piece: Piece) {
+  <path class="hatching" d={path_through(linework.hatching(template.cutting, piece))}/>
+  <path class="outline" d={path_through(linework.outline(template, piece))}/>
+}
+
+fn path_through(segments: [Segment]) -> Text {
+  segments.map(it => "M{written(it.from)}L{written(it.to)}").join("")
+}
+
+fn written(spot: Spot) -> Text { "{spot.x.to_fixed(2)} {(-spot.y).to_fixed(2)}" }
+
 view Heading(template: Template, piece: Piece) {
   (cutting, unit) = (template.cutting, studio.design.unit)
   (right, top) = (in_millimeters(cutting.width), -in_millimeters(cutting.height))
   title = "{studio.title} · {unit.write(cutting.gauge.height)} tall"
 
   <text class="sheet-name" y={top - 4.2}>{piece.name()}</text>
-  <text class="title" x={right} y={top - 6.1} font-size={fitted(words_size, title, 135)}>{title}</text>
+  <text class="title" x={right} y={top - 6.1} font-size={fitted(words_size, title, 135)}>
+    {title}
+  </text>
   <text class="corner" x={right} y={top - 2.3} font-size={words_size}>
     "{unit.write(piece.column * cutting.width)} across, {unit.write(piece.row * cutting.height)} up"
   </text>

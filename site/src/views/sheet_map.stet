@@ -42,7 +42,9 @@ pub view MapPage(template: Template, paper: Paper, shown: Piece, on.choose: Piec
       <div>
         <dt>"Each piece"</dt><dd>"{unit.write(cutting.width)} × {unit.write(cutting.height)}"</dd>
       </div>
-      <div><dt>"After this map"</dt><dd>{template.pieces.size.with_noun("sheet", "sheets")}</dd></div>
+      <div>
+        <dt>"After this map"</dt><dd>{template.pieces.size.with_noun("sheet", "sheets")}</dd>
+      </div>
     </dl>
     <SheetMap template={template} shown={shown} on.choose={on.choose(value)}/>
     <ol>
@@ -53,7 +55,9 @@ pub view MapPage(template: Template, paper: Paper, shown: Piece, on.choose: Piec
       <li>
         "Hang them with the rows level. Each sheet gives its corner’s place, from the map’s bottom left corner."
       </li>
-      <li>"Trace the solid black lines, and nothing blue. White is painted, and hatching stays bare."</li>
+      <li>
+        "Trace the solid black lines, and nothing blue. White is painted, and hatching stays bare."
+      </li>
     </ol>
   </article>
 }
@@ -120,7 +124,9 @@ view Rulers(cutting: Cutting, tile: Tile) {
     for row in 0..cutting.rows by rows_apart {
       y = F64(-row) * tile.height
       <path d="M0 {y}H{width}"/>
-      <text class="row-name" x="-1.5" y={y - tile.height / 2.0} font-size={row_size}>{row_name(row)}</text>
+      <text class="row-name" x="-1.5" y={y - tile.height / 2.0} font-size={row_size}>
+        {row_name(row)}
+      </text>
     }
     for column in 0..cutting.columns by columns_apart {
       x = F64(column) * tile.width

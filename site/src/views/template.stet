@@ -2,6 +2,7 @@
 import icons { Icon }
 import storage
 import ../rules/gauge { Gauge }
+import ../rules/linework { Linework }
 import ../rules/paper { Paper, Piece }
 import ../rules/template { Cutting, Template, cut, max_sheets }
 import ../studio
@@ -43,6 +44,7 @@ pub view FullSize(gauge: Gauge) {
 view Pages(template: Template, paper: Paper) {
   var chosen: Piece? = none
   live shown = template.pieces.first_where(piece => piece == @chosen) else template.pieces[0]
+  live linework = Linework(template.cutting)
 
   fn choose(piece: Piece) {
     @chosen = piece
@@ -54,7 +56,12 @@ view Pages(template: Template, paper: Paper) {
   <div class="sheets">
     <MapPage template={template} paper={paper} shown={@shown} on.choose={choose(value)}/>
     for piece in template.pieces key (piece.row, piece.column) {
-      <SheetPage template={template} piece={piece} id={if piece == @shown { "shown-sheet" } else { none }}/>
+      <SheetPage
+        template={template}
+        linework={@linework}
+        piece={piece}
+        id={if piece == @shown { "shown-sheet" } else { none }}
+      />
     }
   </div>
 }
@@ -63,9 +70,13 @@ view TooLarge(gauge: Gauge, paper: Paper) {
   live larger = if paper == :large { none } else { cut(Cutting(gauge, :large, studio.design.unit)) }
 
   <div class="empty too-large" role="status">
-    <p>"This gauge is too large for a template. It would take over {max_sheets} sheets of {paper.label}."</p>
+    <p>
+      "This gauge is too large for a template. It would take over {max_sheets} sheets of {paper.label}."
+    </p>
     if @larger is some(template) {
-      <p>"Choose {Paper.large.label}, where it takes {template.pieces.size.with_noun("sheet", "sheets")}."</p>
+      <p>
+        "Choose {Paper.large.label}, where it takes {template.pieces.size.with_noun("sheet", "sheets")}."
+      </p>
     } else {
       <p>"Use the scale guide, or make the gauge smaller on the Design tab."</p>
     }
