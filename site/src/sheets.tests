@@ -117,3 +117,16 @@ test "on paper, a hole's edge and its hatching are where the hole is" {
   expect places(tab, ".outline") == [(0, 0, 1800, 1920)]
   expect places(tab, ".hatching") == [(0, 1920, 1800, 2400)]
 }
+
+test "on paper, the bands' lines are at their heights" {
+  tab = open_sheet(panel(), "2B")
+  tab.set_printing(true)
+  expect places(tab, ".band-line")
+    == [(0, 300, 1800, 300), (0, 1200, 1800, 1200), (0, 2100, 1800, 2100)]
+}
+
+test "on paper, a band's line stops at a hole" {
+  tab = open_sheet(frame(), "2A")
+  tab.set_printing(true)
+  expect places(tab, ".band-line")[0] == (0, 864, 1440, 864)
+}

@@ -26,6 +26,7 @@
   text { dominant-baseline: central; white-space: pre }
   .trim { fill: none; stroke: var(--note); stroke-width: 0.15 }
   .hatching { stroke: #a8a8a8; stroke-width: 0.12 }
+  .band-line { stroke: black; stroke-width: 0.3 }
   .outline { stroke: black; stroke-width: 0.4; stroke-linecap: round }
 
   .sheet-name { font-size: 6.5px; font-weight: 700 }

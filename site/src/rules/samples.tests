@@ -1,5 +1,5 @@
 // Shapes whose areas are easy to work out by hand.
-import ./design { Design }
+import ./design { Design, Milestone }
 import ./gauge { Gauge }
 import ./paper { Paper }
 import ./profile
@@ -38,6 +38,14 @@ pub fn frame() -> Design {
 // The panel, with no paint from 18 cm up to 72 cm.
 pub fn shelves() -> Design {
   Design { ..panel(), shape: [box(100, 0, 900, 200), box(100, 800, 900, 1000)] }
+}
+
+// The panel, with three more lines just above its third.
+pub fn crowded() -> Design {
+  Design {
+    ..panel(),
+    milestones: List.filled_by(3, i => Milestone { amount: 30_100 + 100 * i, name: "Brick" }),
+  }
 }
 
 pub fn post(centimeters: Int) -> Design {

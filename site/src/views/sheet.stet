@@ -4,6 +4,7 @@ import ../rules/contour { Segment, Spot }
 import ../rules/lengths { in_millimeters }
 import ../rules/linework { Linework }
 import ../rules/paper { Piece, Side }
+import ../rules/ruling
 import ../rules/template { Template }
 import ../studio
 import ./blueprint { CheckBar }
@@ -37,7 +38,19 @@ pub view SheetPage(template: Template, linework: Linework, piece: Piece, ...arti
 }
 
 view Drawing(template: Template, linework: Linework, piece: Piece) {
-  <path class="hatching" d={path_through(linework.hatching(template.cutting, piece))}/>
+  cutting = template.cutting
+  lines = ruling.lines_on(cutting, piece)
+
+  <path class="hatching" d={path_through(linework.hatching(cutting, piece))}/>
+  for line in lines key line.mark.number {
+    for i, span in line.spans key i {
+      stretch = ruling.stretch_on(cutting, piece, span)
+      <path
+        class="band-line"
+        d="M{in_millimeters(stretch.from)} {-in_millimeters(line.rise)}H{in_millimeters(stretch.to)}"
+      />
+    }
+  }
   <path class="outline" d={path_through(linework.outline(template, piece))}/>
 }
 

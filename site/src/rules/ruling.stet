@@ -1,0 +1,115 @@
+// The bands' lines and numbers on a piece. Lengths are in hundredths of a millimeter, from the
+// piece's bottom left corner.
+import ./axis { Reach }
+import ./curve { Cell, board_cells }
+import ./gauge { Mark }
+import ./lengths { millimeter, rounded }
+import ./paper { Piece }
+import ./profile { Level, Profile, levels_per_cell, levels_per_row, middle_of, top_level }
+import ./scan { Span }
+import ./template { Cutting }
+
+// A line that's no farther than this past a border is drawn on the border's own ink.
+const hair = millimeter / 10
+
+// A band's top line. `spans` are the stretches of it that reach into the piece.
+pub data Line { mark: Mark, rise: Int, spans: List<Span> }
+
+// A line between two rows belongs to the lower. A mark's level is rounded up, so a third of the way
+// up 72 cm is a hair past 24 cm, and that counts as between them too.
+fn row_of(cutting: Cutting, level: Level) -> Int {
+  spec above_foot = cutting.up.start_of(level) - result * cutting.up.side
+  claim 0 < above_foot <= cutting.up.side + min(cutting.up.step, 10 * cutting.gauge.span())
+  claim cutting.up.overlaps(level - 1, result)
+  claim every row: Int {
+    if cutting.up.start_of(level) == (row + 1) * cutting.up.side { result == row }
+  }
+
+  under = cutting.up.start_of(level) - min(cutting.up.step, hair * cutting.gauge.span())
+  under.floor_div(cutting.up.side)
+}
+
+// Whether a line at a level covers a cell. It follows the outline to the nearest cell, so that it
+// ends on what's traced. If that stops just short, as at a tip, it covers the measured paint.
+spec fn covers(profile: Profile, level: Int, x: Int) -> Bool {
+  y = (top_level - level) / levels_per_cell
+  if any cell in 0..board_cells { scan.is_painted(profile.outlines, cell, y) } {
+    0 <= x < board_cells and scan.is_painted(profile.outlines, x, y)
+  } else {
+    profile.is_painted(x, level - 1)
+  }
+}
+
+fn spans_under(profile: Profile, level: Level) -> List<Span> {
+  require level > 0
+  claim every span in result { span.from < span.to }
+  claim every x: Int {
+    (any span in result { span.from <= x < span.to }) == covers(profile, level, x)
+  }
+
+  spans = scan.painted_spans(profile.outlines, (top_level - level) / levels_per_cell)
+  if not spans.is_empty() { return spans }
+  scan.painted_spans(profile.outlines, middle_of((level - 1) / levels_per_row))
+}
+
+// Returns none if the mark's line isn't on this piece.
+pub fn line_on(cutting: Cutting, piece: Piece, mark: Mark) -> Line? {
+  spec profile = cutting.gauge.profile
+  claim (result is not none)
+    == (row_of(cutting, mark.level) == piece.row and any x: Int {
+      cutting.across.overlaps(x, piece.column) and covers(profile, mark.level, x)
+    })
+
+  // It's at the height that the guide's table gives, and on the piece.
+  claim if result is some(line) {
+    line.mark == mark
+      and piece.row * cutting.height + line.rise == cutting.gauge.height_of(mark.level)
+      and 0 <= line.rise <= cutting.height + 10
+  }
+
+  claim if result is some(line) {
+    every x: Int {
+      if cutting.across.overlaps(x, piece.column) {
+        (any span in line.spans { span.from <= x < span.to }) == covers(profile, mark.level, x)
+      }
+    }
+  }
+
+  if row_of(cutting, mark.level) != piece.row { return none }
+  cells = cutting.across.places_in(piece.column)
+  spans = spans_under(cutting.gauge.profile, mark.level)
+    .filter(span => span.from < cells.to and cells.from < span.to)
+  if spans.is_empty() { return none }
+  spec first = max(spans[0].from, cells.from)
+  prove cutting.across.overlaps(first, piece.column) and covers(profile, mark.level, first)
+
+  rise = cutting.gauge.height_of(mark.level) - piece.row * cutting.height
+  spec span = cutting.gauge.span()
+  prove -span < rise * span < (cutting.height + 11) * span
+  Line { mark, rise, spans }
+}
+
+// From the lowest to the highest.
+pub fn lines_on(cutting: Cutting, piece: Piece) -> List<Line> {
+  claim result.size <= cutting.gauge.marks.size
+  claim every line in result {
+    cutting.gauge.marks.has(line.mark)
+      and piece.row * cutting.height + line.rise == cutting.gauge.height_of(line.mark.level)
+  }
+
+  claim every mark in cutting.gauge.marks {
+    if line_on(cutting, piece, mark) is some(line) { result.has(line) }
+  }
+
+  cutting.gauge.marks.filter_map(mark => line_on(cutting, piece, mark))
+}
+
+// The part of a span that's on a piece.
+pub fn stretch_on(cutting: Cutting, piece: Piece, span: Span) -> Reach {
+  (from, to) = (across_to(cutting, piece, span.from), across_to(cutting, piece, span.to))
+  Reach { from: max(from, 0), to: min(to, cutting.width) }
+}
+
+fn across_to(cutting: Cutting, piece: Piece, x: Cell) -> Int {
+  rounded(cutting.across.start_of(x), cutting.gauge.span()) - piece.column * cutting.width
+}
