@@ -130,3 +130,14 @@ test "on paper, a band's line stops at a hole" {
   tab.set_printing(true)
   expect places(tab, ".band-line")[0] == (0, 864, 1440, 864)
 }
+
+test "on paper, each number is halfway up its band's share of the piece" {
+  tab = open_sheet(panel(), "2B")
+  tab.set_printing(true)
+  expect tab.texts(on_sheet(".band-number")) == ["3", "4", "5", "6"]
+  for i, place in places(tab, ".band-number") {
+    (left, bottom, right, top) = place
+    expect ((left + right) / 2 - 900).abs() <= 2
+      and ((bottom + top) / 2 - [150, 750, 1650, 2250][i]).abs() <= 3
+  }
+}

@@ -28,6 +28,7 @@
   .hatching { stroke: #a8a8a8; stroke-width: 0.12 }
   .band-line { stroke: black; stroke-width: 0.3 }
   .outline { stroke: black; stroke-width: 0.4; stroke-linecap: round }
+  .band-number { font-size: 3.6px; font-weight: 700; text-anchor: middle }
 
   .sheet-name { font-size: 6.5px; font-weight: 700 }
   .title, .corner, .neighbor.right { text-anchor: end }

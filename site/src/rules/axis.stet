@@ -32,6 +32,24 @@ pub fn Axis.places_in(self, piece: Int) -> Reach {
   }
 }
 
+// Whether the places from `from` up to `to` are wholly in a piece.
+pub spec fn Axis.encloses(self, piece: Int, from: Int, to: Int) -> Bool {
+  piece * @side <= (from - @origin) * @step and (to - @origin) * @step <= (piece + 1) * @side
+}
+
+pub fn Axis.places_inside(self, piece: Int) -> Reach {
+  claim every from: Int {
+    every to: Int {
+      @encloses(piece, from, to) == (result.from <= from and to <= result.to)
+    }
+  }
+
+  Reach {
+    from: @origin + (piece * @side).ceil_div(@step),
+    to: @origin + ((piece + 1) * @side).floor_div(@step),
+  }
+}
+
 // The pieces that have some of the places from `from` up to `to`.
 pub fn Axis.pieces_over(self, from: Int, to: Int) -> Reach {
   require from < to

@@ -13,8 +13,8 @@ const max_width = 132 * millimeter
 const max_height = 190 * millimeter
 const least_square = 9 * millimeter
 const label_height = 5 * millimeter
-const number_height = 36 * millimeter / 10
-const number_width = 6 * millimeter
+pub const number_height = 36 * millimeter / 10
+pub const number_width = 6 * millimeter
 
 // The wall is `scale` times the size of the paper, and each square of the grid is `square` units.
 pub type Plan {

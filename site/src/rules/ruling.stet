@@ -1,10 +1,12 @@
 // The bands' lines and numbers on a piece. Lengths are in hundredths of a millimeter, from the
 // piece's bottom left corner.
 import ./axis { Reach }
+import ./clearing { clearings, holds, is_clear }
 import ./curve { Cell, board_cells }
 import ./gauge { Mark }
 import ./lengths { millimeter, rounded }
 import ./paper { Piece }
+import ./plan { Patch, number_height, number_width }
 import ./profile { Level, Profile, levels_per_cell, levels_per_row, middle_of, top_level }
 import ./scan { Span }
 import ./template { Cutting }
@@ -112,4 +114,109 @@ pub fn stretch_on(cutting: Cutting, piece: Piece, span: Span) -> Reach {
 
 fn across_to(cutting: Cutting, piece: Piece, x: Cell) -> Int {
   rounded(cutting.across.start_of(x), cutting.gauge.span()) - piece.column * cutting.width
+}
+
+// Whether a patch is on a band's own paint, inside a piece, and as large as a number on the guide.
+spec fn is_room(cutting: Cutting, piece: Piece, mark: Mark, patch: Patch) -> Bool {
+  (height, span) = (cutting.gauge.height, cutting.gauge.span())
+  mark.floor <= patch.low
+    and patch.high <= mark.level
+    and is_clear(cutting.gauge.profile, patch.span.from, patch.span.to, patch.low, patch.high)
+    and cutting.up.encloses(piece.row, patch.low, patch.high)
+    and cutting.across.encloses(piece.column, patch.span.from, patch.span.to)
+    and (patch.high - patch.low) * height >= number_height * span
+    and patch.span.width() * levels_per_cell * height >= number_width * span
+}
+
+// Where a band's number can be written, halfway up its share of a piece.
+pub fn number_patches(cutting: Cutting, piece: Piece, mark: Mark) -> List<Patch> {
+  spec inside = cutting.up.places_inside(piece.row)
+  spec halfway = (max(mark.floor, inside.from) + min(mark.level, inside.to)) / 2
+  claim every patch in result {
+    is_room(cutting, piece, mark, patch) and patch.low + patch.high == 2 * halfway
+  }
+
+  // Wherever there's room there, there's a number.
+  claim every room: Patch {
+    if is_room(cutting, piece, mark, room) and room.low + room.high == 2 * halfway {
+      any patch in result { patch.span.from <= room.span.from < patch.span.to }
+    }
+  }
+
+  levels = cutting.up.places_inside(piece.row)
+  (floor, ceiling) = (max(mark.floor, levels.from), min(mark.level, levels.to))
+  (middle, reach) = ((floor + ceiling) / 2, levels_in(cutting, number_height / 2))
+  if middle - reach < floor { return [] }
+  (low, high) = (Level(middle - reach), Level(middle + reach))
+  width = levels_in(cutting, number_width).ceil_div(levels_per_cell)
+  cells = cutting.across.places_inside(piece.column)
+  found = clearings_between(cutting.gauge.profile, low, high, width, cells)
+  prove every room: Patch {
+    if is_room(cutting, piece, mark, room) and room.low + room.high == 2 * halfway {
+      room.low <= low
+        and high <= room.high
+        and room.span.width() >= width
+        and cells.from <= room.span.from
+        and room.span.to <= cells.to
+    }
+  }
+
+  spec gauge = cutting.gauge
+  prove width * levels_per_cell * gauge.height >= number_width * gauge.span()
+  prove every span in found {
+    span.width() * levels_per_cell * gauge.height >= number_width * gauge.span()
+  }
+
+  found.map(span => Patch { span, low, high })
+}
+
+// The clearings that are still wide enough when they're cut down to some cells.
+fn clearings_between(
+  profile: Profile,
+  low: Level,
+  high: Level,
+  width: Int,
+  cells: Reach,
+) -> List<Span> {
+  require low < high and width > 0
+  claim every span in result {
+    span.width() >= width
+      and cells.from <= span.from
+      and span.to <= cells.to
+      and is_clear(profile, span.from, span.to, low, high)
+  }
+
+  claim every x: Cell {
+    if cells.from <= x <= cells.to - width and is_clear(profile, x, x + width, low, high) {
+      holds(result, x, x + width)
+    }
+  }
+
+  clearings(profile, low, high, width)
+    .filter(span => min(span.to, cells.to) - max(span.from, cells.from) >= width)
+    .map(span => Span { from: max(span.from, cells.from), to: min(span.to, cells.to) })
+}
+
+// The fewest levels that make a length.
+fn levels_in(cutting: Cutting, length: Int) -> Int {
+  spec gauge = cutting.gauge
+  claim (result - 1) * gauge.height < length * gauge.span() <= result * gauge.height
+
+  (length * cutting.gauge.span()).ceil_div(cutting.gauge.height)
+}
+
+// A band's number, and the middle of its patch.
+pub data Numeral { number: Int, across: Int, rise: Int }
+
+pub fn numerals_on(cutting: Cutting, piece: Piece) -> List<Numeral> {
+  cutting.gauge.marks.flat_map(mark => {
+    number_patches(cutting, piece, mark).map(patch => {
+      stretch = stretch_on(cutting, piece, patch.span)
+      Numeral {
+        number: mark.number,
+        across: (stretch.from + stretch.to) / 2,
+        rise: cutting.gauge.height_of((patch.low + patch.high) / 2) - piece.row * cutting.height,
+      }
+    })
+  })
 }

@@ -92,3 +92,33 @@ test "every band of every preset has its line on some sheet, in just one row" {
     expect Set.of(pieces.map(piece => piece.row)).size == 1
   }
 }
+
+fn numerals(design: Design, row: Int, column: Int) -> List<Text> {
+  numerals_on(template_of(design).cutting, Piece { row, column })
+    .map(it => "{it.number} at {written(it.across)}, {written(it.rise)}")
+}
+
+test "a number is halfway up its band's share of the piece" {
+  expect numerals(panel(), 1, 1)
+    == ["3 at 90.0, 15.0", "4 at 90.0, 75.0", "5 at 90.0, 165.0", "6 at 90.0, 225.0"]
+  expect numerals(panel(), 3, 0) == ["9 at 90.0, 45.0", "10 at 90.0, 135.0"]
+}
+
+test "a number keeps off holes, gaps and bands that are too thin" {
+  expect numerals(frame(), 1, 0)[0] == "4 at 72.0, 43.2"
+  expect numerals(shelves(), 0, 0).size == 5
+  expect numerals(crowded(), 1, 0).map(it => Text(it.cut(' ').0)) == ["3", "7", "8", "9"]
+}
+
+test "a number goes on each leg that has 6 mm on the piece" {
+  // A unit is 0.2 mm, so the last leg has 6 mm on the first piece, or else 5.8 mm.
+  (from, expected) = each((870, 3), (871, 2))
+  shape = [
+    box(0, 0, 30, 1000),
+    box(100, 0, 129, 1000),
+    box(200, 0, 300, 1000),
+    box(from, 0, 1000, 1000),
+  ]
+  expect numerals(Design { shape, steps: 1, height: 20_000 }, 0, 0).join("; ")
+    == ["1 at 3.0, 100.0", "1 at 50.0, 100.0", "1 at 177.0, 100.0"][..expected].join("; ")
+}

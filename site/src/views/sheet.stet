@@ -40,6 +40,7 @@ pub view SheetPage(template: Template, linework: Linework, piece: Piece, ...arti
 view Drawing(template: Template, linework: Linework, piece: Piece) {
   cutting = template.cutting
   lines = ruling.lines_on(cutting, piece)
+  numerals = ruling.numerals_on(cutting, piece)
 
   <path class="hatching" d={path_through(linework.hatching(cutting, piece))}/>
   for line in lines key line.mark.number {
@@ -52,6 +53,11 @@ view Drawing(template: Template, linework: Linework, piece: Piece) {
     }
   }
   <path class="outline" d={path_through(linework.outline(template, piece))}/>
+  for i, numeral in numerals key i {
+    <text class="band-number" x={in_millimeters(numeral.across)} y={-in_millimeters(numeral.rise)}>
+      "{numeral.number}"
+    </text>
+  }
 }
 
 fn path_through(segments: [Segment]) -> Text {
