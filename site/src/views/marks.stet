@@ -136,7 +136,7 @@ pub fn fitted(font_size: F64, words: Str, width: Int) -> F64 {
 }
 
 // How wide some words are at a size of 1. It's an estimate, on the generous side.
-fn ems_of(words: Str) -> F64 {
+pub fn ems_of(words: Str) -> F64 {
   var ems = 0.0
   for letter in words.chars {
     ems += match letter {
