@@ -1,7 +1,8 @@
 import test_tabs { BrowserTab, css }
-import ./rules/design { Design }
+import ./rules/design { Design, Milestone }
 import ./rules/lengths { Unit }
-import ./rules/samples { frame, panel, shelves }
+import ./rules/presets
+import ./rules/samples { box, crowded, frame, panel, shelves }
 import ./steps { open_template }
 
 with test_tabs
@@ -139,5 +140,64 @@ test "on paper, each number is halfway up its band's share of the piece" {
     (left, bottom, right, top) = place
     expect ((left + right) / 2 - 900).abs() <= 2
       and ((bottom + top) / 2 - [150, 750, 1650, 2250][i]).abs() <= 3
+  }
+}
+
+fn labels_on(tab: BrowserTab, name: Str) -> List<Text> {
+  tab.click(piece(name))
+  tab.texts(on_sheet(".line-label"))
+}
+
+test "a line between two rows is labeled on the lower" {
+  tab = open_template(panel())
+  expect labels_on(tab, "3B") == ["6 $60,000", "7 $70,000", "8 $80,000"]
+  expect labels_on(tab, "4B") == ["9 $90,000", "10 $100,000"]
+}
+
+test "the bear's paw has a milestone's star" {
+  expect labels_on(open_template(presets.sample), "4A") == ["6 $125,000", "7 $130,000 ★"]
+}
+
+test "on paper, crowded labels are in order and apart, and each leads to its own line" {
+  name = each("2A", "2B", "2C", "2D")
+  tab = open_template(crowded())
+  expect labels_on(tab, name)[..4] == ["3 $30,000", "4 $30,100 ★", "5 $30,200 ★", "6 $30,300 ★"]
+
+  tab.set_printing(true)
+  (labels, leaders) = (places(tab, ".line-label rect"), places(tab, ".leader path"))
+  rises = places(tab, ".band-line").map(it => it.1)
+  expect rises[..4] == [300, 309, 318, 327]
+  expect places(tab, ".leader circle").map(it => (it.1 + it.3) / 2) == rises
+  for i, label in labels {
+    (middle, leader) = ((label.1 + label.3) / 2, leaders[i])
+    expect i == 0 or label.1 > labels[i - 1].3
+    expect leader.2 == label.0
+    expect (leader.1 - min(middle, rises[i])).abs() <= 1
+      and (leader.3 - max(middle, rises[i])).abs() <= 1
+  }
+}
+
+test "on paper, the most and longest labels stay inside the smallest piece, and never overlap" {
+  milestones = List.filled_by(12, i => Milestone { amount: 1_000_000_000 - i * 999, name: "Roof" })
+  tab = open_template(Design {
+    shape: [box(0, 0, 1000, 1000)],
+    goal: 1_000_000_000,
+    currency: :franc,
+    steps: 24,
+    milestones,
+    unit: :inch,
+    height: 22_860,
+  })
+
+  tab.set_printing(true)
+  (labels, words) = (places(tab, ".line-label rect"), places(tab, ".line-label text:last-child"))
+  expect labels.size == 35
+  for i, label in labels {
+    expect label.0 >= 0 and label.1 >= 0 and label.2 <= 1778 and label.3 <= 2286
+    expect i == 0 or label.1 > labels[i - 1].3
+    expect label.0 < words[i].0
+      and words[i].2 < label.2
+      and label.1 <= words[i].1
+      and words[i].3 <= label.3
   }
 }

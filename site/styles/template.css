@@ -29,6 +29,9 @@
   .band-line { stroke: black; stroke-width: 0.3 }
   .outline { stroke: black; stroke-width: 0.4; stroke-linecap: round }
   .band-number { font-size: 3.6px; font-weight: 700; text-anchor: middle }
+  .leader path { stroke: var(--note); stroke-width: 0.25; stroke-dasharray: 0.3 0.5 }
+  .line-label rect { fill: white; stroke: var(--note); stroke-width: 0.12 }
+  .ordinal { fill: white; font-size: 2.6px; font-weight: 700; text-anchor: middle }
 
   .sheet-name { font-size: 6.5px; font-weight: 700 }
   .title, .corner, .neighbor.right { text-anchor: end }
@@ -43,8 +46,8 @@
 
   .map .piece { cursor: pointer; outline: none }
   .map .piece:hover path { fill: var(--note); fill-opacity: 0.12 }
-  .map .piece[aria-pressed="true"] path { fill: var(--note); fill-opacity: 0.3 }
-  .map .piece:focus-visible path { stroke: var(--ink); stroke-width: 0.9 }
+  .map .piece[aria-pressed="true"] path { stroke-width: 0.9 }
+  .map .piece:focus-visible path { stroke: var(--primary); stroke-width: 1.2 }
 }
 
 @media print {

@@ -3,7 +3,7 @@
 // of one.
 import ./axis { Reach }
 import ./contour { Frame, Segment, Spot }
-import ./lengths { in_millimeters, millimeter }
+import ./lengths { in_hundredths, in_millimeters, millimeter }
 import ./paper { Piece }
 import ./plan { number_height }
 import ./profile { Level }
@@ -174,5 +174,3 @@ fn segment(x: Int, y: Int, to_x: Int, to_y: Int) -> Segment {
     to: Spot { x: in_millimeters(to_x), y: in_millimeters(to_y) },
   }
 }
-
-fn in_hundredths(length: F64) -> Int { (length * F64(millimeter)).round().to_int_clamped() }

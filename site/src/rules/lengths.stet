@@ -60,6 +60,8 @@ pub fn round_number(least: Int) -> Int {
 
 pub fn in_millimeters(length: Int) -> F64 { F64(length) / F64(millimeter) }
 
+pub fn in_hundredths(length: F64) -> Int { (length * F64(millimeter)).round().to_int_clamped() }
+
 pub fn rounded(top: Int, bottom: Int) -> Int {
   require bottom > 0
   claim -bottom < 2 * (result * bottom - top) <= bottom

@@ -1,6 +1,7 @@
 // The guide's scale drawing. Its units are millimeters of paper, and its origin is the shape's
 // bottom left corner.
 import ../rules/curve { cells_per_unit }
+import ../rules/gauge { Mark }
 import ../rules/lengths { in_millimeters }
 import ../rules/plan { Plan }
 import ../studio
@@ -83,7 +84,7 @@ view Callouts(plan: Plan) {
   for index, mark in plan.gauge.marks {
     start = plan.across_to(plan.gauge.right_end(mark.band.to))
     y = -in_millimeters(rises[index])
-    words = " {studio.money_text(mark.band.to)}{if mark.names.is_empty() { "" } else { " ★" }}"
+    words = words_for(mark)
     <g class="callout">
       <path d="M{start} {-plan.rise_to(mark.level)}H{width + 2.0}L{width + 8.0} {y}h2"/>
       <circle cx={width + 12.2} cy={y} r="2.2"/>
@@ -91,6 +92,11 @@ view Callouts(plan: Plan) {
       <text x={width + 15.0} y={y} font-size={fitted(3.2, words, 26)}>{words}</text>
     </g>
   }
+}
+
+// What follows a band's number in its label.
+pub fn words_for(mark: Mark) -> Text {
+  " {studio.money_text(mark.band.to)}{if mark.names.is_empty() { "" } else { " ★" }}"
 }
 
 // A printer that shrinks the sheet would spoil the scale, and this shows whether it has.

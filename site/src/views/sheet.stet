@@ -1,14 +1,16 @@
 // One sheet of the template. Its units are millimeters, and its origin is the piece's bottom left
 // corner.
+import ../rules/callouts { Callout, callouts_on }
 import ../rules/contour { Segment, Spot }
-import ../rules/lengths { in_millimeters }
+import ../rules/gauge { Mark }
+import ../rules/lengths { in_hundredths, in_millimeters }
 import ../rules/linework { Linework }
 import ../rules/paper { Piece, Side }
 import ../rules/ruling
 import ../rules/template { Template }
 import ../studio
-import ./blueprint { CheckBar }
-import ./marks { fitted }
+import ./blueprint { CheckBar, words_for }
+import ./marks { ems_of, fitted }
 
 // The room round the piece. Within the page's margins, Letter has 17.4 mm to spare in height, A3
 // has 17, and Tabloid has 3.4 in width.
@@ -17,6 +19,9 @@ const foot = 7.9
 const beside = 1.0
 
 const words_size = 3.0
+
+// A label is a number in a dot, and then its words.
+const dot_radius = 2.2
 
 pub view SheetPage(template: Template, linework: Linework, piece: Piece, ...article) {
   (width, height) =
@@ -41,6 +46,10 @@ view Drawing(template: Template, linework: Linework, piece: Piece) {
   cutting = template.cutting
   lines = ruling.lines_on(cutting, piece)
   numerals = ruling.numerals_on(cutting, piece)
+  outline = linework.outline(template, piece)
+  ems = lines.map(line => ems_of(words_for(line.mark))).max() else 0.0
+  label_width = 3.0 * dot_radius + ems * words_size
+  callouts = callouts_on(cutting, piece, lines, in_hundredths(label_width), numerals, outline)
 
   <path class="hatching" d={path_through(linework.hatching(cutting, piece))}/>
   for line in lines key line.mark.number {
@@ -52,12 +61,35 @@ view Drawing(template: Template, linework: Linework, piece: Piece) {
       />
     }
   }
-  <path class="outline" d={path_through(linework.outline(template, piece))}/>
+  for callout in callouts key callout.line.mark.number {
+    <g class="leader">
+      <path d={path_through([callout.leader])}/>
+      <circle cx={callout.leader.to.x} cy={-callout.leader.to.y} r="0.4"/>
+    </g>
+  }
+  for callout in callouts key callout.line.mark.number {
+    <LineLabel callout={callout} width={label_width}/>
+  }
+  <path class="outline" d={path_through(outline)}/>
   for i, numeral in numerals key i {
     <text class="band-number" x={in_millimeters(numeral.across)} y={-in_millimeters(numeral.rise)}>
       "{numeral.number}"
     </text>
   }
+}
+
+view LineLabel(callout: Callout, width: F64) {
+  mark = callout.line.mark
+
+  <g
+    class="line-label"
+    transform="translate({in_millimeters(callout.left)} {-in_millimeters(callout.rise)})"
+  >
+    <rect y={-dot_radius} width={width} height={2.0 * dot_radius} rx={dot_radius}/>
+    <circle cx={dot_radius} r={dot_radius}/>
+    <text class="ordinal" x={dot_radius}>"{mark.number}"</text>
+    <text x={2.0 * dot_radius} font-size={words_size}>{words_for(mark)}</text>
+  </g>
 }
 
 fn path_through(segments: [Segment]) -> Text {
