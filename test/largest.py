@@ -1,5 +1,8 @@
 #!/usr/bin/env -S python3 -B
-"""Drags the largest design that's allowed, and compares a frame's cost with that of a small one."""
+"""Drags the largest design that's allowed, and compares a frame's cost with that of a small one.
+
+Then it makes that design's template.
+"""
 import math
 import tempfile
 
@@ -18,12 +21,13 @@ def ovals(count, points):
             "shape": [oval(70 + 120 * (i % 8), 100 + 195 * (i // 8)) for i in range(count)]}
 
 
-def seconds_per_frame(window, design):
+def seconds_used(window):
     """It's the time on the processor, which a busy machine doesn't add to."""
-    def seconds():
-        metrics = window.call("Performance.getMetrics")["metrics"]
-        return next(it["value"] for it in metrics if it["name"] == "ThreadTime")
+    metrics = window.call("Performance.getMetrics")["metrics"]
+    return next(it["value"] for it in metrics if it["name"] == "ThreadTime")
 
+
+def seconds_per_frame(window, design):
     def mouse(kind, across):
         window.call("Input.dispatchMouseEvent", type=kind, x=x + across, y=y, button="left",
                     buttons=0 if kind == "mouseReleased" else 1)
@@ -36,10 +40,10 @@ def seconds_per_frame(window, design):
         new DOMPoint(190, 100).matrixTransform(document.querySelector('#board').getScreenCTM()))""")
     mouse("mousePressed", 0)
     mouse("mouseMoved", 10)
-    start = seconds()
+    start = seconds_used(window)
     for frame in range(FRAMES):
         mouse("mouseMoved", 12 + 2 * frame)
-    cost = (seconds() - start) / FRAMES
+    cost = (seconds_used(window) - start) / FRAMES
     mouse("mouseReleased", 30)
     assert window.run(outline) != before, "nothing was dragged"
     return cost
@@ -55,3 +59,13 @@ with tempfile.TemporaryDirectory(ignore_cleanup_errors=True) as profile, Browser
     for screen in ["Painting guide", "Live show"]:
         window.click(screen)
         window.expect("document.querySelectorAll('main:not(:has(#board)) .blank').length", 40)
+
+    # It's nearly as tall as a template can be, and has the most bands.
+    milestones = [{"amount": 2000 + 8300 * i, "name": "Brick"} for i in range(12)]
+    design = {**ovals(40, 120), "title": "Tall", "height": 280_000, "steps": 24,
+              "milestones": milestones}
+    start = seconds_used(window)
+    window.open_template(design, "small")
+    window.expect("document.querySelectorAll('.sheet-page').length", 192)
+    cost = seconds_used(window) - start
+    assert cost < 50 * largest, f"the template takes {cost:.2f} s, and a frame {largest:.3f} s"

@@ -71,8 +71,8 @@ def is_near_outline(shape, x, y):
     return any(distance(*a, *b) < MARGIN for ring in shape for a, b in sides(ring))
 
 
-def photograph(window):
-    """Returns a function that gives the color at a place on the board."""
+def photograph(window, drawing=".figure"):
+    """Returns a function that gives the color at a place in the drawing's own units."""
     png = window.call("Page.captureScreenshot")["data"]
     width, scale, left, top, encoded = window.run(f"""(async () => {{
         const bytes = Uint8Array.from(atob('{png}'), letter => letter.charCodeAt(0))
@@ -80,7 +80,7 @@ def photograph(window):
         const canvas = new OffscreenCanvas(image.width, image.height).getContext('2d')
         canvas.drawImage(image, 0, 0)
         const pixels = canvas.getImageData(0, 0, image.width, image.height).data
-        const place = document.querySelector('.figure').getScreenCTM()
+        const place = document.querySelector('{drawing}').getScreenCTM()
         return [image.width, place.a, place.e, place.f, new Uint8Array(pixels.buffer).toBase64()]
     }})()""")
     pixels = base64.b64decode(encoded)
@@ -121,6 +121,56 @@ def check_guide(color_at, marks, places):
     for x, y, has_paint in places:
         if not has_paint and min(xs) < x < max(xs) and min(ys) < y < max(ys):
             assert color_at(x, y) == (255, 255, 255), f"the guide has paint at ({x}, {y})"
+
+
+def check_template(window, design, marks, places):
+    """Puts the sheets back in their places, by their names."""
+    shape = design["shape"]
+    rows = [row for row in range(1000) if any(b - a > 0.1 for a, b in spans(shape, row + 0.5))]
+    left, bottom = min(a for row in rows for a, _ in spans(shape, row + 0.5)), rows[-1] + 1
+    millimeters = design["height"] / 100 / (bottom - rows[0])
+    sheets = {}
+    for name in window.run("[...document.querySelectorAll('.piece')].map(it => it.textContent)"):
+        window.run(f"""document.querySelector('.piece[aria-label="Sheet {name}"]')
+            .dispatchEvent(new MouseEvent('click', {{ bubbles: true }}))""")
+        window.expect_text("#shown-sheet .sheet-name", name)
+        sheets[name] = photograph(window, "#shown-sheet .trim")
+
+    widths = window.run("""[...document.querySelectorAll('.outline, .band-line')]
+        .map(it => parseFloat(getComputedStyle(it).strokeWidth))""")
+    assert 0 < min(widths) and max(widths) <= 0.5, f"lines to trace are {set(widths)} mm thick"
+
+    def darkest(x, y, reach):
+        """The darkest red within `reach` millimeters across. It's none near a border."""
+        column, across = divmod((x - left) * millimeters, 180)
+        row, up = divmod((bottom - y) * millimeters, 240)
+        color_at = sheets.get(f"{int(row) + 1}{chr(ord('A') + int(column))}")
+        assert color_at or not is_painted(shape, x, y), f"no sheet has the paint at ({x}, {y})"
+        if color_at and 4 < across < 176 and 4 < up < 236:
+            steps = round(reach * 5)
+            return min(color_at(across + step / 5, near - up)[0]
+                       for step in range(-steps, steps + 1) for near in (-0.3, 0, 0.3))
+
+    for x, y, has_paint in places:
+        if (red := darkest(x, y, 2.6)) is not None:
+            assert red == 255 if has_paint else 170 < red < 255, f"({x}, {y}) has a red of {red}"
+
+    # Along the outlines, there's ink just where the paint ends.
+    seen = set()
+    for ring in shape:
+        for (x0, y0), (x1, y1) in sides(ring):
+            for step in range(1, 30):
+                x, y = x0 + (x1 - x0) * step / 30, y0 + (y1 - y0) * step / 30
+                around = {is_painted(shape, x + reach * math.cos(turn), y + reach * math.sin(turn))
+                          for reach in (0.01, 1, 2, 3) for turn in range(20)}
+                beside = {is_painted(shape, x + way * (y1 - y0), y - way * (x1 - x0))
+                          for way in (-1e-5, 1e-5)}
+                if around != beside or any(abs(y - it) < MARGIN for it in marks):
+                    continue
+                if (red := darkest(x, y, 0.4)) is not None:
+                    assert (red < 130) == (len(beside) == 2), f"({x}, {y}) has a red of {red}"
+                    seen.add(frozenset(beside))
+    assert len(seen) == 3, "there was no edge, no seam, or no hole off the paint"
 
 
 def check_no_hairline(screen, color_at):
@@ -183,3 +233,9 @@ with tempfile.TemporaryDirectory(ignore_cleanup_errors=True) as profile, Browser
         window.expect_text(".paper h2", design["title"])
         hide(window, ".grid, .band-number, .callout")
         check_guide(photograph(window), marks, places)
+
+        if seed < 2:
+            small = {**design, "title": f"Small tangle {seed}", "height": 45_000}
+            window.open_template(small, "small")
+            hide(window, ".band-number, .line-label, .leader")
+            check_template(window, small, marks, places)

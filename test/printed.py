@@ -55,7 +55,8 @@ with tempfile.TemporaryDirectory(ignore_cleanup_errors=True) as profile, Browser
     window = Window(browser)
 
     # This title takes the most lines above the map.
-    panel = {"title": "W " + "W" * 25 + " " + "W" * 12, "shape": [box(100, 0, 900, 1000)], "height": 90_000}
+    panel = {"title": "W " + "W" * 25 + " " + "W" * 12,
+             "shape": [box(100, 0, 900, 1000)], "height": 90_000}
     check(window, panel, "small", 16, (180, 240))
     check(window, {**panel, "title": "Larger"}, "large", 9, (250, 380))
     check(window, {**panel, "title": "Inches", "unit": "inch"}, "small", 20, (177.8, 228.6))

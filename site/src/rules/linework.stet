@@ -32,14 +32,15 @@ pub fn Linework.outline(self, template: Template, piece: Piece) -> List<Segment>
   edges.map(edge => on_paper(edge, frame, template.cutting))
 }
 
+// It falls to the right, so that it crosses the long leaders of a small gauge's labels.
 pub fn Linework.hatching(self, cutting: Cutting, piece: Piece) -> List<Segment> {
   frame = frame_of(cutting, piece)
   var bare = List<Segment>()
   for across in hatch_gap / 2..cutting.width + cutting.height by hatch_gap {
     x = frame.left + F64(across) / F64(millimeter) / cell_size(cutting)
     slope = Segment {
-      from: Spot { x: x - (frame.bottom - frame.top), y: frame.bottom },
-      to: Spot { x, y: frame.top },
+      from: Spot { x: x - (frame.bottom - frame.top), y: frame.top },
+      to: Spot { x, y: frame.bottom },
     }
 
     if slope.within(frame) is some(line) { bare.append(@contour.stretches(line, :bare)) }
