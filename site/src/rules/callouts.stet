@@ -37,7 +37,7 @@ pub fn callouts_on(
   numerals: [Numeral],
   outline: [Segment],
 ) -> List<Callout> {
-  require lines.size <= 36 and 0 < width <= cutting.width
+  require lines.size <= 36 and 0 < width <= cutting.width - 2 * inset
 
   // Each line has its label, and however far that moves, the line stays put.
   claim result.map(callout => callout.line) == lines
@@ -129,12 +129,11 @@ fn free_slots(obstacles: [Segment], left: Int, width: Int, height: Int) -> List<
   slots.reversed()
 }
 
-// Each label asks for the slot that's nearest its best place, and those that clash are spread out.
+// Each label asks for the slot at its best place or the next above, and any that clash are spread.
 fn assign(targets: [Target], slots: [Int]) -> List<Int> {
   top = Level(slots.size - 1)
   wanted = targets.map(target => {
-    nearest = slots.find_where(slot => slot >= target.best_rise() - pitch / 2) else top
-    Level(min(nearest, top))
+    Level(slots.find_where(slot => slot >= target.best_rise() - pitch / 2) else top)
   })
 
   spread(wanted, 1, top).map(index => slots[index])

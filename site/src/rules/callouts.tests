@@ -1,8 +1,14 @@
 import ./design { Design, Milestone }
+import ./gauge { Gauge }
+import ./lengths { Unit }
 import ./linework { Linework }
+import ./paper { Paper }
 import ./presets
+import ./profile
 import ./samples { box, crowded, panel, template_of }
-import ./template { Template }
+import ./scan
+import ./shape { Point, Ring }
+import ./template { Template, cut }
 
 const width = 2500
 
@@ -85,4 +91,37 @@ test "36 lines that leave no room all get labels, clear of the bands' numbers" {
       it => it.across + 300 <= callout.left or callout.left + width <= it.across - 300
     )
   }
+}
+
+// A small `zoom` makes slivers and shapes that are only a few rows tall.
+test "any shape's sheets can be laid out" (
+  corners: [(u8, u8); 5],
+  zoom: u8,
+  is_smooth: Bool,
+  size: u8,
+  paper: Paper,
+  unit: Unit,
+) {
+  points = corners.map(((x, y)) => {
+    Point { x: Int(x) * 3, y: Int(y) * (Int(zoom) + 1) / 66, is_corner: not is_smooth }
+  })
+
+  design = Design {
+    shape: [Ring { points: points.list() }],
+    height: 10_000 + Int(size) * 300,
+    unit,
+  }
+
+  measured = profile.measure(design.shape.map(scan.outline_of)) else return
+  template = cut(Cutting(Gauge(design, measured), paper, unit)) else return
+  linework = Linework(template.cutting)
+  var labeled = Set<Int>()
+  for piece in template.pieces {
+    for callout in placed_on(template, linework, piece) {
+      expect leads_to_its_line(callout, template.cutting, piece)
+      labeled.add(callout.line.mark.number)
+    }
+  }
+
+  expect labeled.size == 10
 }

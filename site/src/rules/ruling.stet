@@ -9,7 +9,7 @@ import ./paper { Piece }
 import ./plan { Patch, number_height, number_width }
 import ./profile { Level, Profile, levels_per_cell, levels_per_row, middle_of, top_level }
 import ./scan { Span }
-import ./template { Cutting }
+import ./template { Cutting, Template }
 
 // A line that's no farther than this past a border is drawn on the border's own ink.
 const hair = millimeter / 10
@@ -32,10 +32,13 @@ fn row_of(cutting: Cutting, level: Level) -> Int {
 }
 
 // Whether a line at a level covers a cell. It follows the outline to the nearest cell, so that it
-// ends on what's traced. If that stops just short, as at a tip, it covers the measured paint.
+// ends on what's traced. If that misses all the measured paint, as at a tip, it covers that
+// instead.
 spec fn covers(profile: Profile, level: Int, x: Int) -> Bool {
   y = (top_level - level) / levels_per_cell
-  if any cell in 0..board_cells { scan.is_painted(profile.outlines, cell, y) } {
+  if any cell: Int {
+    profile.is_painted(cell, level - 1) and scan.is_painted(profile.outlines, cell, y)
+  } {
     0 <= x < board_cells and scan.is_painted(profile.outlines, x, y)
   } else {
     profile.is_painted(x, level - 1)
@@ -49,18 +52,25 @@ fn spans_under(profile: Profile, level: Level) -> List<Span> {
     (any span in result { span.from <= x < span.to }) == covers(profile, level, x)
   }
 
-  spans = scan.painted_spans(profile.outlines, (top_level - level) / levels_per_cell)
-  if not spans.is_empty() { return spans }
-  scan.painted_spans(profile.outlines, middle_of((level - 1) / levels_per_row))
+  traced = scan.painted_spans(profile.outlines, (top_level - level) / levels_per_cell)
+  measured = scan.painted_spans(profile.outlines, middle_of((level - 1) / levels_per_row))
+  if traced.any(a => measured.any(b => max(a.from, b.from) < min(a.to, b.to))) {
+    traced
+  } else {
+    measured
+  }
+}
+
+spec fn is_on(cutting: Cutting, piece: Piece, mark: Mark) -> Bool {
+  row_of(cutting, mark.level) == piece.row and any x: Int {
+    cutting.across.overlaps(x, piece.column) and covers(cutting.gauge.profile, mark.level, x)
+  }
 }
 
 // Returns none if the mark's line isn't on this piece.
 pub fn line_on(cutting: Cutting, piece: Piece, mark: Mark) -> Line? {
   spec profile = cutting.gauge.profile
-  claim (result is not none)
-    == (row_of(cutting, mark.level) == piece.row and any x: Int {
-      cutting.across.overlaps(x, piece.column) and covers(profile, mark.level, x)
-    })
+  claim (result is not none) == is_on(cutting, piece, mark)
 
   // It's at the height that the guide's table gives, and on the piece.
   claim if result is some(line) {
@@ -104,6 +114,31 @@ pub fn lines_on(cutting: Cutting, piece: Piece) -> List<Line> {
   }
 
   cutting.gauge.marks.filter_map(mark => line_on(cutting, piece, mark))
+}
+
+pub proof fn every_band_has_its_line_on_a_sheet(template: Template, mark: Mark) {
+  spec cutting = template.cutting
+
+  require cutting.gauge.marks.has(mark)
+
+  claim any piece in template.pieces { is_on(cutting, piece, mark) }
+
+  profile = cutting.gauge.profile
+  prove profile.is_painted(cutting.gauge.right_end(mark.band.to) - 1, mark.level - 1)
+  prove any x: Int {
+    profile.is_painted(x, mark.level - 1) and covers(profile, mark.level, x)
+  }
+
+  prove every x: Int {
+    if profile.is_painted(x, mark.level - 1) and covers(profile, mark.level, x) {
+      any piece in template.pieces { is_on(cutting, piece, mark) }
+    }
+  } by {
+    column = cutting.across.start_of(x).floor_div(cutting.across.side)
+    under = Piece { row: row_of(cutting, mark.level), column }
+    prove cutting.across.overlaps(x, column)
+    prove template.pieces.has(under) and is_on(cutting, under, mark)
+  }
 }
 
 // The part of a span that's on a piece.
