@@ -248,8 +248,6 @@ pub proof fn paint_is_between_bottom_and_top(profile: Profile, x: Int, level: In
   a_level_counts_if_painted(profile, level)
   prove profile.area_below(level) < profile.area_below(level + 1)
   area_never_shrinks(profile, level + 1, profile.bottom())
-  area_never_shrinks(profile, profile.top(), level)
-  area_never_shrinks(profile, level + 1, top_level)
 }
 
 pub proof fn more_money_never_lowers_the_level(

@@ -125,9 +125,6 @@ pub proof fn every_band_has_its_line_on_a_sheet(template: Template, mark: Mark) 
 
   profile = cutting.gauge.profile
   prove profile.is_painted(cutting.gauge.right_end(mark.band.to) - 1, mark.level - 1)
-  prove any x: Int {
-    profile.is_painted(x, mark.level - 1) and covers(profile, mark.level, x)
-  }
 
   prove every x: Int {
     if profile.is_painted(x, mark.level - 1) and covers(profile, mark.level, x) {
@@ -136,7 +133,6 @@ pub proof fn every_band_has_its_line_on_a_sheet(template: Template, mark: Mark) 
   } by {
     column = cutting.across.start_of(x).floor_div(cutting.across.side)
     under = Piece { row: row_of(cutting, mark.level), column }
-    prove cutting.across.overlaps(x, column)
     prove template.pieces.has(under) and is_on(cutting, under, mark)
   }
 }
@@ -198,9 +194,6 @@ pub fn number_patches(cutting: Cutting, piece: Piece, mark: Mark) -> List<Patch>
 
   spec gauge = cutting.gauge
   prove width * levels_per_cell * gauge.height >= number_width * gauge.span()
-  prove every span in found {
-    span.width() * levels_per_cell * gauge.height >= number_width * gauge.span()
-  }
 
   found.map(span => Patch { span, low, high })
 }

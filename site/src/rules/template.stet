@@ -263,7 +263,5 @@ pub proof fn each_bit_of_paint_is_on_one_sheet(
     column: across.floor_div(cutting.across.side),
   }
 
-  prove cutting.holds(piece, across, up)
-  prove cutting.up.overlaps(level, piece.row) and cutting.across.overlaps(x, piece.column)
   prove template.pieces.has(piece)
 }
