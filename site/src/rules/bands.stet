@@ -44,6 +44,44 @@ pub fn split(goal: Amount, steps: StepCount, milestones: [Amount]) -> List<Band>
   cut_at(goal, even + milestones.map(milestone => Money(milestone)))
 }
 
+// The least amount that can be between marks.
+pub fn least_spacing(goal: Amount) -> Amount {
+  claim (result - 1) * max_steps < goal <= result * max_steps
+
+  goal.ceil_div(max_steps)
+}
+
+// Makes steps of `spacing` each, and a last one of whatever is left. Milestones cut them too.
+pub fn split_every(goal: Amount, spacing: Amount, milestones: [Amount]) -> List<Band> {
+  proved require goal <= spacing * max_steps
+  claim result.sum(band => band.amount()) == goal
+
+  // No money is in two bands, or in none.
+  claim result.size > 0 and result[0].from == 0 and result[result.size - 1].to == goal
+  claim every i in 1..result.size { result[i].from == result[i - 1].to }
+  claim every milestone in milestones {
+    if milestone <= goal {
+      any band in result { band.to == milestone }
+    }
+  }
+
+  // Each multiple ends a band too, as far as the goal, and nothing else does.
+  claim every step in 1..=goal / spacing {
+    any band in result { band.to == spacing * step }
+  }
+
+  claim every band in result {
+    milestones.has(band.to) or band.to == goal or band.to % spacing == 0
+  }
+
+  // The audience never waits longer for a mark than it was told.
+  claim every band in result { band.amount() <= spacing }
+  claim result.size <= max_steps + milestones.size
+
+  multiples = List.filled_by(goal.ceil_div(spacing), i => Money(min(spacing * (i + 1), goal)))
+  cut_at(goal, multiples + milestones.map(milestone => Money(milestone)))
+}
+
 // The cuts may be in any order. Those that are repeated, at zero or past the goal are left out.
 fn cut_at(goal: Amount, cuts: [Money]) -> List<Band> {
   proved require cuts.has(goal)
