@@ -2,7 +2,7 @@ import test_tabs { BrowserTab, css }
 import ./rules/design { Design, Milestone }
 import ./rules/lengths { Unit }
 import ./rules/presets
-import ./rules/samples { box, crowded, frame, panel, shelves }
+import ./rules/samples { box, crowded, frame, panel, shelves, spaced }
 import ./steps { open_template }
 
 with test_tabs
@@ -152,6 +152,13 @@ test "a line between two rows is labeled on the lower" {
   tab = open_template(panel())
   expect labels_on(tab, "3B") == ["6 $60,000", "7 $70,000", "8 $80,000"]
   expect labels_on(tab, "4B") == ["9 $90,000", "10 $100,000"]
+}
+
+test "on paper, a mark every $20,000 has its lines and labels" {
+  tab = open_template(spaced(120_000, 20_000))
+  expect labels_on(tab, "2B") == ["2 $40,000", "3 $60,000"]
+  tab.set_printing(true)
+  expect places(tab, ".band-line") == [(0, 600, 1800, 600), (0, 2100, 1800, 2100)]
 }
 
 test "the bear's paw has a milestone's star" {

@@ -1,6 +1,6 @@
 // Everything that the designer chooses. It's what is saved, and what Undo goes back to.
 import json { Json }
-import ./bands { StepCount }
+import ./bands { Band, StepCount, max_steps }
 import ./lengths { Unit, millimeter }
 import ./money { Amount, Currency }
 import ./shape { Shape }
@@ -36,6 +36,8 @@ pub data Design is Json {
   goal: Amount = 100_000,
   currency: Currency = :dollar,
   steps: StepCount = 10,
+  // If there's a mark every so much, this is the amount, and `steps` isn't used.
+  spacing: Amount? = none,
   milestones: Milestones = [],
   paint: Paint = :red,
   unit: Unit = :cm,
@@ -44,6 +46,41 @@ pub data Design is Json {
   large_gift: Amount = 1000,
   // A large gift that lifts the level by less than this barely shows.
   least_rise: Rise = 15 * millimeter,
+} where has_room(goal, spacing)
+
+fn has_room(goal: Amount, spacing: Amount?) -> Bool {
+  amount = spacing else return true
+  goal <= amount * max_steps
+}
+
+pub fn Design.split(self) -> List<Band> {
+  amounts = @milestones.map(milestone => milestone.amount)
+  match @spacing {
+    some(spacing) => bands.split_every(@goal, spacing, amounts)
+    none => bands.split(@goal, @steps, amounts)
+  }
+}
+
+// Returns false if the spacing was too small for that goal, and gave way to even steps.
+pub fn Design.set_goal(edit self, goal: Amount) -> Bool {
+  claim result == not (old @spacing is some(spacing) and goal > 24 * spacing)
+  claim if result {
+    self == Design { ..old self, goal }
+  } else {
+    self == Design { ..old self, goal, steps: 24, spacing: none }
+  }
+
+  keeps_steps = has_room(goal, @spacing)
+  if not keeps_steps { @set_even_steps(max_steps) }
+  @goal = goal
+  keeps_steps
+}
+
+pub fn Design.set_even_steps(edit self, steps: StepCount) {
+  claim self == Design { ..old self, steps, spacing: none }
+
+  @spacing = none
+  @steps = steps
 }
 
 // Keeps the list in order. Returns false if it's full.

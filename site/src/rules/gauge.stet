@@ -37,8 +37,12 @@ pub type Gauge {
 
 pub fn Gauge.new(design: Design, take profile: Profile) -> Gauge {
   claim result.goal == design.goal and result.height == design.height and result.profile == profile
-  claim result.marks.map(mark => mark.band)
-    == bands.split(design.goal, design.steps, design.milestones.map(milestone => milestone.amount))
+  spec amounts = design.milestones.map(milestone => milestone.amount)
+  claim result.marks.map(mark => mark.band) == match design.spacing {
+    some(spacing) => bands.split_every(design.goal, spacing, amounts)
+    none => bands.split(design.goal, design.steps, amounts)
+  }
+
   claim every mark in result.marks {
     mark.names
       == design.milestones.filter(it => it.amount == mark.band.to).map(milestone => milestone.name)
@@ -51,7 +55,7 @@ pub fn Gauge.new(design: Design, take profile: Profile) -> Gauge {
   }
 
   goal = design.goal
-  all_bands = bands.split(goal, design.steps, design.milestones.map(milestone => milestone.amount))
+  all_bands = design.split()
   var marks = List<Mark>()
   for index, band in all_bands {
     invariant every mark in marks { mark.floor <= mark.level }

@@ -1,6 +1,7 @@
 // Shapes whose areas are easy to work out by hand.
 import ./design { Design, Milestone }
 import ./gauge { Gauge }
+import ./money { Amount }
 import ./paper { Paper }
 import ./profile
 import ./scan
@@ -29,6 +30,9 @@ pub fn template_of(design: Design, paper: Paper = :small) -> Template {
 
 // It's 72 cm wide and 90 cm tall, so each band is 9 cm.
 pub fn panel() -> Design { Design { shape: [box(100, 0, 900, 1000)], height: 90_000 } }
+
+// The panel, with a mark every so much.
+pub fn spaced(goal: Amount, spacing: Amount) -> Design { Design { ..panel(), goal, spacing } }
 
 // It's 72 by 96 cm, and its hole is 14.4 cm from each side and 19.2 cm from the top and bottom.
 pub fn frame() -> Design {

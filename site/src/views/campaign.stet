@@ -1,7 +1,8 @@
 // The goal, and how it's shown.
+import widgets/toasts
 import ../rules/bands { StepCount, max_steps }
 import ../rules/design { Paint, max_name_length, to_name }
-import ../rules/money { Currency }
+import ../rules/money { Amount, Currency }
 import ../studio
 import ./fields { AmountField }
 
@@ -13,15 +14,11 @@ pub view Campaign() {
     <div class="pair">
       <label>
         "Goal"
-        <AmountField
-          aria-label="Goal"
-          amount={design.goal}
-          on.change={studio.change(it => it.goal = value)}
-        />
+        <AmountField aria-label="Goal" amount={design.goal} on.change={set_goal(value)}/>
       </label>
       <label>
         "Even steps"
-        <select value={design.steps} on.change={studio.change(it => it.steps = value)}>
+        <select value={design.steps} on.change={studio.change(it => it.set_even_steps(value))}>
           for steps in 1..=max_steps { <option value={steps}>{step_text(steps)}</option> }
         </select>
       </label>
@@ -42,6 +39,17 @@ pub view Campaign() {
     </div>
     <Paints/>
   </section>
+}
+
+fn set_goal(goal: Amount) {
+  var keeps_steps = true
+  studio.change(it => keeps_steps = it.set_goal(goal))
+  if not keeps_steps {
+    toasts.show(
+      "That goal would need over {max_steps} steps, so the design is back to {max_steps} even steps.",
+      kind: :warning,
+    )
+  }
 }
 
 fn step_text(steps: StepCount) -> Text {
