@@ -89,6 +89,9 @@
   gap: 0.6rem 0.75rem;
 
   > *, select { min-width: 0 }
+
+  /* It has a row to itself, so that the fields after it keep their columns. */
+  .spacing { grid-column: 2 }
 }
 
 .paints {

@@ -83,6 +83,26 @@ pub fn Design.set_even_steps(edit self, steps: StepCount) {
   @steps = steps
 }
 
+// Puts a mark every so much, starting from the size of an even step.
+pub fn Design.start_spacing(edit self) {
+  claim never panics
+  claim if old @spacing is none {
+    @spacing is some(spacing) and (spacing - 1) * old @steps < @goal <= spacing * old @steps
+  }
+
+  if @spacing is none { @set_spacing(@goal.ceil_div(@steps)) }
+}
+
+pub fn Design.set_spacing(edit self, spacing: Amount) {
+  require spacing >= bands.least_spacing(@goal)
+  claim self == Design { ..old self, steps: max_steps, spacing }
+
+  @spacing = spacing
+
+  // The earlier choice is forgotten, so that designs that look the same are equal.
+  @steps = max_steps
+}
+
 // Keeps the list in order. Returns false if it's full.
 pub fn Design.add_milestone(edit self, take milestone: Milestone) -> ignorable Bool {
   if @milestones.size == max_milestones { return false }

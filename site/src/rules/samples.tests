@@ -32,7 +32,11 @@ pub fn template_of(design: Design, paper: Paper = :small) -> Template {
 pub fn panel() -> Design { Design { shape: [box(100, 0, 900, 1000)], height: 90_000 } }
 
 // The panel, with a mark every so much.
-pub fn spaced(goal: Amount, spacing: Amount) -> Design { Design { ..panel(), goal, spacing } }
+pub fn spaced(goal: Amount, spacing: Amount) -> Design {
+  var design = Design { ..panel(), goal }
+  design.set_spacing(spacing)
+  design
+}
 
 // It's 72 by 96 cm, and its hole is 14.4 cm from each side and 19.2 cm from the top and bottom.
 pub fn frame() -> Design {

@@ -1,8 +1,8 @@
 // The goal, and how it's shown.
 import widgets/toasts
-import ../rules/bands { StepCount, max_steps }
+import ../rules/bands { StepCount, least_spacing, max_steps }
 import ../rules/design { Paint, max_name_length, to_name }
-import ../rules/money { Amount, Currency }
+import ../rules/money { Amount, Currency, max_money }
 import ../studio
 import ./fields { AmountField }
 
@@ -16,12 +16,8 @@ pub view Campaign() {
         "Goal"
         <AmountField aria-label="Goal" amount={design.goal} on.change={set_goal(value)}/>
       </label>
-      <label>
-        "Even steps"
-        <select value={design.steps} on.change={studio.change(it => it.set_even_steps(value))}>
-          for steps in 1..=max_steps { <option value={steps}>{step_text(steps)}</option> }
-        </select>
-      </label>
+      <StepList/>
+      if design.spacing is some(spacing) { <Spacing spacing={spacing}/> }
       <label>
         "Title"
         <input
@@ -52,9 +48,44 @@ fn set_goal(goal: Amount) {
   }
 }
 
+view StepList() {
+  fn choose(count: StepCount?) {
+    match count {
+      some(steps) => studio.change(it => it.set_even_steps(steps))
+      none => studio.change(it => it.start_spacing())
+    }
+  }
+
+  chosen: StepCount? = if studio.design.spacing is none { studio.design.steps } else { none }
+
+  <label>
+    "Even steps"
+    <select value={chosen} on.change={choose(value)}>
+      for steps in 1..=max_steps { <option value={steps}>{step_text(steps)}</option> }
+      <option value="">"A mark every…"</option>
+    </select>
+  </label>
+}
+
 fn step_text(steps: StepCount) -> Text {
   goal = studio.design.goal
   "{steps} × {if goal % steps == 0 { "" } else { "about " }}{studio.money_text(goal / steps)}"
+}
+
+view Spacing(spacing: Amount) {
+  least = least_spacing(studio.design.goal)
+  range = "from {studio.money_text(least)} to {studio.money_text(max_money)}"
+
+  <label class="spacing">
+    "A mark every"
+    <AmountField
+      aria-label="A mark every"
+      amount={spacing}
+      least={least}
+      advice="Enter a whole amount {range}. A gauge has room for {max_steps} steps."
+      on.change={studio.change(it => it.set_spacing(value))}
+    />
+  </label>
 }
 
 view Paints() {
