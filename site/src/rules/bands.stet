@@ -79,7 +79,19 @@ pub fn split_every(goal: Amount, spacing: Amount, milestones: [Amount]) -> List<
   claim result.size <= max_steps + milestones.size
 
   multiples = List.filled_by(goal.ceil_div(spacing), i => Money(min(spacing * (i + 1), goal)))
-  cut_at(goal, multiples + milestones.map(milestone => Money(milestone)))
+  prove multiples.size <= max_steps and multiples[multiples.size - 1] == goal
+  prove every step in 1..=goal / spacing { multiples[step - 1] == spacing * step }
+  prove every cut in multiples { cut == goal or cut % spacing == 0 }
+
+  cuts = multiples + milestones.map(milestone => Money(milestone))
+  bands = cut_at(goal, cuts)
+
+  // A band ends by the first multiple that's past its start.
+  prove every band in bands {
+    band.from < goal and band.to <= cuts[band.from / spacing] <= band.from + spacing
+  }
+
+  bands
 }
 
 // The cuts may be in any order. Those that are repeated, at zero or past the goal are left out.
@@ -95,6 +107,10 @@ fn cut_at(goal: Amount, cuts: [Money]) -> List<Band> {
   }
 
   claim every band in result { cuts.has(band.to) }
+  claim every band in result {
+    band.to <= goal and every cut in cuts { not (band.from < cut < band.to) }
+  }
+
   claim result.size <= cuts.size
 
   var bands = List<Band>(), from: Money = 0

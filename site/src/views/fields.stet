@@ -7,9 +7,18 @@ import ../studio
 
 pub const amount_advice = "Enter a whole amount from 1 to 1,000,000,000, such as 25,000 or 25k."
 
-pub view AmountField(amount: Amount, least: Amount = 1, advice: Str = amount_advice, on.change: Amount, ...input) {
+pub view AmountField(
+  amount: Amount,
+  least: Amount = 1,
+  advice: Str = amount_advice,
+  on.change: Amount,
+  ...input,
+) {
   fn enter(typed: Str) {
-    if studio.design.currency.read(typed) is some(entered) and entered >= least { return on.change(entered) }
+    if studio.design.currency.read(typed) is some(entered) and entered >= least {
+      return on.change(entered)
+    }
+
     refuse(typed, advice)
   }
 
