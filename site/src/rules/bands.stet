@@ -118,6 +118,7 @@ fn cut_at(goal: Amount, cuts: [Money]) -> List<Band> {
     // The bands so far hold just the money up to `from`.
     invariant from <= goal and bands.sum(band => band.amount()) == from
 
+    // No cut so far has been skipped.
     invariant every cut in cuts {
       if 0 < cut <= from {
         any band in bands { band.to == cut }
