@@ -5,7 +5,7 @@ import ./money { Amount }
 import ./paper { Paper }
 import ./profile
 import ./scan
-import ./shape { Coordinate, Point, Ring }
+import ./shape { Coordinate, Point, Ring, Shape }
 import ./template { Cutting, Template }
 
 pub fn polygon(corners: [(Coordinate, Coordinate)], is_hole: Bool = false) -> Ring {
@@ -58,4 +58,15 @@ pub fn crowded() -> Design {
 
 pub fn post(centimeters: Int) -> Design {
   Design { shape: [box(0, 0, 375, 1000)], height: centimeters * 1000 }
+}
+
+// It's 200 cm tall, with a goal of $100,000 in 4 steps.
+pub fn in_quarters(shape: Shape) -> Design { Design { shape, steps: 4 } }
+
+pub fn star() -> Design {
+  in_quarters([
+    polygon([
+      (500, 0), (550, 450), (1000, 500), (550, 550), (500, 1000), (450, 550), (0, 500), (450, 450),
+    ]),
+  ])
 }
