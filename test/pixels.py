@@ -62,6 +62,21 @@ def mark_ys(shape):
             for step in range(1, STEPS + 1)]
 
 
+def paint_corners(shape):
+    """The ends of each stretch of an outline that has paint on just one side."""
+    edges = [edge for ring in shape for edge in sides(ring)]
+    for (x0, y0), (x1, y1) in edges:
+        dx, dy, cuts = x1 - x0, y1 - y0, {0, 1}
+        for (x2, y2), (x3, y3) in edges:
+            if slant := dx * (y3 - y2) - dy * (x3 - x2):
+                cuts.add(min(max(((x2 - x0) * (y3 - y2) - (y2 - y0) * (x3 - x2)) / slant, 0), 1))
+        cuts = sorted(cuts)
+        for a, b in zip(cuts, cuts[1:]):
+            x, y = x0 + dx * (a + b) / 2, y0 + dy * (a + b) / 2
+            if len({is_painted(shape, x + way * dy, y - way * dx) for way in (-1e-9, 1e-9)}) == 2:
+                yield from [(x0 + dx * end, y0 + dy * end) for end in (a, b)]
+
+
 def is_near_outline(shape, x, y):
     def distance(x0, y0, x1, y1):
         along = ((x - x0) * (x1 - x0) + (y - y0) * (y1 - y0)) / ((x1 - x0) ** 2 + (y1 - y0) ** 2)
@@ -127,8 +142,13 @@ def check_template(window, design, marks, places):
     """Puts the sheets back in their places, by their names."""
     shape = design["shape"]
     rows = [row for row in range(1000) if any(b - a > 0.1 for a, b in spans(shape, row + 0.5))]
-    left, bottom = min(a for row in rows for a, _ in spans(shape, row + 0.5)), rows[-1] + 1
-    millimeters = design["height"] / 100 / (bottom - rows[0])
+    xs, ys = zip(*paint_corners(shape))
+    left, top, bottom = min(xs), rows[0], rows[-1] + 1
+
+    # A tip that ends within half a row of those adds nothing to the height.
+    top = min(ys) if min(ys) < top - 0.5 else top
+    bottom = max(ys) if max(ys) > bottom + 0.5 else bottom
+    millimeters = design["height"] / 100 / (bottom - top)
     sheets = {}
     for name in window.run("[...document.querySelectorAll('.piece')].map(it => it.textContent)"):
         window.run(f"""document.querySelector('.piece[aria-label="Sheet {name}"]')

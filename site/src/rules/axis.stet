@@ -11,6 +11,15 @@ pub fn Axis.start_of(self, place: Int) -> Int { (place - @origin) * @step }
 // The place where a piece starts.
 pub fn Axis.border(self, piece: Int) -> F64 { F64(@origin) + F64(piece * @side) / F64(@step) }
 
+// The pieces that a stretch of the outline is in, which needn't end at whole places.
+pub fn Axis.pieces_between(self, from: F64, to: F64) -> Reach {
+  size = F64(@side) / F64(@step)
+  Reach {
+    from: ((from - F64(@origin)) / size).floor().to_int_clamped(),
+    to: ((to - F64(@origin)) / size).ceil().to_int_clamped(),
+  }
+}
+
 // Whether some of a place's length is inside a piece.
 pub spec fn Axis.overlaps(self, place: Int, piece: Int) -> Bool {
   (place - @origin) * @step < (piece + 1) * @side and piece * @side < (place + 1 - @origin) * @step

@@ -1,7 +1,7 @@
 import ./design { Design, Milestone }
 import ./gauge { Gauge }
 import ./lengths { Unit }
-import ./linework { Linework }
+import ./linework
 import ./paper { Paper }
 import ./presets
 import ./profile
@@ -12,15 +12,15 @@ import ./template { Template, cut }
 
 const width = 2500
 
-fn placed_on(template: Template, linework: Linework, piece: Piece) -> List<Callout> {
+fn placed_on(template: Template, piece: Piece) -> List<Callout> {
   cutting = template.cutting
   (lines, numerals) = (ruling.lines_on(cutting, piece), ruling.numerals_on(cutting, piece))
-  callouts_on(cutting, piece, lines, width, numerals, linework.outline(template, piece))
+  callouts_on(cutting, piece, lines, width, numerals, linework.outline(cutting, piece))
 }
 
 fn rises(design: Design, row: Int, column: Int) -> List<Int> {
   template = template_of(design)
-  placed_on(template, Linework(template.cutting), Piece { row, column }).map(it => it.rise)
+  placed_on(template, Piece { row, column }).map(it => it.rise)
 }
 
 // What's written takes 4.4 mm of a label's height.
@@ -52,9 +52,9 @@ test "on a preset's sheets, each label leads to its line and hides nothing" {
   (height, steps) = each((10_000, 24), (60_000, 24), (200_000, 10))
   template =
     template_of(Design { ..presets.sample, shape: each(presets.Preset.all).shape(), height, steps })
-  (cutting, linework) = (template.cutting, Linework(template.cutting))
+  cutting = template.cutting
   for piece in template.pieces {
-    callouts = placed_on(template, linework, piece)
+    callouts = placed_on(template, piece)
     lines = callouts.flat_map(it => {
       stretches = it.line.spans.map(span => stretch_on(cutting, piece, span))
       stretches.map(stretch => segment(stretch.from, it.line.rise, stretch.to, it.line.rise))
@@ -62,7 +62,7 @@ test "on a preset's sheets, each label leads to its line and hides nothing" {
 
     numbers = ruling.numerals_on(cutting, piece)
       .map(it => segment(it.across - 300, it.rise - 180, it.across + 300, it.rise + 180).frame())
-    drawn = lines + linework.outline(template, piece)
+    drawn = lines + linework.outline(cutting, piece)
     for callout in callouts {
       expect leads_to_its_line(callout, cutting, piece)
       expect drawn.all(it => it.within(frame_of(callout)) is none)
@@ -82,7 +82,7 @@ test "36 lines that leave no room all get labels, clear of the bands' numbers" {
   }
 
   (template, piece) = (template_of(design), Piece { row: 0, column: 0 })
-  callouts = placed_on(template, Linework(template.cutting), piece)
+  callouts = placed_on(template, piece)
   numerals = ruling.numerals_on(template.cutting, piece)
   expect callouts.size == 36 and numerals.size > 12
   for callout in callouts {
@@ -114,10 +114,9 @@ test "any shape's sheets can be laid out" (
 
   measured = profile.measure(design.shape.map(scan.outline_of)) else return
   template = cut(Cutting(Gauge(design, measured), paper, unit)) else return
-  linework = Linework(template.cutting)
   var labeled = Set<Int>()
   for piece in template.pieces {
-    for callout in placed_on(template, linework, piece) {
+    for callout in placed_on(template, piece) {
       expect leads_to_its_line(callout, template.cutting, piece)
       labeled.add(callout.line.mark.number)
     }

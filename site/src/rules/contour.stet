@@ -1,11 +1,21 @@
 // Finds the paint's edge for tracing, with no seams between parts and nothing of a hole that's off
 // the paint. It follows the outlines themselves, where the profile only samples them.
-import ./curve { Vertex }
+import ./curve { Vertex, board_cells }
 import ./scan { Edge, Outline }
 
-pub data Spot { x: F64, y: F64 }
+// With `x` first, Chromium would keep the scan's whole numbers as floats too, at a third of the
+// speed.
+pub data Spot { y: F64, x: F64 }
+
 pub data Segment { from: Spot, to: Spot }
 pub data Frame { left: F64, top: F64, right: F64, bottom: F64 }
+
+pub const whole_board = Frame {
+  left: 0.0,
+  top: 0.0,
+  right: F64(board_cells),
+  bottom: F64(board_cells),
+}
 
 // How many of a line's two sides have paint.
 pub type Flanks = bare | edge | inside
@@ -22,6 +32,10 @@ data Crossing { fraction: F64, side: Int, loop_index: Int, turn: Int }
 // Crossings that are this close along a line are at one place, but for rounding.
 const same_place = 1e-9
 
+// In cells. Rounding moves a spot by far less than the first, and nobody can see the second.
+pub const slack = 1e-6
+const nudge = 1e-3
+
 pub fn Contour.new(outlines: [Outline]) -> Contour {
   Contour { loops: outlines.map(it => Loop { run: run_of(it.edges), is_hole: it.is_hole }) }
 }
@@ -35,44 +49,70 @@ fn run_of(edges: [Edge]) -> Run {
 
 fn spot_of(vertex: Vertex) -> Spot { Spot { x: F64(vertex.x), y: F64(vertex.y) } }
 
-// All that has paint on just one side, in cells. What two outlines share is given twice.
-pub fn Contour.edges(self) -> List<Segment> {
+// All that has paint on just one side, in cells, and any of a part that's only a line. What two
+// outlines share is given twice.
+pub fn Contour.edges_within(self, frame: Frame) -> List<Segment> {
   var found = List<Segment>()
-  for it in @loops { @add_edges(it.run, edit found) }
+  for it in @loops { @add_edges(it.run, it.is_hole, frame, edit found) }
 
+  found.filter_map(edge => edge.within(frame))
+}
+
+fn Contour.add_edges(self, run: Run, is_hole: Bool, frame: Frame, edit found: List<Segment>) {
+  if not run.frame.touches(frame) { return }
+  for half in run.halves { @add_edges(half, is_hole, frame, edit found) }
+  if not run.halves.is_empty() or run.chord.within(frame) is none { return }
+  @scan(run.chord, (stretch, windings) => {
+    if @flanks_of(windings) == :edge {
+      found.push(stretch)
+    } else if not is_hole and windings.all(side => side.all(winding => winding == 0)) {
+      found.push(stretch.off_the_grid())
+    }
+  })
+}
+
+// A line that has no width could lie between two cells or two sheets, and be in neither.
+fn Segment.off_the_grid(self) -> Segment {
+  (from_x, to_x) = nudged_if_equal(@from.x, @to.x)
+  (from_y, to_y) = nudged_if_equal(@from.y, @to.y)
+  Segment { from: Spot { x: from_x, y: from_y }, to: Spot { x: to_x, y: to_y } }
+}
+
+fn nudged_if_equal(from: F64, to: F64) -> (F64, F64) {
+  if from != to { return (from, to) }
+  moved = if from < F64(board_cells / 2) { from + nudge } else { from - nudge }
+  (moved, moved)
+}
+
+// The stretches of a line that have such flanks.
+pub fn Contour.stretches(self, line: Segment, wanted: Flanks) -> List<Segment> {
+  var found = List<Segment>()
+  @scan(line, (stretch, windings) => if @flanks_of(windings) == wanted { found.push(stretch) })
   found
 }
 
-fn Contour.add_edges(self, run: Run, edit found: List<Segment>) {
-  if run.halves.is_empty() { found.append(@stretches(run.chord, :edge)) }
-  for half in run.halves { @add_edges(half, edit found) }
-}
-
-// The stretches of a line that have such flanks. Each side is scanned by itself, as if the line had
-// moved that way by a hair, so an outline that touches it or runs along it is no special case.
-pub fn Contour.stretches(self, line: Segment, wanted: Flanks) -> List<Segment> {
-  if line.from == line.to { return [] }
+// Visits each stretch of a line, with how often each loop winds round its two sides. Each side is
+// scanned by itself, as if the line had moved that way by a hair, so an outline that touches it or
+// runs along it is no special case.
+fn Contour.scan(self, line: Segment, visit: fn(Segment, [List<Int>])) {
+  if line.from == line.to { return }
   var crossings = List<Crossing>()
   frame = line.frame()
   for index, it in @loops { it.run.add_crossings(line, frame, index, edit crossings) }
 
   crossings.sort_with((a, b) => a.fraction < b.fraction)
   var windings = [List.filled(@loops.size, 0), List.filled(@loops.size, 0)]
-  var found = List<Segment>(), from = 0.0
+  var from = 0.0
   for crossing in crossings {
     if crossing.fraction > from + same_place {
-      if @flanks_of(windings) == wanted { found.push(line.between(from, crossing.fraction)) }
+      visit(line.between(from, crossing.fraction), windings)
       from = crossing.fraction
     }
 
     windings[crossing.side][crossing.loop_index] += crossing.turn
   }
 
-  if from + same_place < 1.0 and @flanks_of(windings) == wanted {
-    found.push(line.between(from, 1.0))
-  }
-
-  found
+  if from + same_place < 1.0 { visit(line.between(from, 1.0), windings) }
 }
 
 fn Contour.flanks_of(self, windings: [List<Int>]) -> Flanks {
@@ -157,11 +197,16 @@ pub fn Frame.touches(self, other: Frame) -> Bool {
   @left <= other.right and other.left <= @right and @top <= other.bottom and other.top <= @bottom
 }
 
-fn Frame.joined(self, other: Frame) -> Frame {
+pub fn Frame.joined(self, other: Frame) -> Frame {
   Frame {
     left: min(@left, other.left),
     top: min(@top, other.top),
     right: max(@right, other.right),
     bottom: max(@bottom, other.bottom),
   }
+}
+
+// The nearest whole numbers that have a range between them, but for rounding.
+pub fn whole_numbers_round(low: F64, high: F64) -> (Int, Int) {
+  ((low + slack).floor().to_int_clamped(), (high - slack).ceil().to_int_clamped())
 }

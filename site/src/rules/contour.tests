@@ -8,7 +8,7 @@ fn length_of(segments: [Segment]) -> F64 {
 }
 
 fn has_edge_of(shape: [Ring], units: F64) -> Bool {
-  length_of(contour_of(shape).edges()).is_near(units, 1e-6)
+  length_of(contour_of(shape).edges_within(whole_board)).is_near(units, 1e-6)
 }
 
 test "parts that overlap or meet have no seam" {

@@ -41,7 +41,7 @@ pub data Design is Json {
   milestones: Milestones = [],
   paint: Paint = :red,
   unit: Unit = :cm,
-  // From the lowest paint to the highest.
+  // From the picture's lowest point to its highest.
   height: WallHeight = 2000 * millimeter,
   large_gift: Amount = 1000,
   // A large gift that lifts the level by less than this barely shows.

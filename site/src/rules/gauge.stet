@@ -81,8 +81,10 @@ pub fn Gauge.level_for(self, raised: Money) -> Level {
   claim @profile.area_below(result) * @goal >= due
   claim if raised == 0 {
     result == @profile.bottom()
-  } else {
+  } else if raised < @goal {
     result > 0 and @profile.area_below(result - 1) * @goal < due
+  } else {
+    result == @profile.top()
   }
 
   claim every mark in @marks {
@@ -96,8 +98,9 @@ pub fn Gauge.level_for(self, raised: Money) -> Level {
 pub fn Gauge.right_end(self, amount: Amount) -> Cell {
   spec row = @level_for(amount) - 1
   claim never panics
-  claim @profile.is_painted(result - 1, row)
-  claim every x in result..curve.board_cells { not @profile.is_painted(x, row) }
+  claim @profile.is_ground(result - 1, row)
+  claim every x in result..curve.board_cells { not @profile.is_ground(x, row) }
+  claim if amount < @goal { @profile.is_painted(result - 1, row) }
 
   @profile.right_end_under(@level_for(amount))
 }

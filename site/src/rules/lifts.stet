@@ -112,11 +112,8 @@ fn money_held(gauge: Gauge) -> List<Money> {
   claim never panics
   claim is_money_held(result, gauge)
 
-  area = gauge.profile.area()
-  held = List.filled_by(
-    top_level + 1,
-    level => Money(gauge.profile.area_below(level) * gauge.goal / area),
-  )
+  top = gauge.profile.top()
+  held = List.filled_by(top_level + 1, level => money_under(gauge, level, top))
   prove every level in gauge.profile.bottom()..=top_level {
     every total in 0..=gauge.goal { (gauge.level_for(total) <= level) == (total <= held[level]) }
   } by {
@@ -126,10 +123,16 @@ fn money_held(gauge: Gauge) -> List<Money> {
   held
 }
 
+// The goal only fits under the very top, though a thin tip adds no area.
+fn money_under(gauge: Gauge, level: Level, top: Level) -> Money {
+  if level >= top { return gauge.goal }
+  Money(min(gauge.profile.area_below(level) * gauge.goal / gauge.profile.area(), gauge.goal - 1))
+}
+
 proof fn fits_under(gauge: Gauge, level: Level, total: Money) {
   require gauge.profile.bottom() <= level and total <= gauge.goal
   claim (gauge.level_for(total) <= level)
-    == (total <= gauge.profile.area_below(level) * gauge.goal / gauge.profile.area())
+    == (total <= money_under(gauge, level, gauge.profile.top()))
 
   reached = gauge.level_for(total)
   area_never_shrinks(gauge.profile, reached, level)

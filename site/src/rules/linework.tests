@@ -3,13 +3,11 @@ import ./presets
 import ./samples { frame, panel, polygon, template_of }
 
 fn outline_on(design: Design, row: Int, column: Int) -> List<Segment> {
-  template = template_of(design)
-  Linework(template.cutting).outline(template, Piece { row, column })
+  outline(template_of(design).cutting, Piece { row, column })
 }
 
 fn hatching_on(design: Design, row: Int, column: Int) -> List<Segment> {
-  cutting = template_of(design).cutting
-  Linework(cutting).hatching(cutting, Piece { row, column })
+  hatching(template_of(design).cutting, Piece { row, column })
 }
 
 // Adding zero takes the sign off -0.0.
@@ -60,19 +58,17 @@ test "put in their places, the pieces have the whole outline, at full size" {
   // The sides are 3, 4 and 5 times 30 cm.
   template =
     template_of(Design { shape: [polygon([(0, 100), (600, 900), (0, 900)])], height: 120_000 })
-  linework = Linework(template.cutting)
-  edges = template.pieces.flat_map(piece => linework.outline(template, piece))
+  edges = template.pieces.flat_map(piece => outline(template.cutting, piece))
   expect edges.sum(it => (it.to.x - it.from.x).hypot(it.to.y - it.from.y)).is_near(3600.0, 2.0)
 }
 
 test "the outline that the sheets make together has no loose end" {
   design = Design { shape: each(presets.Preset.all).shape() }
   template = template_of(design)
-  linework = Linework(template.cutting)
   var ends = List<Spot>()
   for piece in template.pieces {
     (x, y) = (F64(piece.column) * 180.0, F64(piece.row) * 240.0)
-    for edge in linework.outline(template, piece) {
+    for edge in outline(template.cutting, piece) {
       for end in [edge.from, edge.to] { ends.push(Spot { x: x + end.x, y: y + end.y }) }
     }
   }

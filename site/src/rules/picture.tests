@@ -2,7 +2,7 @@
 // and shares nothing with the measuring.
 import ./design { Design }
 import ./gauge { Gauge }
-import ./linework { Linework }
+import ./linework
 import ./paper { Piece }
 import ./plan { Plan }
 import ./profile
@@ -144,8 +144,12 @@ fn pieces_near(cutting: Cutting, place: Place, units: F64) -> List<Piece> {
 fn check_sheets(picture: Picture, template: Template) {
   (cutting, rim) = (template.cutting, picture.rim())
   printed = Set.of(template.pieces)
-  for place in rim {
-    expect pieces_near(cutting, place, 1e-6).any(piece => printed.has(piece))
+
+  // Up to half a unit past the first or last row of sheets is traced along its border.
+  (top, foot) = (1000.0 - cutting.up.border(cutting.rows) / 100.0, y_of(cutting.up.origin))
+  for (x, y) in rim {
+    expect top - 0.501 < y < foot + 0.501
+    expect pieces_near(cutting, (x, y.clamp(top, foot)), 1e-6).any(piece => printed.has(piece))
   }
 
   near_rim = Set.of(rim.flat_map(place => pieces_near(cutting, place, 1.0)))
@@ -164,7 +168,7 @@ fn check_sheets(picture: Picture, template: Template) {
 
 // Each corner that's clear of everything else has a traced line that ends on it.
 fn check_tips(picture: Picture, template: Template) {
-  (cutting, linework) = (template.cutting, Linework(template.cutting))
+  cutting = template.cutting
   for index, part in picture.parts {
     tip = (F64(part[2].0), F64(part[2].1))
     others = Picture { parts: picture.parts[..index] + picture.parts[index + 1..], bites: [] }
@@ -174,7 +178,7 @@ fn check_tips(picture: Picture, template: Template) {
     (across, up) = in_pieces(cutting, tip)
     expect template.pieces.any(piece => {
       (x, y) = ((across - F64(piece.column)) * 180.0, (up - F64(piece.row)) * 240.0)
-      -1.0 < x < 181.0 and -1.0 < y < 241.0 and linework.outline(template, piece).any(edge => {
+      -1.0 < x < 181.0 and -1.0 < y < 241.0 and linework.outline(cutting, piece).any(edge => {
         [edge.from, edge.to].any(end => (end.x - x).hypot(end.y - y) < 0.1)
       })
     })

@@ -1,6 +1,8 @@
 // How much area lies below each level, and so the level that each amount of money reaches.
+import ./contour { Frame }
 import ./curve { Cell, board_cells, cells_per_unit }
 import ./money { Amount, Money }
+import ./overhang { Overhang }
 import ./scan { Outline, Span, painted_count }
 import ./shape { board_size }
 
@@ -18,9 +20,10 @@ pub type Area = Int where 0 <= it <= board_cells * top_level
 
 // `below[row]` is the sum of the painted widths of the rows under that one, and `painted_rows[row]`
 // is how many of those have any paint. The outlines are kept with them, so that a level is never
-// looked up in one shape and drawn on another.
+// looked up in one shape and drawn on another. The overhang adds to the size, and not to the area.
 pub type Profile {
   pub readonly outlines: Frozen<List<Outline>>,
+  pub readonly overhang: Overhang,
   below: List<Int>,
   painted_rows: List<Int>,
 }
@@ -69,7 +72,7 @@ pub fn measure(outlines: [Outline]) -> Profile? {
     }
   }
 
-  var below: List<Int> = [0]
+  var below: List<Int> = [0], measured: Frame? = none
   for row in 0..rows {
     invariant if below[row] > 0 {
       any done in 0..row { painted_count(outlines, middle_of(done)) != 0 }
@@ -84,12 +87,30 @@ pub fn measure(outlines: [Outline]) -> Profile? {
       below[done + 1] - below[done] == painted_count(outlines, middle_of(done))
     }
 
-    width = scan.painted_spans(outlines, middle_of(row)).sum(span => span.width())
-    below.push(below[row] + width)
+    spans = scan.painted_spans(outlines, middle_of(row))
+    below.push(below[row] + spans.sum(span => span.width()))
+    if not spans.is_empty() {
+      measured = frame_of(spans, row).joined(measured else frame_of(spans, row))
+    }
   }
 
   if below[rows] == 0 { return none }
-  Profile { outlines: Frozen.of(outlines.list()), painted_rows: count_painted_rows(below), below }
+  Profile {
+    outlines: Frozen.of(outlines.list()),
+    overhang: Overhang(outlines, measured else panic("some row has paint")),
+    painted_rows: count_painted_rows(below),
+    below,
+  }
+}
+
+fn frame_of(spans: [Span], row: Int) -> Frame {
+  bottom = board_cells - row * cells_per_unit
+  Frame {
+    left: F64(spans[0].from),
+    top: F64(bottom - cells_per_unit),
+    right: F64(spans[spans.size - 1].to),
+    bottom: F64(bottom),
+  }
 }
 
 fn count_painted_rows(below: [Int]) -> List<Int> {
@@ -156,18 +177,45 @@ proof fn a_level_counts_if_painted(profile: Profile, level: Level) {
     == Int(any x in 0..board_cells { profile.is_painted(x, level) })
 }
 
-// Where the paint that's just under a level ends, on the right.
-pub fn Profile.right_end_under(self, level: Level) -> Cell {
-  proved require level > 0 and @area_below(level - 1) < @area_below(level)
-  claim never panics
-  claim @is_painted(result - 1, level - 1)
-  claim every x in result..board_cells { not @is_painted(x, level - 1) }
-
-  spans = scan.painted_spans(@outlines, middle_of((level - 1) / levels_per_row))
-  spans[spans.size - 1].to
+// The tips that are at the picture's top, if that's above all the measured paint.
+pub fn Profile.peaks(self) -> List<Span> {
+  if @top() > @paint_top() { @overhang.peaks } else { [] }
 }
 
-// From the leftmost paint to the rightmost.
+pub spec fn Profile.is_peak(self, x: Int, level: Int) -> Bool {
+  level == @top() - 1 and any peak in @peaks() { peak.from <= x < peak.to }
+}
+
+// Whether a mark can rest on a piece.
+pub spec fn Profile.is_ground(self, x: Int, level: Int) -> Bool {
+  opaque
+
+  @is_painted(x, level) or @is_peak(x, level)
+}
+
+// What a mark at a level rests on.
+pub fn Profile.ground_under(self, level: Level) -> List<Span> {
+  require level > 0
+  claim every span in result { span.from < span.to }
+  claim every x: Int {
+    (any span in result { span.from <= x < span.to }) == @is_ground(x, level - 1)
+  }
+
+  if level == @top() and not @peaks().is_empty() { return @peaks() }
+  scan.painted_spans(@outlines, middle_of((level - 1) / levels_per_row))
+}
+
+// Where that ends, on the right.
+pub fn Profile.right_end_under(self, level: Level) -> Cell {
+  proved require level > 0 and (@area_below(level - 1) < @area_below(level) or level == @top())
+  claim never panics
+  claim @is_ground(result - 1, level - 1)
+  claim every x in result..board_cells { not @is_ground(x, level - 1) }
+
+  @ground_under(level).map(span => span.to).max() else panic("a mark rests on something")
+}
+
+// From the leftmost paint or tip to the rightmost.
 pub fn Profile.extent(self) -> Span {
   claim result.from < result.to
   claim every level in 0..top_level {
@@ -176,8 +224,11 @@ pub fn Profile.extent(self) -> Span {
     }
   }
 
-  claim any level in 0..top_level { @is_painted(result.from, level) }
-  claim any level in 0..top_level { @is_painted(result.to - 1, level) }
+  claim result.from <= @overhang.left and @overhang.right <= result.to
+  claim result.from == @overhang.left
+    or any level in 0..top_level { @is_painted(result.from, level) }
+  claim result.to == @overhang.right
+    or any level in 0..top_level { @is_painted(result.to - 1, level) }
 
   var left: Cell = board_cells, right: Cell = 0
   for row in 0..rows {
@@ -191,32 +242,52 @@ pub fn Profile.extent(self) -> Span {
     (left, right) = (min(left, spans[0].from), max(right, spans[spans.size - 1].to))
   }
 
-  Span { from: left, to: right }
+  Span { from: min(left, @overhang.left), to: max(right, @overhang.right) }
 }
 
-// The lowest level at which the colored share of the picture has caught up with the money.
+// The lowest level at which the colored share of the picture has caught up with the money. The goal
+// goes on to the very top, past any tip that's too thin to add to the area.
 pub fn Profile.level_for(self, raised: Money, goal: Amount) -> Level {
   spec due = @area() * min(raised, goal)
   claim @area_below(result) * goal >= due
-  claim if raised > 0 { result > 0 and @area_below(result - 1) * goal < due }
+  claim if 0 < raised < goal { result > 0 and @area_below(result - 1) * goal < due }
   claim if raised == 0 { @area_below(result) == 0 and result == @bottom() }
   claim if raised >= goal { result == @top() }
   claim @bottom() <= result <= @top()
 
   if raised == 0 { return @bottom() }
-  @first_level_with((@area() * min(raised, goal)).ceil_div(goal))
+  if raised >= goal { return @top() }
+  @first_level_with((@area() * raised).ceil_div(goal))
 }
 
-// Where the paint starts.
+// The picture's lowest point.
 pub fn Profile.bottom(self) -> Level {
+  claim result <= @paint_bottom() and @area_below(result) == 0
+
+  min(@paint_bottom(), level_of(@overhang.bottom))
+}
+
+// The picture's highest point.
+pub fn Profile.top(self) -> Level {
+  claim result >= @paint_top() and result > @bottom() and @area_below(result) == @area()
+
+  max(@paint_top(), level_of(@overhang.top))
+}
+
+fn level_of(y: Cell) -> Level { top_level - y * levels_per_cell }
+
+// Where the measured paint starts.
+fn Profile.paint_bottom(self) -> Level {
   claim result < top_level and @area_below(result) == 0 and @area_below(result + 1) > 0
 
   @first_level_with(1) - 1
 }
 
-// Where the paint ends.
-pub fn Profile.top(self) -> Level {
-  claim result > @bottom() and @area_below(result - 1) < @area() and @area_below(result) == @area()
+// Where it ends.
+fn Profile.paint_top(self) -> Level {
+  claim result > @paint_bottom()
+    and @area_below(result - 1) < @area()
+    and @area_below(result) == @area()
 
   @first_level_with(@area())
 }
@@ -242,12 +313,24 @@ pub proof fn area_never_shrinks(profile: Profile, low: Level, high: Level) {
 }
 
 pub proof fn paint_is_between_bottom_and_top(profile: Profile, x: Int, level: Int) {
-  claim if profile.is_painted(x, level) { profile.bottom() <= level < profile.top() }
+  claim if profile.is_painted(x, level) { profile.paint_bottom() <= level < profile.paint_top() }
 
   if not profile.is_painted(x, level) { return }
   a_level_counts_if_painted(profile, level)
   prove profile.area_below(level) < profile.area_below(level + 1)
-  area_never_shrinks(profile, level + 1, profile.bottom())
+  area_never_shrinks(profile, level + 1, profile.paint_bottom())
+}
+
+pub proof fn a_mark_has_ground(profile: Profile, level: Level) {
+  require level > 0
+  require profile.area_below(level - 1) < profile.area_below(level) or level == profile.top()
+  claim any x: Int { profile.is_ground(x, level - 1) }
+
+  if level == profile.top() and profile.peaks().size > 0 {
+    prove profile.is_ground(profile.peaks()[0].from, level - 1)
+  } else {
+    a_level_counts_if_painted(profile, level - 1)
+  }
 }
 
 pub proof fn more_money_never_lowers_the_level(

@@ -31,6 +31,14 @@ test "the level jumps the gap between two parts" {
   expect profile.level_for(501, 1000) == 90_020
 }
 
+test "a tip that's too thin to measure adds height, but no area, and only the goal reaches it" {
+  line = polygon([(200, 100), (200, 700), (200, 100)])
+  profile = profile_of([box(100, 200, 300, 600), line])
+  expect profile.area() == 2000 * 40_000
+  expect [0, 1, 99, 100].map(raised => profile.level_for(Money(raised), 100))
+    == [30_000, 40_400, 79_600, 90_000]
+}
+
 test "the largest goal fits the largest shape" {
   profile = profile_of([box(0, 0, 1000, 1000)])
   expect profile.level_for(1, money.max_money) == 1

@@ -7,7 +7,7 @@ import ./gauge { Mark }
 import ./lengths { millimeter, rounded }
 import ./paper { Piece }
 import ./plan { Patch, number_height, number_width }
-import ./profile { Level, Profile, levels_per_cell, levels_per_row, middle_of, top_level }
+import ./profile { Level, Profile, a_mark_has_ground, levels_per_cell, top_level }
 import ./scan { Span }
 import ./template { Cutting, Template }
 
@@ -37,11 +37,11 @@ fn row_of(cutting: Cutting, level: Level) -> Int {
 spec fn covers(profile: Profile, level: Int, x: Int) -> Bool {
   y = (top_level - level) / levels_per_cell
   if any cell: Int {
-    profile.is_painted(cell, level - 1) and scan.is_painted(profile.outlines, cell, y)
+    profile.is_ground(cell, level - 1) and scan.is_painted(profile.outlines, cell, y)
   } {
     0 <= x < board_cells and scan.is_painted(profile.outlines, x, y)
   } else {
-    profile.is_painted(x, level - 1)
+    profile.is_ground(x, level - 1)
   }
 }
 
@@ -53,12 +53,23 @@ fn spans_under(profile: Profile, level: Level) -> List<Span> {
   }
 
   traced = scan.painted_spans(profile.outlines, (top_level - level) / levels_per_cell)
-  measured = scan.painted_spans(profile.outlines, middle_of((level - 1) / levels_per_row))
-  if traced.any(a => measured.any(b => max(a.from, b.from) < min(a.to, b.to))) {
-    traced
-  } else {
-    measured
+  measured = profile.ground_under(level)
+  meets = traced.any(a => measured.any(b => max(a.from, b.from) < min(a.to, b.to)))
+  spec y = (top_level - level) / levels_per_cell
+  prove every a in traced {
+    every b in measured {
+      if max(a.from, b.from) < min(a.to, b.to) {
+        profile.is_ground(max(a.from, b.from), level - 1)
+          and scan.is_painted(profile.outlines, max(a.from, b.from), y)
+      }
+    }
   }
+
+  prove every cell: Int {
+    if profile.is_ground(cell, level - 1) and scan.is_painted(profile.outlines, cell, y) { meets }
+  }
+
+  if meets { traced } else { measured }
 }
 
 spec fn is_on(cutting: Cutting, piece: Piece, mark: Mark) -> Bool {
@@ -124,15 +135,17 @@ pub proof fn every_band_has_its_line_on_a_sheet(template: Template, mark: Mark) 
   claim any piece in template.pieces { is_on(cutting, piece, mark) }
 
   profile = cutting.gauge.profile
-  prove profile.is_painted(cutting.gauge.right_end(mark.band.to) - 1, mark.level - 1)
+  a_mark_has_ground(profile, mark.level)
 
   prove every x: Int {
-    if profile.is_painted(x, mark.level - 1) and covers(profile, mark.level, x) {
+    if profile.is_ground(x, mark.level - 1) and covers(profile, mark.level, x) {
       any piece in template.pieces { is_on(cutting, piece, mark) }
     }
   } by {
     column = cutting.across.start_of(x).floor_div(cutting.across.side)
     under = Piece { row: row_of(cutting, mark.level), column }
+    prove cutting.across.overlaps(x, column)
+    prove cutting.has_paint(under)
     prove template.pieces.has(under) and is_on(cutting, under, mark)
   }
 }

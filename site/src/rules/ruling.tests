@@ -73,10 +73,10 @@ test "the bear's left paw has two lines" {
 }
 
 test "a line ends on a slanting outline, and a tip has a short one" {
-  // Three quarters of the area is under half the height. The rows are 10 mm tall, so the measured
-  // paint starts 2 mm right of the corner.
+  // Three quarters of the area is under half the height. The rows are 10 mm tall, and the top one
+  // is 4 mm wide along its middle.
   design = Design { shape: [polygon([(0, 20), (8, 0), (16, 20)])], steps: 4, height: 20_000 }
-  expect lines(design, 0, 0)[2..] == ["3 at 100.0: 38.0-118.0", "4 at 200.0: 76.0-80.0"]
+  expect lines(design, 0, 0)[2..] == ["3 at 100.0: 40.0-120.0", "4 at 200.0: 78.0-82.0"]
 }
 
 test "every band of every preset has its line on some sheet, in just one row" {

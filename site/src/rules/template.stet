@@ -1,5 +1,7 @@
 // Cuts the picture into pieces at its size on the wall, and finds the ones that get a sheet.
 import ./axis { Axis, Reach }
+import ./contour { Contour, Frame, Segment, Spot, slack, whole_board }
+import ./curve { board_cells }
 import ./gauge { Gauge }
 import ./lengths { Unit }
 import ./paper { Paper, Piece, Side }
@@ -11,7 +13,8 @@ import ./shape { board_size }
 
 pub const max_sheets = 200
 
-// Each piece is `width` by `height`, in hundredths of a millimeter.
+// Each piece is `width` by `height`, in hundredths of a millimeter. `edges` are the lines to trace,
+// and `reached` has the columns that they cross or enclose in each row, measured or not.
 pub type Cutting {
   pub readonly gauge: Gauge,
   pub readonly width: Int,
@@ -20,7 +23,11 @@ pub type Cutting {
   pub readonly up: Axis,
   pub readonly rows: Int,
   pub readonly columns: Int,
+  pub readonly contour: Frozen<Contour>,
+  pub readonly edges: Frozen<List<Segment>>,
+  reached: List<List<Reach>>,
 }
+  claim @reached.size == @rows
   claim 17_780 <= @width <= 25_400 and 22_860 <= @height <= 38_100
   // The pieces start at the scale drawing's corner, and the paint is the gauge's height on them.
   claim @up
@@ -42,10 +49,57 @@ pub fn Cutting.new(take gauge: Gauge, paper: Paper, unit: Unit) -> Cutting {
   across = Axis { origin: left, step: gauge.height * levels_per_cell, side: width * gauge.span() }
   up = Axis { origin: gauge.profile.bottom(), step: gauge.height, side: height * gauge.span() }
   (rows, columns) = (gauge.height.ceil_div(height), across.start_of(right).ceil_div(across.side))
-  Cutting { gauge, width, height, across, up, rows, columns }
+  contour = Frozen.of(Contour(gauge.profile.outlines))
+  edges = Frozen.of(edges_between(contour, border_y(up, rows), border_y(up, 0)))
+  reached = List.filled_by(rows, row => columns_reached(contour, edges, across, up, row))
+  Cutting { gauge, width, height, across, up, rows, columns, contour, edges, reached }
+}
+
+// A curve can bulge past the first or last row of sheets by under half a unit. That's pressed flat,
+// just inside the border.
+fn edges_between(contour: Contour, top: F64, foot: F64) -> List<Segment> {
+  zones = [
+    Frame { ..whole_board, bottom: top - slack },
+    Frame { ..whole_board, top, bottom: foot },
+    Frame { ..whole_board, top: foot + slack },
+  ]
+
+  (least, most) = (top + 2.0 * slack, foot - 2.0 * slack)
+  contour.edges_within(whole_board)
+    .flat_map(edge => zones.filter_map(zone => edge.within(zone)))
+    .map(edge => Segment {
+      from: Spot { ..edge.from, y: edge.from.y.clamp(least, most) },
+      to: Spot { ..edge.to, y: edge.to.y.clamp(least, most) },
+    })
+}
+
+// An edge that only touches a piece doesn't count. One that no edge crosses is all paint or all
+// bare, so its middle speaks for it.
+fn columns_reached(
+  contour: Contour,
+  edges: [Segment],
+  across: Axis,
+  up: Axis,
+  row: Int,
+) -> List<Reach> {
+  (top, bottom) = (border_y(up, row + 1), border_y(up, row))
+  strip = Frame { ..whole_board, top: top + slack, bottom: bottom - slack }
+  y = (top + bottom) / 2.0
+  middle = Segment { from: Spot { x: strip.left, y }, to: Spot { x: strip.right, y } }
+  lines = edges.filter_map(edge => edge.within(strip)) + contour.stretches(middle, :inside)
+  lines.map(line => across.pieces_between(line.frame().left + slack, line.frame().right - slack))
+}
+
+// Where the foot of a row of pieces is on the board, in cells.
+pub fn border_y(up: Axis, row: Int) -> F64 {
+  F64(board_cells) - up.border(row) / F64(levels_per_cell)
 }
 
 pub spec fn Cutting.has_paint(self, piece: Piece) -> Bool {
+  @has_measured_paint(piece) or @has_peak(piece) or @is_reached(piece)
+}
+
+spec fn Cutting.has_measured_paint(self, piece: Piece) -> Bool {
   any level: Int {
     any x: Int {
       @gauge.profile.is_painted(x, level)
@@ -53,6 +107,19 @@ pub spec fn Cutting.has_paint(self, piece: Piece) -> Bool {
         and @across.overlaps(x, piece.column)
     }
   }
+}
+
+spec fn Cutting.has_peak(self, piece: Piece) -> Bool {
+  level = @gauge.profile.top() - 1
+  @up.overlaps(level, piece.row) and any x: Int {
+    @gauge.profile.is_peak(x, level) and @across.overlaps(x, piece.column)
+  }
+}
+
+spec fn Cutting.is_reached(self, piece: Piece) -> Bool {
+  0 <= piece.row < @rows
+    and 0 <= piece.column < @columns
+    and any reach in @reached[piece.row] { reach.has(piece.column) }
 }
 
 // Row by row from the bottom, and left to right, with no piece twice.
@@ -70,6 +137,9 @@ pub proof fn paint_is_inside_the_grid(cutting: Cutting, piece: Piece) {
   }
 
   profile = cutting.gauge.profile
+  prove cutting.up.start_of(profile.top()) == cutting.gauge.span() * cutting.gauge.height
+  prove cutting.gauge.span() * cutting.gauge.height
+    <= cutting.gauge.span() * (cutting.rows * cutting.height)
   prove cutting.up.start_of(profile.top()) <= cutting.rows * cutting.up.side
   prove every level: Int {
     every x: Int {
@@ -77,6 +147,18 @@ pub proof fn paint_is_inside_the_grid(cutting: Cutting, piece: Piece) {
     }
   } by {
     paint_is_between_bottom_and_top(profile, x, level)
+  }
+
+  prove every x: Int {
+    if profile.is_peak(x, profile.top() - 1) { profile.extent().from <= x < profile.extent().to }
+  }
+
+  prove if cutting.has_measured_paint(piece) {
+    0 <= piece.row < cutting.rows and 0 <= piece.column < cutting.columns
+  }
+
+  prove if cutting.has_peak(piece) {
+    0 <= piece.row < cutting.rows and 0 <= piece.column < cutting.columns
   }
 }
 
@@ -122,9 +204,36 @@ fn Cutting.painted_pieces(self) -> List<Piece> {
 
 // The columns that have paint in a row of pieces. They're in no order, and many are repeated.
 fn Cutting.painted_columns(self, row: Int) -> List<Reach> {
-  require row >= 0
+  require 0 <= row < @rows
   claim every column: Int {
     (any reach in result { reach.has(column) }) == @has_paint(Piece { row, column })
+  }
+
+  @measured_columns(row) + @peak_columns(row) + @reached_columns(row)
+}
+
+fn Cutting.peak_columns(self, row: Int) -> List<Reach> {
+  claim every column: Int {
+    (any reach in result { reach.has(column) }) == @has_peak(Piece { row, column })
+  }
+
+  if not @up.places_in(row).has(@gauge.profile.top() - 1) { return [] }
+  @gauge.profile.peaks().map(span => @across.pieces_over(span.from, span.to))
+}
+
+fn Cutting.reached_columns(self, row: Int) -> List<Reach> {
+  require 0 <= row < @rows
+  claim every column: Int {
+    (any reach in result { reach.has(column) }) == @is_reached(Piece { row, column })
+  }
+
+  @reached[row].map(reach => Reach { from: max(reach.from, 0), to: min(reach.to, @columns) })
+}
+
+fn Cutting.measured_columns(self, row: Int) -> List<Reach> {
+  require row >= 0
+  claim every column: Int {
+    (any reach in result { reach.has(column) }) == @has_measured_paint(Piece { row, column })
   }
 
   levels = @up.places_in(row)
@@ -141,7 +250,7 @@ fn Cutting.painted_columns(self, row: Int) -> List<Reach> {
 
   prove every column: Int {
     (any done in first..end { @is_painted_along(done, column) })
-      == @has_paint(Piece { row, column })
+      == @has_measured_paint(Piece { row, column })
   } by {
     rows_speak_for_their_levels(self, Piece { row, column }, first, end)
   }
@@ -162,7 +271,7 @@ proof fn rows_speak_for_their_levels(cutting: Cutting, piece: Piece, first: Int,
   require end == min(levels.to.ceil_div(levels_per_row), board_size)
 
   claim (any row in first..end { cutting.is_painted_along(row, piece.column) })
-    == cutting.has_paint(piece)
+    == cutting.has_measured_paint(piece)
 
   prove every row in first..end {
     cutting.up.overlaps(max(levels.from, row * levels_per_row), piece.row)
@@ -208,7 +317,7 @@ pub type Template { pub readonly cutting: Cutting, pub readonly pieces: List<Pie
 
 // Returns none if it would take too many sheets.
 pub fn cut(take cutting: Cutting) -> Template? {
-  claim if result is some(template) { template.cutting == cutting }
+  claim if result is some(template) { identical(template.cutting, cutting) }
   claim if result is none {
     any painted: List<Piece> {
       painted.size > 200

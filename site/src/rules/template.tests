@@ -67,6 +67,39 @@ test "the bear has no sheet between its ears" {
   expect ["1B", "4A", "4J", "5D", "9C", "9G"].all(name => printed.has(name))
 }
 
+// An L on nine pieces, whose foot is 24 cm tall and whose post is 18 cm wide.
+fn corner_with(ring: shape.Ring) -> Design {
+  Design { shape: [box(0, 0, 180, 720), box(0, 480, 540, 720), ring], height: 72_000 }
+}
+
+test "a whisker's tip gets a sheet, even where it adds nothing to the size" {
+  whisker = polygon([(180, 100), (361, 100), (180, 101)])
+  expect names(corner_with(whisker)) == "1A 1B 1C 2A 3A 3B 3C"
+}
+
+test "a tip that only touches a border starts no new sheet" {
+  whisker = polygon([(180, 100), (360, 100), (180, 101)])
+  expect names(corner_with(whisker)) == "1A 1B 1C 2A 3A 3B"
+}
+
+test "a part that's only a line, and runs along a border, is on the sheets of one side" {
+  expect names(corner_with(polygon([(360, 480), (360, 0), (360, 480)]))) == "1A 1B 1C 2A 2C 3A 3C"
+  expect names(corner_with(polygon([(180, 0), (540, 0), (180, 0)]))) == "1A 1B 1C 2A 3A 3B 3C"
+}
+
+test "a whisker that runs just under the foot of the sheets is still on them" {
+  // The hole ends it a third of a unit below the post.
+  whisker = polygon([(180, 720), (900, 721), (180, 720)])
+  shape = [box(0, 0, 180, 720), box(0, 0, 540, 240), whisker, hole(420, 700, 950, 750)]
+  expect names(Design { shape, height: 72_000 }) == "1A 1B 1C 2A 3A 3B 3C"
+}
+
+test "a piece that's all paint gets a sheet, though the measuring missed it" {
+  // The one row is measured along its middle, where the paint ends at 90 cm.
+  wedge = Design { shape: [polygon([(0, 0), (1, 1), (0, 1)])], height: 180_000 }
+  expect names(wedge).starts_with("1A 1B 1C 1D 1E 1F 1G 1H 1I 1J 2A")
+}
+
 // Boxes on a coarse grid often end exactly on a border.
 type Notch = Int where 0 <= it <= 9
 data Block { x: Notch, y: Notch, width: Notch, height: Notch, is_hole: Bool }

@@ -4,7 +4,7 @@ import ../rules/callouts { Callout, callouts_on }
 import ../rules/contour { Segment, Spot }
 import ../rules/gauge { Mark }
 import ../rules/lengths { in_hundredths, in_millimeters }
-import ../rules/linework { Linework }
+import ../rules/linework
 import ../rules/paper { Piece, Side }
 import ../rules/ruling
 import ../rules/template { Template }
@@ -23,7 +23,7 @@ const words_size = 3.0
 // A label is a number in a dot, and then its words.
 const dot_radius = 2.2
 
-pub view SheetPage(template: Template, linework: Linework, piece: Piece, ...article) {
+pub view SheetPage(template: Template, piece: Piece, ...article) {
   (width, height) =
     (in_millimeters(template.cutting.width), in_millimeters(template.cutting.height))
 
@@ -34,7 +34,7 @@ pub view SheetPage(template: Template, linework: Linework, piece: Piece, ...arti
       aria-label="Sheet {piece.name()}"
     >
       <rect class="trim" y={-height} width={width} height={height}/>
-      <Drawing template={template} linework={linework} piece={piece}/>
+      <Drawing template={template} piece={piece}/>
       <Heading template={template} piece={piece}/>
       <Neighbors template={template} piece={piece}/>
       <g transform="translate(0 -8.5)"><CheckBar x={0.0}/></g>
@@ -42,11 +42,11 @@ pub view SheetPage(template: Template, linework: Linework, piece: Piece, ...arti
   </article>
 }
 
-view Drawing(template: Template, linework: Linework, piece: Piece) {
+view Drawing(template: Template, piece: Piece) {
   cutting = template.cutting
   lines = ruling.lines_on(cutting, piece)
   numerals = ruling.numerals_on(cutting, piece)
-  outline = linework.outline(template, piece)
+  outline = linework.outline(cutting, piece)
   ems = lines.map(line => ems_of(words_for(line.mark))).max() else 0.0
   label_width = 3.0 * dot_radius + ems * words_size
   callouts = callouts_on(cutting, piece, lines, in_hundredths(label_width), numerals, outline)

@@ -2,7 +2,6 @@
 import icons { Icon }
 import storage
 import ../rules/gauge { Gauge }
-import ../rules/linework { Linework }
 import ../rules/paper { Paper, Piece }
 import ../rules/template { Cutting, Template, cut, max_sheets }
 import ../studio
@@ -44,7 +43,6 @@ pub view FullSize(gauge: Gauge) {
 view Pages(template: Template, paper: Paper) {
   var chosen: Piece? = none
   live shown = template.pieces.first_where(piece => piece == @chosen) else template.pieces[0]
-  live linework = Linework(template.cutting)
 
   fn choose(piece: Piece) {
     @chosen = piece
@@ -58,7 +56,6 @@ view Pages(template: Template, paper: Paper) {
     for piece in template.pieces key (piece.row, piece.column) {
       <SheetPage
         template={template}
-        linework={@linework}
         piece={piece}
         id={if piece == @shown { "shown-sheet" } else { none }}
       />
