@@ -1,5 +1,5 @@
 #!/usr/bin/env -S python3 -B
-"""Prints the template to PDFs, and counts their pages and measures their pieces."""
+"""Prints the guide and the template to PDFs, and counts their pages and measures what's on them."""
 import base64
 import re
 import tempfile
@@ -23,9 +23,12 @@ def print_pages(window, width, height):
     return [stream(number) for number in re.findall(rb"/Contents (\d+) 0 R", pdf)]
 
 
-def stroked_boxes(page):
-    """Their sizes on the paper, in millimeters. A browser shrinks a page that's too wide."""
-    scales, boxes, numbers = [25.4 / 72], [], []
+def strokes(page):
+    """Each one's commands, with their numbers as millimeters of paper.
+
+    A browser shrinks a page that's too wide.
+    """
+    scales, path = [25.4 / 72], []
     for line in page.splitlines():
         *words, command = line.split() or [""]
         if command == "q":
@@ -34,10 +37,30 @@ def stroked_boxes(page):
             scales.pop()
         elif command == "cm":
             scales[-1] *= float(words[0])
-        elif command == "S" and numbers:
-            boxes.append([float(it) * scales[-1] for it in numbers[2:]])
-        numbers = words if command == "re" else []
-    return boxes
+        elif command == "S":
+            yield path
+        is_path = command in ("re", "m", "l")
+        path = [*path, (command, [float(it) * scales[-1] for it in words])] if is_path else []
+
+
+def stroked_boxes(page):
+    return [numbers[2:] for path in strokes(page) for command, numbers in path if command == "re"]
+
+
+def check_bars(page):
+    """Their lengths. Each is a line between two ticks."""
+    return [path[3][1][0] - path[2][1][0] for path in strokes(page)
+            if "".join(command for command, _ in path) == "mlmlml"]
+
+
+def check_guide(window, title, bar, page_counts):
+    window.click("Painting guide")
+    window.expect_text(".paper h2", title)
+    for name, size in PAPERS["small"].items():
+        pages = print_pages(window, *size)
+        [length] = check_bars(pages[0])
+        assert abs(length - bar) < 0.1, f"{title} on {name} has a bar of {length:.2f} mm"
+        assert len(pages) in page_counts, f"{title} on {name} has {len(pages)} pages"
 
 
 def check(window, design, paper, sheets, piece):
@@ -53,6 +76,16 @@ def check(window, design, paper, sheets, piece):
 
 with tempfile.TemporaryDirectory(ignore_cleanup_errors=True) as profile, Browser(profile) as browser:
     window = Window(browser)
+    check_guide(window, "Teddy Bear Telethon", 50, [2])
+
+    # The table is as wide and as long as money and names can make it.
+    milestones = [{"amount": 999_999_999 - i, "name": "W" * 40} for i in range(12)]
+    rich = {"title": "Rich", "shape": [box(100, 0, 900, 1000)], "goal": 1_000_000_000, "steps": 24,
+            "milestones": milestones}
+    window.open_design(rich)
+    check_guide(window, "Rich", 50, [2, 3])
+    window.open_design({"title": "In inches", "shape": rich["shape"], "unit": "inch"})
+    check_guide(window, "In inches", 50.8, [2])
 
     # This title takes the most lines above the map.
     panel = {"title": "W " + "W" * 25 + " " + "W" * 12,
