@@ -1,7 +1,9 @@
 import test_tabs { BrowserTab, css }
 import ./rules/design { Design, Milestone }
 import ./rules/lengths { Unit }
+import ./rules/money { Currency }
 import ./rules/samples { box, hole }
+import ./rules/shape { Shape }
 import ./steps { open_with, tee }
 
 with test_tabs
@@ -266,5 +268,33 @@ test "the tallest drawing and the longest table each fit on one sheet" {
   expect sheets.size == 2 and tab.count(css("tbody tr")) == 36
   for sheet in sheets {
     expect in_tenths(sheet.height) <= 2794 - 220 and in_tenths(sheet.width) <= 2100 - 220
+  }
+}
+
+// A browser shrinks every page to fit whatever sticks out of one, even if that can't be seen.
+test "on paper, nothing is wider than the sheet, whatever the figures and the names" {
+  set_time_limit(120s)
+  (shape, height) = each((tee().shape, 200_000), (Shape([box(0, 0, 1000, 1)]), 3_000_000))
+  (goal, currency) = each((1000, Currency.dollar), (1_000_000_000, Currency.franc))
+  (unit, name) = each((Unit.cm, "Roof"), (Unit.inch, "W".repeat(40)))
+  milestones = List.filled_by(12, i => Milestone { amount: goal - 1 - i / 2, name })
+  tab = open_guide(Design {
+    shape,
+    height,
+    goal,
+    currency,
+    unit,
+    milestones,
+    title: name,
+    steps: 7,
+  })
+
+  // This is what A4 has between its margins.
+  tab.resize(710, 1000)
+  tab.set_printing(true)
+  sheet = tab.bounding_boxes(css(".paper"))[0]
+  expect not tab.overflows_horizontally(css("html"))
+  for box in tab.bounding_boxes(css(".paper :not(svg *)")) {
+    expect box.x >= sheet.x - 0.5 and box.x + box.width <= sheet.x + sheet.width + 0.5
   }
 }
