@@ -89,6 +89,9 @@
   .app, .sheets { display: block; height: auto }
   .app > main > [role="tabpanel"] { height: auto; overflow: visible }
   .guide { padding: 0; background: none }
-  .paper { width: 186mm; margin: auto; padding: 0; box-shadow: none }
+
+  /* A browser shrinks every page to fit whatever sticks out of one, and that would spoil the scale. */
+  .paper { width: 186mm; margin: auto; padding: 0; overflow-x: clip; box-shadow: none }
+  .paper .data-table { margin-inline: 0; padding-inline: 0 }
   .paper + .paper { break-before: page }
 }
