@@ -1,0 +1,44 @@
+import test_tabs { BrowserTab, open_tab }
+import ./rules/design { Design }
+import ./rules/presets
+import ./rules/samples { star }
+import ./steps { open_with, positions, saved_design }
+
+with test_tabs
+
+fn milestone_names(tab: BrowserTab) -> List<Text> {
+  saved_design(tab).milestones.map(milestone => Text(milestone.name))
+}
+
+test "a double click on a milestone's × removes only that one" {
+  tab = open_tab("/")
+  tab.double_click("Remove A new playroom")
+  expect milestone_names(tab) == ["Two family suites", "The children’s scanner"]
+  tab.click("Undo")
+  expect saved_design(tab) == presets.sample and tab.is_disabled("Undo")
+}
+
+test "a double click on “Delete point” deletes only that one and its twin" {
+  tab = open_with(star())
+  tab.press_in("Point 2", "enter")
+  tab.double_click("Delete point")
+  expect positions(tab, 0).size == 6
+  tab.click("Undo")
+  expect positions(tab, 0).size == 8
+}
+
+test "two separate clicks remove two things, and so do two presses of a key" {
+  tab = open_with(Design { ..star(), milestones: presets.sample.milestones })
+  tab.press_in("Point 2", "enter")
+  uses_keys = each(false, true)
+  for button in [
+    "Delete point",
+    "Delete point",
+    "Remove A new playroom",
+    "Remove Two family suites",
+  ] {
+    if uses_keys { tab.press_in(button, "enter") } else { tab.click(button) }
+  }
+
+  expect positions(tab, 0).size == 4 and milestone_names(tab) == ["The children’s scanner"]
+}
