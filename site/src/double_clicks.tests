@@ -42,3 +42,37 @@ test "two separate clicks remove two things, and so do two presses of a key" {
 
   expect positions(tab, 0).size == 4 and milestone_names(tab) == ["The children’s scanner"]
 }
+
+// Whatever the second click lands on, by then a different row or the board may be under it.
+test "on any button that removes something, a double click does just what a click does" {
+  set_time_limit(120s)
+  (before, button) = each(
+    ("", "Remove A new playroom"),
+    ("", "Remove Two family suites"),
+    ("", "Remove The children’s scanner"),
+    ("", "Delete part 1"),
+    ("Hole 1", "Delete hole 1"),
+    ("Point 2", "Delete point"),
+    ("Draw my own", "Replace"),
+    ("Star", "Replace"),
+  )
+
+  (width, height) = each((1400, 900), (800, 600))
+  design = Design { ..presets.sample, shape: presets.sample.shape[..10].list() }
+  var results = List<Design>()
+  for is_double in [false, true] {
+    tab = open_with(design)
+    tab.resize(width, height)
+    if not before.is_empty() { tab.press_in(before, "enter") }
+
+    // Only a browser with a layout knows what's under the pointer.
+    expect tab.bounding_box(button).width > 0.0
+    if is_double { tab.double_click(button) } else { tab.click(button) }
+    results.push(saved_design(tab))
+    tab.press("ctrl+z")
+    expect saved_design(tab) == design and tab.is_disabled("Undo")
+    tab.close()
+  }
+
+  expect results[0] != design and results[1] == results[0]
+}
