@@ -2,6 +2,7 @@
 import icons { Icon }
 import ../rules/design { Milestone, max_milestones, max_name_length, to_name }
 import ../studio
+import ./double_clicks { RemoveButton }
 import ./fields { AmountField, amount_advice }
 
 pub view Milestones() {
@@ -43,13 +44,13 @@ view Row(index: Int, milestone: Milestone) {
       value={milestone.name[..]}
       on.change={rename(value)}
     />
-    <button
+    <RemoveButton
       class="ghost icon"
       aria-label="Remove {milestone.name}"
-      on.click={studio.change(it => { _ = it.milestones.remove(index) })}
+      on.remove={studio.change(it => { _ = it.milestones.remove(index) })}
     >
       <Icon name={icons.x}/>
-    </button>
+    </RemoveButton>
     if milestone.amount > studio.design.goal {
       <small class="warning">"This is past the goal, so it has no mark."</small>
     }

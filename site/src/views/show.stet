@@ -6,6 +6,7 @@ import ../rules/gauge { Gauge, Mark }
 import ../rules/money { Money }
 import ../rules/progress
 import ../studio
+import ./double_clicks { RemoveButton }
 import ./fields { amount_advice }
 import ./figure { Figure, Strip }
 import ./marks { Labels, MarkLines }
@@ -138,10 +139,9 @@ view Controls(on.present) {
         <Icon name={icons.presentation}/>"Present"
       </button>
       if gifts.latest is some(gift) {
-        // A double click would otherwise take back the gift before this one too.
-        <button class="ghost small" on.click={if event.click_count <= 1 { gifts.take_back(gift) }}>
+        <RemoveButton class="ghost small" on.remove={gifts.take_back(gift)}>
           "Take back {studio.money_text(gift)}"
-        </button>
+        </RemoveButton>
         <button class="ghost small" on.click={start_over()}>"Start over"</button>
       }
     </div>

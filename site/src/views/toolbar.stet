@@ -3,6 +3,7 @@ import icons { Icon }
 import ../editor { Selection }
 import ../pen { Tool }
 import ../studio
+import ./double_clicks { RemoveButton }
 import ./handles { ring_name }
 
 pub view Toolbar() {
@@ -47,12 +48,12 @@ view SelectionButtons(selection: Selection) {
       if is_corner { "Make smooth" } else { "Make sharp" }
     </button>
     <button class="ghost small" on.click={editor.add_point()}>"Add point"</button>
-    <button class="ghost small" on.click={editor.delete_selected()}>
+    <RemoveButton class="ghost small" on.remove={editor.delete_selected()}>
       <Icon name={icons.trash_2}/>"Delete point"
-    </button>
+    </RemoveButton>
   } else {
-    <button class="ghost small" on.click={editor.delete_selected()}>
+    <RemoveButton class="ghost small" on.remove={editor.delete_selected()}>
       <Icon name={icons.trash_2}/>"Delete {ring_name(selection.ring).lower_ascii()}"
-    </button>
+    </RemoveButton>
   }
 }
