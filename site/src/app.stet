@@ -1,5 +1,4 @@
 import icons { Icon }
-import widgets/dialog
 import widgets/shortcuts { Command }
 import widgets/tabs
 import widgets/toasts
@@ -8,6 +7,7 @@ import ./editor
 import ./gifts
 import ./pen
 import ./studio
+import ./views/double_clicks { Questions }
 import ./views/file_buttons { FileButtons }
 import ./views/guide { Guide }
 import ./views/show { Show }
@@ -75,7 +75,7 @@ view Page() {
       </div>
     </header>
     <main><tabs.Panel id="screens"><CurrentScreen/></tabs.Panel></main>
-    <dialog.ConfirmDialog/>
+    <Questions/>
     <toasts.ToastList/>
     <tooltips.Tooltips/>
   </div>

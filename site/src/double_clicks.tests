@@ -1,7 +1,8 @@
-import test_tabs { BrowserTab, open_tab }
+import json
+import test_tabs { BrowserTab, css, open_tab, wait }
 import ./rules/design { Design }
 import ./rules/presets
-import ./rules/samples { star }
+import ./rules/samples { hole, star }
 import ./steps { open_with, positions, saved_design }
 
 with test_tabs
@@ -50,7 +51,7 @@ test "on any button that removes something, a double click does just what a clic
     ("", "Remove A new playroom"),
     ("", "Remove Two family suites"),
     ("", "Remove The children’s scanner"),
-    ("", "Delete part 1"),
+    ("Part 1", "Delete part 1"),
     ("Hole 1", "Delete hole 1"),
     ("Point 2", "Delete point"),
     ("Draw my own", "Replace"),
@@ -58,11 +59,12 @@ test "on any button that removes something, a double click does just what a clic
   )
 
   (width, height) = each((1400, 900), (800, 600))
-  design = Design { ..presets.sample, shape: presets.sample.shape[..10].list() }
+  shape = star().shape + [hole(480, 480, 520, 520)]
+  design = Design { ..presets.sample, shape }
+  tab = open_with(design)
+  tab.resize(width, height)
   var results = List<Design>()
   for is_double in [false, true] {
-    tab = open_with(design)
-    tab.resize(width, height)
     if not before.is_empty() { tab.press_in(before, "enter") }
 
     // Only a browser with a layout knows what's under the pointer.
@@ -71,8 +73,17 @@ test "on any button that removes something, a double click does just what a clic
     results.push(saved_design(tab))
     tab.press("ctrl+z")
     expect saved_design(tab) == design and tab.is_disabled("Undo")
-    tab.close()
+    wait(1s)
   }
 
   expect results[0] != design and results[1] == results[0]
+}
+
+test "a double click on a file's “Replace” doesn't reach a point that's selected" {
+  tab = open_with(steps.tee())
+  tab.press_in("Point 2", "enter")
+  steps.choose(tab, steps.design_field, "star.json", "application/json", json.encode(star()).bytes)
+  expect tab.bounding_box("Replace").overlaps(tab.bounding_box(css("#board")))
+  tab.double_click("Replace")
+  expect saved_design(tab) == star()
 }

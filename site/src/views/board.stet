@@ -5,6 +5,7 @@ import ../pen
 import ../rules/money { Money }
 import ../rules/shape { board_size }
 import ../studio
+import ./double_clicks { is_echo }
 import ./figure { Figure, Strip }
 import ./handles { Handles }
 import ./marks { Labels, MarkLines, border }
@@ -17,9 +18,14 @@ pub view Board(raised: Money) {
   // A handle says that it was pressed, and then the event bubbles up to where it can be measured.
   var pressed: (Int, Target)? = none
 
+  // Whether the latest press was meant for a dialog that has just gone.
+  var is_stray = false
+
   fn press(event: PointerEvent) {
     target = @pressed.take()
     if event.button != 0 { return }
+    @is_stray = is_echo(event)
+    if @is_stray { return event.stop_propagation() }
     if pen.tool != :reshape {
       pen.put_down(pointer_of(event))
     } else if target is some((ring, what)) {
@@ -56,7 +62,7 @@ pub view Board(raised: Money) {
           editor.cancel_drag()
           pen.drop_stroke()
         }
-        on.dblclick={editor.toggle_corner()}
+        on.dblclick={if not @is_stray { editor.toggle_corner() }}
       >
         <Picture raised={raised}/>
         <Tracing/>
