@@ -43,6 +43,20 @@ test "a small projector shows the whole bear, its labels and the total, and can 
   expect tab.is_visible("Add gift") and tab.is_visible("Design")
 }
 
+test "the gauge is beside the total on a larger projector, and above it on a phone" {
+  tab = present(presets.sample, "140,000")
+  for (width, height, gauge_width, total_x) in [
+    (1024, 768, 632.0, 648.0), (390, 844, 358.0, 16.0),
+  ] {
+    tab.resize(width, height)
+    expect tab.bounding_box(css(".picture")).width == gauge_width
+    expect tab.bounding_box(css(".raised")).x == total_x
+    for it in tab.bounding_boxes(css(".picture, .raised, .of-goal")) {
+      expect is_inside(it, window_of(width, height))
+    }
+  }
+}
+
 // Its title takes the most lines, and so do the two announcements.
 fn wordy() -> Design {
   Design {

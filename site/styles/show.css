@@ -42,6 +42,31 @@
   .leave { position: absolute; opacity: 0.45 }
 }
 
+/* An audience can't scroll, so this fits the window. Only a phone is left to run on. */
+@media screen and (min-width: 640px) {
+  .app:has(.presenting) { height: 100dvh }
+
+  .show.presenting {
+    display: grid;
+    grid-template-columns: minmax(0, 1fr) min(max(21rem, 30%), 35%, 65dvh);
+    padding: 1.5rem 2.5rem 1.5rem 1rem;
+
+    .picture { height: 100% }
+
+    /* The words are sized by its width. If they're still too many, the announcements give way. */
+    .scoreboard { position: relative; display: flex; flex-direction: column; max-height: calc(100% - 2rem); margin: 0 }
+    .landmarks { overflow: hidden; overflow-wrap: anywhere }
+    .leave { top: 100% }
+
+    @media (max-width: 56rem) and (max-aspect-ratio: 4 / 5) {
+      grid-template: minmax(0, 1fr) auto / minmax(0, 1fr);
+      padding: 1rem;
+
+      .scoreboard { width: 48dvh; max-height: 50dvh; margin: 0 auto 2rem }
+    }
+  }
+}
+
 .controls {
   display: grid;
   gap: 0.75rem;

@@ -46,7 +46,7 @@ pub view Show(gauge: Gauge, edit is_presenting: Bool) {
 
   raised = Money(min(@shown, gauge.goal))
 
-  <div class="show dark">
+  <div class="show dark" class.presenting={@is_presenting}>
     <svg class="picture" viewBox={marks.margin.view_box()} role="img" aria-label="The gauge">
       <Figure outlines={studio.outlines}>
         <Strip class="paint" floor={0} level={gauge.level_for(raised)}/>
