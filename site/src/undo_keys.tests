@@ -1,6 +1,6 @@
 // The keys for Undo and Redo, in the fields that hold the design's values.
-import test_tabs { BrowserTab }
-import ./rules/design { Design }
+import test_tabs { BrowserTab, css }
+import ./rules/design { Design, Milestone }
 import ./rules/presets
 import ./rules/samples { spaced }
 import ./steps { enter, labels, open_with, saved_design }
@@ -37,4 +37,111 @@ test "Ctrl+Z before Enter takes back the typing, and not the change before it" {
   tab.press("ctrl+z")
   expect tab.value("Goal") == "250,000"
   expect saved_design(tab) == Design { ..presets.sample, paint: :blue }
+}
+
+// Each field, with an entry that changes it.
+const fields = [
+  ("Goal", "90k"),
+  ("A mark every", "30000"),
+  ("Title", "Gala 2"),
+  ("Amount for Roof", "700"),
+  ("Name of milestone 1", "Roof 2"),
+  ("Height on the wall", "120"),
+  ("A large gift is", "2k"),
+  ("It barely shows under", "2"),
+]
+
+fn furnished() -> Design {
+  Design { ..spaced(120_000, 20_000), milestones: [Milestone { amount: 500, name: "Roof" }] }
+}
+
+// What the fields would say if they showed a design. Its height is whole centimeters.
+fn wording_of(design: Design) -> List<Text> {
+  [
+    design.goal.with_commas(),
+    (design.spacing else 0).with_commas(),
+    design.title,
+    design.milestones[0].amount.with_commas(),
+    design.milestones[0].name,
+    "{design.height / 1000}",
+    design.large_gift.with_commas(),
+    "{F64(design.least_rise) / 1000.0}",
+  ]
+}
+
+fn is_in_force(tab: BrowserTab, design: Design) -> Bool {
+  shown = fields.map(((name, _)) => {
+    tab.value(if name == "Amount for Roof" { css("#milestones .input input") } else { name })
+  })
+
+  saved_design(tab) == design and shown == wording_of(design)
+}
+
+test "in any field with nothing typed, the keys do what the buttons do" {
+  set_time_limit(120s)
+  (field, entry) = each(fields)
+  tab = open_in_chromium(furnished())
+  tab.click("Blue")
+  painted = saved_design(tab)
+  enter(tab, field, entry)
+  entered = saved_design(tab)
+  expect entered != painted
+  for (key, design) in [
+    ("ctrl+z", painted),
+    ("ctrl+z", furnished()),
+    ("ctrl+z", furnished()),
+    ("ctrl+shift+z", painted),
+    ("ctrl+y", entered),
+    ("tab", entered),
+    ("shift+tab", entered),
+    ("ctrl+z", painted),
+    ("tab", painted),
+  ] {
+    tab.press(key)
+    expect is_in_force(tab, design)
+  }
+}
+
+test "in any field with typing that isn't entered, the keys act on that alone" {
+  set_time_limit(120s)
+  (field, entry) = each(fields)
+  tab = open_in_chromium(furnished())
+
+  // The browser has earlier typing to undo, in this field and another, and the design has a Redo.
+  enter(tab, "Title", "Fair")
+  enter(tab, field, entry)
+  entered = saved_design(tab)
+  tab.click("Blue")
+  tab.click("Undo")
+  tab.press_in(field, "end")
+  tab.press("0")
+  typed = tab.value(field)
+  for _ in 0..3 {
+    tab.press("ctrl+z")
+    expect is_in_force(tab, entered) and tab.is_focused(field)
+  }
+
+  for key in ["ctrl+shift+z", "ctrl+y"] {
+    tab.press(key)
+    expect tab.value(field) == typed and saved_design(tab) == entered
+  }
+
+  tab.press("enter")
+  expect saved_design(tab) != entered and is_in_force(tab, saved_design(tab))
+  tab.press("ctrl+z")
+  expect is_in_force(tab, entered)
+}
+
+test "the browser's own Undo, from anywhere else, leaves the fields showing what's in force" {
+  tab = open_in_chromium(furnished())
+  enter(tab, "Title", "Fair")
+  enter(tab, "Goal", "90,000")
+  entered = saved_design(tab)
+  tab.type("New milestone’s name", "Door")
+  for _ in 0..4 {
+    tab.press("ctrl+z")
+    expect is_in_force(tab, entered)
+  }
+
+  expect tab.value("New milestone’s name") == ""
 }
