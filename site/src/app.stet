@@ -7,6 +7,7 @@ import ./editor
 import ./gifts
 import ./pen
 import ./studio
+import ./undo_keys
 import ./views/double_clicks { Questions }
 import ./views/file_buttons { FileButtons }
 import ./views/guide { Guide }
@@ -20,12 +21,9 @@ table Screen | label: Str {
   show       | "Live show"
 }
 
-type Shortcut = undo | redo | cancel | delete
+type Shortcut = cancel | delete
 
 const commands = [
-  Command { id: Shortcut.undo, label: "Undo", keys: "mod+z" },
-  Command { id: Shortcut.redo, label: "Redo", keys: "mod+shift+z" },
-  Command { id: Shortcut.redo, label: "Redo", keys: "mod+y" },
   Command { id: Shortcut.cancel, label: "Let go", keys: "escape" },
   Command { id: Shortcut.delete, label: "Delete", keys: "delete" },
   Command { id: Shortcut.delete, label: "Delete", keys: "backspace" },
@@ -47,10 +45,12 @@ fn go_to(next: Screen) {
 fn press(key: KeyEvent) {
   if key.key == "Escape" { @is_presenting = false }
   if @screen != :design { return }
+  if not key.in_text_field and undo_keys.step_for(key) is some(step) {
+    return undo_keys.apply(step)
+  }
+
   shortcut = @listener.press(key, commands) else return
   match shortcut {
-    :undo => studio.step_back()
-    :redo => studio.step_forward()
     :cancel => if pen.tool == :reshape { editor.escape() } else { pen.choose(:reshape) }
     :delete => if not key.repeat { editor.delete_selected() }
   }

@@ -32,7 +32,7 @@ test "Ctrl+Z before Enter takes back the typing, and not the change before it" {
   tab = open_in_chromium(presets.sample)
   tab.click("Blue")
   tab.press_in("Goal", "end")
-  tab.press("9")
+  if each("key", "paste") == "key" { tab.press("9") } else { tab.paste("Goal", "9") }
   expect tab.value("Goal") == "250,0009"
   tab.press("ctrl+z")
   expect tab.value("Goal") == "250,000"
@@ -113,8 +113,8 @@ test "in any field with typing that isn't entered, the keys act on that alone" {
   entered = saved_design(tab)
   tab.click("Blue")
   tab.click("Undo")
-  tab.press_in(field, "end")
-  tab.press("0")
+  tab.press_in(field, "home")
+  tab.press("1")
   typed = tab.value(field)
   for _ in 0..3 {
     tab.press("ctrl+z")
@@ -144,4 +144,32 @@ test "the browser's own Undo, from anywhere else, leaves the fields showing what
   }
 
   expect tab.value("New milestone’s name") == ""
+}
+
+test "an entry that's refused gets one notice, and the keys then go to the design" {
+  tab = open_in_chromium(furnished())
+  tab.click("Blue")
+  tab.type("Goal", "lots")
+  tab.press(each("enter", "tab"))
+  expect tab.count(css(".toast")) == 1
+  tab.press_in("Goal", "ctrl+z")
+  expect is_in_force(tab, furnished())
+}
+
+test "typing that's left by a drag on the board is entered, and the drag goes on" {
+  tab = open_in_chromium(steps.tee())
+  tab.type("Goal", "2000")
+  for key in each(List<Text>(), ["ctrl+z", "ctrl+y"]) { tab.press(key) }
+  steps.drag(tab, (550.0, 900.0), (650.0, 900.0))
+  expect saved_design(tab).goal == 2000 and steps.positions(tab, 0)[2] == (650, 900)
+}
+
+test "typing that Redo has put back is refused like any other" {
+  tab = open_in_chromium(furnished())
+  typed = each("", "lots")
+  tab.type("Goal", typed)
+  for key in ["ctrl+z", "ctrl+y"] { tab.press(key) }
+  expect tab.value("Goal") == typed
+  tab.press("enter")
+  expect tab.count(css(".toast")) == 1 and is_in_force(tab, furnished())
 }

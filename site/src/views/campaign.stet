@@ -4,7 +4,7 @@ import ../rules/bands { StepCount, least_spacing, max_steps }
 import ../rules/design { Paint, max_name_length, to_name }
 import ../rules/money { Amount, Currency, max_money }
 import ../studio
-import ./fields { AmountField }
+import ./fields { AmountField, Field }
 
 pub view Campaign() {
   design = studio.design
@@ -20,9 +20,9 @@ pub view Campaign() {
       if design.spacing is some(spacing) { <Spacing spacing={spacing}/> }
       <label>
         "Title"
-        <input
+        <Field
           maxlength={max_name_length}
-          value={design.title[..]}
+          text={design.title}
           on.change={studio.change(it => it.title = to_name(value))}
         />
       </label>

@@ -3,7 +3,9 @@ import widgets/dialog
 
 // The next row or point may take the place of what's removed, behind the very same button.
 pub view RemoveButton(on.remove, children: view(), ...button) {
-  <button on.click={if event.click_count <= 1 { on.remove() }} ...>children()</button>
+  <button on.click={if event.click_count <= 1 { on.remove() }} ...>
+    children()
+  </button>
 }
 
 // A press doesn't say how many clicks came before it, so it's known by its time and place.

@@ -3,7 +3,7 @@ import icons { Icon }
 import ../rules/design { Milestone, max_milestones, max_name_length, to_name }
 import ../studio
 import ./double_clicks { RemoveButton }
-import ./fields { AmountField, amount_advice }
+import ./fields { AmountField, Field, amount_advice }
 
 pub view Milestones() {
   milestones = studio.design.milestones
@@ -38,10 +38,10 @@ view Row(index: Int, milestone: Milestone) {
       amount={milestone.amount}
       on.change={studio.change(it => it.milestones[index].amount = value)}
     />
-    <input
+    <Field
       aria-label="Name of milestone {index + 1}"
       maxlength={max_name_length}
-      value={milestone.name[..]}
+      text={milestone.name}
       on.change={rename(value)}
     />
     <RemoveButton
