@@ -1,5 +1,7 @@
 # Reviews
 
+The findings that are marked "Fixed" are mended. The rest are still open.
+
 ## 2027-01-09, at 54c816f
 
 I read the code and its claims, and drove the built site in Chromium. Four bugs follow, and none
@@ -18,7 +20,7 @@ These held up:
 
 ### Bugs, worst first
 
-1. **A point that sticks out sideways makes the guide's width wrong, and the template cuts it off.**
+1. Fixed. **A point that sticks out sideways makes the guide's width wrong, and the template cuts it off.**
    - Input: a four-pointed star, 200 cm tall, with sharp corners at (500, 0), (550, 450),
      (1000, 500), (550, 550), (500, 1000), (450, 550), (0, 500) and (450, 450).
    - Right: it's as wide as it's tall, so the width is 200.0 cm, and all four tips are on sheets.
@@ -28,12 +30,12 @@ These held up:
      at (300, 495), (0, 500), (300, 505) and (700, 495), (1000, 500), (700, 505). It's 250 cm wide,
      and the guide says 235.0 cm. The drawing runs off its grid and into the ruler's numbers. The
      template drops 7.5 cm of the left whisker and none of the right, so the tracing is lopsided.
-2. **A double click on a milestone's × removes two milestones.**
+2. Fixed. **A double click on a milestone's × removes two milestones.**
    - Input: on a first visit, double-click the × beside "A new playroom".
    - Right: only that one goes, as a double click on "Take back" takes back one gift.
    - Seen: "Two family suites" goes too, with no notice. One Undo brings back only that one, and a
      reload ends Undo. "Delete point" also acts twice: with Mirror on, a part of 10 points kept 6.
-3. **Ctrl+Z just after entering a goal seems to undo it, but loses "A mark every…".**
+3. Fixed. **Ctrl+Z just after entering a goal seems to undo it, but loses "A mark every…".**
    - Input: the ticket's case 5, a goal of $120,000 with a mark every $5,000. Type "240,000", with
      its comma, over the goal. Press Enter, Ctrl+Z and then Tab.
    - Right: README.md says that Ctrl+Z undoes a change, and that one Undo brings back both the goal
@@ -56,7 +58,7 @@ README.md names the first five as gaps. I tried each.
   happened 8 times of 8 at the same moment, once at 5 ms apart, and never at 20 ms.
 - A shape that's drawn very small is enlarged with its error, and without a warning. A triangle 20
   units wide and 4 tall, at 200 cm, is given a width of 875 cm for 1,000, and its half-way line is at
-  60.0 cm for 58.6.
+  60.0 cm for 58.6. The width has since been mended with the tips, and the line hasn't.
 - The worst design is slower than README.md's 5 and 20 seconds. With 40 zigzags of 120 points, each
   edge running from the top of the board to the bottom, opening the file froze the page for 25 s,
   and going on to the template for 94 s. Nobody is likely to draw that.
@@ -86,15 +88,15 @@ These held up:
 
 ### Bugs, worst first
 
-1. **On A4, the scale guide prints 0.8% too small.**
+1. Fixed. **On A4, the scale guide prints 0.8% too small.**
    - Input: on a first visit, print the scale guide to an A4 PDF at 100%. Two other designs did the
      same.
    - Right: the check bar is 50.0 mm. The page says "Print at 100%, on A4 or Letter", and "This bar
      is 5 cm long when the sheet is printed at 100%". It is on Letter, and on the template's sheets.
    - Seen: the page is shrunk, and the bar is 49.6 mm, which a ruler hardly shows. Measured off the
      paper at the stated 1:13, the 200 cm bear is 198.5 cm. The table's figures are right.
-2. **A thin point at the bottom puts the painter's heights out.** This is like the first review's
-   bug 1, but README.md warns only of sideways points and of the width.
+2. Fixed. **A thin point at the bottom puts the painter's heights out.** This is like the first
+   review's bug 1, but README.md warns only of sideways points and of the width.
    - Input: a sign on a stake, 200 cm tall, in 4 steps. It's a box from (300, 0) to (700, 500), and a
      part with sharp corners at (498, 500), (502, 500) and (500, 1000).
    - Right: it's 80.0 cm wide, and its lines are 124.6, 149.8, 174.9 and 200.0 cm above the tip.
@@ -102,7 +104,7 @@ These held up:
      2.4 cm below the grid's zero, so the shape is 202.4 cm tall. A painter who copies it and measures
      "from the shape's lowest point", as told, rules every line 2.4 cm too low. The template cuts
      that much off the tip. With a stake 10 units wide, it's 1.0 cm.
-3. **On a small projector, "Present" can't show the gauge and the total together.**
+3. Fixed. **On a small projector, "Present" can't show the gauge and the total together.**
    - Input: in a window of 800 by 600, enter a gift of $140,000 and press "Present".
    - Right: the audience sees the level and the total, as it does at 1024 by 768.
    - Seen: only the bear's legs are above the total, and the level is off the screen. Scrolled to the
