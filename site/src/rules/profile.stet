@@ -201,7 +201,15 @@ pub fn Profile.ground_under(self, level: Level) -> List<Span> {
     (any span in result { span.from <= x < span.to }) == @is_ground(x, level - 1)
   }
 
-  if level == @top() and not @peaks().is_empty() { return @peaks() }
+  if level == @top() and not @peaks().is_empty() {
+    // There's no measured paint as high as a peak.
+    prove every x: Int { not @is_painted(x, level - 1) } by {
+      paint_is_between_bottom_and_top(self, x, level - 1)
+    }
+
+    return @peaks()
+  }
+
   scan.painted_spans(@outlines, middle_of((level - 1) / levels_per_row))
 }
 

@@ -203,6 +203,10 @@ pub fn number_patches(cutting: Cutting, piece: Piece, mark: Mark) -> List<Patch>
         and cells.from <= room.span.from
         and room.span.to <= cells.to
     }
+  } by {
+    prove 2 * (reach - 1) * cutting.gauge.height < (room.high - room.low) * cutting.gauge.height
+    prove 2 * (reach - 1) < room.high - room.low
+    prove levels_in(cutting, number_width) <= room.span.width() * levels_per_cell
   }
 
   spec gauge = cutting.gauge
