@@ -1,5 +1,6 @@
 import test_tabs { css, open_tab }
 import ./rules/design { Design, Milestone }
+import ./rules/samples { tee }
 import ./steps
 
 with test_tabs
@@ -31,7 +32,7 @@ test "each screen fits a phone, where milestones are starred" {
 }
 
 test "a finger lands in the right place on a phone" {
-  tab = steps.open_with(steps.tee())
+  tab = steps.open_with(tee())
   tab.resize(390, 800)
   tab.finger_down(css("#board"), 550.0, 900.0)
   tab.finger_move(css("#board"), 650.0, 800.0)
@@ -42,7 +43,7 @@ test "a finger lands in the right place on a phone" {
 test "the most labels that there can be neither overlap nor leave the picture" {
   milestones =
     List.filled_by(12, i => Milestone { amount: 500_000_001 + i, name: "Wide MW ".repeat(5) })
-  tab = steps.open_with(Design { ..steps.tee(), goal: 1_000_000_000, steps: 24, milestones })
+  tab = steps.open_with(Design { ..tee(), goal: 1_000_000_000, steps: 24, milestones })
   tab.resize(each(390, 1280), 800)
   board = tab.bounding_box(css("#board"))
   boxes = tab.bounding_boxes(css(".label text"))

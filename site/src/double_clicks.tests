@@ -2,7 +2,7 @@ import json
 import test_tabs { BrowserTab, css, open_tab, wait }
 import ./rules/design { Design }
 import ./rules/presets
-import ./rules/samples { hole, star }
+import ./rules/samples { hole, star, tee }
 import ./steps { open_with, positions, saved_design }
 
 with test_tabs
@@ -80,7 +80,7 @@ test "on any button that removes something, a double click does just what a clic
 }
 
 test "a double click on a file's “Replace” doesn't reach a point that's selected" {
-  tab = open_with(steps.tee())
+  tab = open_with(tee())
   tab.press_in("Point 2", "enter")
   steps.choose(tab, steps.design_field, "star.json", "application/json", json.encode(star()).bytes)
   expect tab.bounding_box("Replace").overlaps(tab.bounding_box(css("#board")))

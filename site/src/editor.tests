@@ -1,8 +1,8 @@
 import test_tabs { css, open_tab }
 import ./rules/design { Design }
-import ./rules/samples { box, hole, polygon }
+import ./rules/samples { box, hole, polygon, tee }
 import ./rules/shape { Point, oval }
-import ./steps { enter, mark_ys, open_with, positions, pull, saved_design, tee }
+import ./steps { enter, mark_ys, open_with, positions, pull, saved_design }
 
 with test_tabs
 

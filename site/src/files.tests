@@ -1,6 +1,7 @@
 import json
 import test_tabs { css, open_blank_tab, open_tab }
-import ./steps { choose, design_field, labels, open_with, saved_design, tee }
+import ./rules/samples { tee }
+import ./steps { choose, design_field, labels, open_with, saved_design }
 
 with test_tabs
 

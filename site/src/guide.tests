@@ -2,9 +2,9 @@ import test_tabs { BrowserTab, css }
 import ./rules/design { Design, Milestone }
 import ./rules/lengths { Unit }
 import ./rules/money { Currency }
-import ./rules/samples { box, hole }
+import ./rules/samples { arch, box, hole, tee }
 import ./rules/shape { Shape }
-import ./steps { open_with, tee }
+import ./steps { open_with }
 
 with test_tabs
 
@@ -202,7 +202,7 @@ fn printed_widths(tab: BrowserTab, selector: Str) -> List<(Int, Int)> {
 }
 
 test "on paper, the grid's lines are a square apart both ways" {
-  tab = open_guide(steps.arch())
+  tab = open_guide(arch())
   tab.set_printing(true)
 
   // At 1:10 the arch is 95 by 190 mm, and each square of 10 cm is 10 mm.
@@ -228,7 +228,7 @@ test "the instructions give the grid's size, and the table every name on a mark"
 }
 
 test "on paper, each number is centered on its leg, and fits the room that was found for it" {
-  tab = open_guide(Design { ..steps.arch(), steps: 24 })
+  tab = open_guide(Design { ..arch(), steps: 24 })
   tab.set_printing(true)
   numbers = printed_widths(tab, ".band-number")
 
@@ -262,7 +262,7 @@ test "on paper, crowded labels are 5 mm apart, at their leaders' ends and on the
 test "the tallest drawing and the longest table each fit on one sheet" {
   milestones = List.filled_by(12, i => Milestone { amount: i + 1, name: "The children’s scanner" })
   title = "Our very long and wordy winter telethons"
-  tab = open_guide(Design { ..steps.arch(), goal: 250_000, steps: 24, milestones, title })
+  tab = open_guide(Design { ..arch(), goal: 250_000, steps: 24, milestones, title })
   tab.set_printing(true)
   sheets = tab.bounding_boxes(css(".paper"))
   expect sheets.size == 2 and tab.count(css("tbody tr")) == 36

@@ -3,7 +3,7 @@ import json
 import test_tabs { BrowserTab, css }
 import ./rules/design { Design, Milestone }
 import ./rules/money { Currency }
-import ./rules/samples { box }
+import ./rules/samples { panel }
 import ./steps { open_with }
 
 with test_tabs
@@ -11,14 +11,16 @@ with test_tabs
 const playground = "New playground for the children's ward"
 const matching = "Matching gift from Harbor Savings Bank"
 
-const post = Design {
-  shape: [box(100, 0, 900, 1000)],
-  milestones: [
-    Milestone { amount: 25_000, name: "Roof" },
-    Milestone { amount: 50_000, name: playground },
-    Milestone { amount: 50_000, name: matching },
-    Milestone { amount: 70_000, name: playground },
-  ],
+fn named_panel() -> Design {
+  Design {
+    ..panel(),
+    milestones: [
+      Milestone { amount: 25_000, name: "Roof" },
+      Milestone { amount: 50_000, name: playground },
+      Milestone { amount: 50_000, name: matching },
+      Milestone { amount: 70_000, name: playground },
+    ],
+  }
 }
 
 // A font size, in tenths of the board's units.
@@ -33,7 +35,7 @@ fn sizes(tab: BrowserTab, number: Int) -> (Int, Int) {
 }
 
 test "long names shrink and are cut off, and leave their amount as large as the others" {
-  tab = open_with(post)
+  tab = open_with(named_panel())
   tab.click(each("Design", "Live show"))
   labels = steps.labels(tab)
   expect labels[4] == "$40,000" and size_of(tab, 5, "text") == 266
@@ -44,7 +46,7 @@ test "long names shrink and are cut off, and leave their amount as large as the 
 }
 
 test "the list, the announcements and the guide keep the whole names" {
-  tab = open_with(post)
+  tab = open_with(named_panel())
   expect tab.value("Name of milestone 2") == playground
   expect tab.value("Name of milestone 3") == matching
   tab.click("Painting guide")
@@ -76,7 +78,7 @@ test "no name shrinks its amount, gets too small to read, or leaves the picture"
   (goal, currency) =
     each((800, Currency.dollar), (8_000_000, Currency.dollar), (800_000_000, Currency.franc))
 
-  plain = Design { shape: post.shape, goal, currency, steps: 8 }
+  plain = Design { ..panel(), goal, currency, steps: 8 }
   tab = open_with(plain)
   is_phone = each(false, true)
   if is_phone { tab.resize(390, 800) }
@@ -84,7 +86,7 @@ test "no name shrinks its amount, gets too small to read, or leaves the picture"
   alone = List.filled_by(7, i => size_of(tab, i + 1, "text"))
   amounts = tab.bounding_boxes(css(".label .amount"))
 
-  // The post is 800 wide, and the picture ends 620 to its right, or 440 on a phone.
+  // The panel is 800 wide, and the picture ends 620 to its right, or 440 on a phone.
   part = tab.bounding_box(css(".blank"))
   edge = part.x + part.width * (800.0 + if is_phone { 440.0 } else { 620.0 }) / 800.0
 

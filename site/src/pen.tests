@@ -1,6 +1,6 @@
 import test_tabs { BrowserTab, css }
-import ./rules/samples { box, hole }
-import ./steps { mark_ys, open_with, pull, saved_design, tee }
+import ./rules/samples { box, hole, tee }
+import ./steps { mark_ys, open_with, pull, saved_design }
 
 with test_tabs
 

@@ -3,8 +3,8 @@ import json
 import test_tabs { BrowserTab, css, open_tab }
 import ./rules/design { Design }
 import ./rules/presets { Preset, sample }
-import ./rules/samples { hole }
-import ./steps { choose, design_field, enter, open_with, saved_design, tee }
+import ./rules/samples { arch, hole, tee }
+import ./steps { choose, design_field, enter, open_with, saved_design }
 
 with test_tabs
 
@@ -117,7 +117,7 @@ fn start(tab: BrowserTab, replacement: Replacement) -> Design {
       tab.click("Draw my own")
     }
     :other_file => {
-      wanted = steps.arch()
+      wanted = arch()
       open_file(tab, wanted)
     }
     :same_file => open_file(tab, wanted)

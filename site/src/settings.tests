@@ -1,7 +1,7 @@
 import test_tabs { css, open_tab }
 import ./rules/design { Design }
-import ./rules/samples { box, hole }
-import ./steps { add_milestone, enter, labels, mark_ys, open_with, paint_y, tee }
+import ./rules/samples { arch, box, hole, tee }
+import ./steps { add_milestone, enter, labels, mark_ys, open_with, paint_y }
 
 with test_tabs
 
@@ -23,7 +23,7 @@ test "the share of the picture is measured, and isn't just the share of the mone
 }
 
 test "on every screen, the paint and the marks are trimmed to the parts, and covered by the holes" {
-  tab = open_with(steps.arch())
+  tab = open_with(arch())
   screen = each("Design", "Live show", "Painting guide")
   tab.click(screen)
   expect tab.count(css("mask#parts > path")) == 1
@@ -82,7 +82,7 @@ test "a crowded label moves, and its leader starts at the mark" {
 }
 
 test "a mark across two legs has its leader start at the right one" {
-  tab = open_with(steps.arch())
+  tab = open_with(arch())
   expect tab.attribute(css(".label:nth-of-type(1) .leader"), "d") == "M700 700H1000L1040 700H1055"
 }
 

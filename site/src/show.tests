@@ -1,6 +1,7 @@
 import test_tabs { BrowserTab, css, open_tab, wait }
 import ./rules/design { Design, Milestone }
-import ./steps { enter, open_with, paint_y, tee }
+import ./rules/samples { tee }
+import ./steps { enter, open_with, paint_y }
 
 with test_tabs
 

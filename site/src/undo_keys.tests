@@ -2,7 +2,7 @@
 import test_tabs { BrowserTab, css }
 import ./rules/design { Design, Milestone }
 import ./rules/presets
-import ./rules/samples { spaced }
+import ./rules/samples { spaced, tee }
 import ./steps { enter, labels, open_with, saved_design }
 
 with test_tabs
@@ -157,7 +157,7 @@ test "an entry that's refused gets one notice, and the keys then go to the desig
 }
 
 test "typing that's left by a drag on the board is entered, and the drag goes on" {
-  tab = open_in_chromium(steps.tee())
+  tab = open_in_chromium(tee())
   tab.type("Goal", "2000")
   for key in each(List<Text>(), ["ctrl+z", "ctrl+y"]) { tab.press(key) }
   steps.drag(tab, (550.0, 900.0), (650.0, 900.0))

@@ -1,7 +1,7 @@
 import test_tabs { css, open_tab }
 import ./rules/design { Design }
-import ./rules/samples { box, hole }
-import ./steps { enter, open_with, saved_design, tee }
+import ./rules/samples { box, hole, tee }
+import ./steps { enter, open_with, saved_design }
 
 with test_tabs
 

@@ -1,14 +1,12 @@
 import ./design { Milestone }
-import ./samples { box, gauge_of, hole }
+import ./samples { box, gauge_of, hole, tee }
 
-// A letter T. Its stem is a quarter of its area, and three quarters of its height.
-fn tee(milestones: [Milestone]) -> Gauge {
-  shape = [box(450, 300, 550, 900), box(50, 100, 950, 300)]
-  gauge_of(Design { shape, goal: 1000, steps: 4, milestones: milestones.list() })
+fn tee_with(milestones: [Milestone]) -> Gauge {
+  gauge_of(Design { ..tee(), milestones: milestones.list() })
 }
 
 test "marks are placed by area, and measured from the shape's own bottom" {
-  gauge = tee([])
+  gauge = tee_with([])
   expect gauge.marks.map(mark => mark.level) == [70_000, 76_667, 83_334, 90_000]
   expect gauge.marks.map(mark => mark.floor) == [10_000, 70_000, 76_667, 83_334]
   expect gauge.marks.map(mark => gauge.height_of(mark.level))
@@ -16,7 +14,7 @@ test "marks are placed by area, and measured from the shape's own bottom" {
 }
 
 test "milestones for the same amount share a mark, and one past the goal has none" {
-  gauge = tee([
+  gauge = tee_with([
     Milestone { amount: 500, name: "Roof" },
     Milestone { amount: 1001, name: "Pool" },
     Milestone { amount: 500, name: "Door" },
@@ -26,7 +24,7 @@ test "milestones for the same amount share a mark, and one past the goal has non
 }
 
 test "crowded labels move, and their marks don't" {
-  labels = tee([Milestone { amount: 253, name: "Roof" }]).labels(3000)
+  labels = tee_with([Milestone { amount: 253, name: "Roof" }]).labels(3000)
   expect labels.map(label => label.mark.level) == [70_000, 70_080, 76_667, 83_334, 90_000]
   expect labels.map(label => label.level) == [68_540, 71_540, 76_667, 83_334, 90_000]
 }

@@ -1,26 +1,20 @@
 import ./design { Design, Milestone, WallHeight }
 import ./profile { top_level }
-import ./samples { box, gauge_of, hole }
+import ./samples { arch, box, gauge_of, hole }
 import ./shape { Coordinate }
 
 fn plan_of(design: Design) -> Plan { Plan(gauge_of(design), design.unit) }
 
-// An arch that's 1 m wide and 2 m tall, whose legs are a third of its area.
-const arch = Design {
-  shape: [box(300, 100, 700, 900), hole(400, 500, 600, 950)],
-  goal: 900,
-  steps: 3,
-}
-
-test "an arch is drawn at 1:11, on 10 cm squares" {
-  plan = plan_of(arch)
+test "an arch that's 2 m tall is drawn at 1:11, on 10 cm squares" {
+  design = Design { ..arch(), height: 200_000 }
+  plan = plan_of(design)
   expect (plan.scale, plan.square, plan.wall_width()) == (11, 10, 100_000)
   expect plan.area_between(0, top_level).is_near(1.5, 1e-9)
-  expect plan_of(Design { ..arch, unit: :inch }).square == 5
+  expect plan_of(Design { ..design, unit: :inch }).square == 5
 }
 
 test "a band's number is written on each leg" {
-  plan = plan_of(Design { ..arch, height: 190_000 })
+  plan = plan_of(Design { ..arch(), steps: 3 })
   spots = plan.gauge.marks.map(mark => plan.number_spots(mark))
   expect spots[0] == [(11.875, 47.5), (83.125, 47.5)]
   expect spots[1] == [(47.5, 118.75)]

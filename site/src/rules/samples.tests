@@ -28,6 +28,28 @@ pub fn template_of(design: Design, paper: Paper = :small) -> Template {
   template.cut(Cutting(gauge_of(design), paper, design.unit)) else panic("it's too large")
 }
 
+// A letter T that's 800 units tall, and 2 m on the wall. Its stem runs from y = 900 to y = 300, and
+// is a quarter of its area.
+pub fn tee() -> Design {
+  Design {
+    shape: [box(450, 300, 550, 900), box(50, 100, 950, 300)],
+    goal: 1000,
+    steps: 4,
+    large_gift: 10,
+  }
+}
+
+// An arch that's 400 units wide and 800 tall, and is drawn at 1:10. Its legs run from y = 900 to
+// y = 500, and are a third of its area.
+pub fn arch() -> Design {
+  Design {
+    shape: [box(300, 100, 700, 900), hole(400, 500, 600, 950)],
+    goal: 600,
+    steps: 6,
+    height: 190_000,
+  }
+}
+
 // It's 72 cm wide and 90 cm tall, so each band is 9 cm.
 pub fn panel() -> Design { Design { shape: [box(100, 0, 900, 1000)], height: 90_000 } }
 
