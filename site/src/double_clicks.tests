@@ -82,7 +82,7 @@ test "on any button that removes something, a double click does just what a clic
 test "a double click on a file's “Replace” doesn't reach a point that's selected" {
   tab = open_with(tee())
   tab.press_in("Point 2", "enter")
-  steps.choose(tab, steps.design_field, "star.json", "application/json", json.encode(star()).bytes)
+  steps.open_file(tab, json.encode(star()))
   expect tab.bounding_box("Replace").overlaps(tab.bounding_box(css("#board")))
   tab.double_click("Replace")
   expect saved_design(tab) == star()

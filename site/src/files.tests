@@ -1,7 +1,7 @@
 import json
 import test_tabs { css, open_blank_tab, open_tab }
 import ./rules/samples { tee }
-import ./steps { choose, design_field, labels, open_with, saved_design }
+import ./steps { choose, labels, open_file, open_with, saved_design }
 
 with test_tabs
 
@@ -14,7 +14,7 @@ test "a saved file opens in another browser, and Undo brings back what was there
   expect file.name == "Our telethon.json"
 
   second = open_tab("/", browser: "other")
-  choose(second, design_field, file.name, "application/json", file.body)
+  open_file(second, file.body)
   expect saved_design(second) == tee()
   second.click("Undo")
   expect second.value("Title") == "Teddy Bear Telethon"
@@ -24,7 +24,7 @@ test "a file that isn't a sound design changes nothing" {
   good = json.encode(tee())
   text = each("", `{}`, good.replace(`"goal":1000`, `"goal":0`), good.replace(`"x":450`, `"x":-1`))
   tab = open_with(tee())
-  choose(tab, design_field, "bad.json", "application/json", text.bytes)
+  open_file(tab, text)
   expect tab.has_text(css(".toast"), "isn’t a design") and tab.is_disabled("Undo")
 }
 

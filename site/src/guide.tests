@@ -4,15 +4,9 @@ import ./rules/lengths { Unit }
 import ./rules/money { Currency }
 import ./rules/samples { arch, box, hole, tee }
 import ./rules/shape { Shape }
-import ./steps { open_with }
+import ./steps { column, in_tenths, open_guide, open_with }
 
 with test_tabs
-
-fn open_guide(design: Design) -> BrowserTab {
-  tab = open_with(design)
-  tab.click("Painting guide")
-  tab
-}
 
 test "the guide gives each band's money, height and area" {
   tab = open_guide(Design { ..tee(), milestones: [Milestone { amount: 100, name: "Door" }] })
@@ -37,8 +31,6 @@ test "the guide can be in inches" {
     and tab.texts(css(".grid .across")).last() == "90"
 }
 
-fn areas(tab: BrowserTab) -> List<Text> { tab.texts(css("tbody td:nth-child(6)")) }
-
 test "a small gauge's areas are in square centimeters or inches" {
   (height, unit, band, total) = each(
     (10_000, Unit.cm, "3.3 cm²", "80.0 cm²"),
@@ -54,7 +46,7 @@ test "a small gauge's areas are in square centimeters or inches" {
     unit,
   })
 
-  expect areas(tab) == List.filled_by(24, _ => "{band}")
+  expect column(tab, "Area") == List.filled_by(24, _ => "{band}")
   expect tab.texts(css(".total")) == ["In all: 24 bands, worth $120,000, with {total} to paint."]
 }
 
@@ -85,7 +77,7 @@ test "the whole painted area decides the unit of every area, at 0.1 m² in inche
   }
 
   total = 0.4 * F64(height) * F64(height) / 1e6
-  expect areas(tab) == List.filled_by(5, _ => area_in(total / 5.0, symbol, decimals))
+  expect column(tab, "Area") == List.filled_by(5, _ => area_in(total / 5.0, symbol, decimals))
   expect tab.has_text(css(".total"), "with {area_in(total, symbol, decimals)} to paint")
 }
 
@@ -164,8 +156,6 @@ fn printed_heights(tab: BrowserTab, selector: Str) -> List<(Int, Int)> {
   })
 }
 
-fn in_tenths(pixels: F64) -> Int { (pixels * 254.0 / 96.0).round().to_int_clamped() }
-
 test "on paper, each band, number and leader is where its mark is" {
   tab = open_guide(Design {
     ..tee(),
@@ -224,7 +214,7 @@ test "the instructions give the grid's size, and the table every name on a mark"
   milestones = [Milestone { amount: 250, name: "Door" }, Milestone { amount: 250, name: "Roof" }]
   tab = open_guide(Design { ..tee(), unit: :inch, height: 80 * 2540, milestones })
   expect tab.has_text(css(".paper ol"), "Rule a grid of 10 in squares")
-  expect tab.texts(css("tbody td:last-child"))[0] == "Door · Roof"
+  expect column(tab, "Milestone")[0] == "Door · Roof"
 }
 
 test "on paper, each number is centered on its leg, and fits the room that was found for it" {

@@ -50,7 +50,7 @@ test "the list, the announcements and the guide keep the whole names" {
   expect tab.value("Name of milestone 2") == playground
   expect tab.value("Name of milestone 3") == matching
   tab.click("Painting guide")
-  expect tab.texts(css("tbody td:last-child"))[5] == "{playground} · {matching}"
+  expect steps.column(tab, "Milestone")[5] == "{playground} · {matching}"
   tab.click("Live show")
   steps.enter(tab, "Gift", "50k")
   test_tabs.wait(2s)

@@ -4,7 +4,7 @@ import test_tabs { BrowserTab, css, open_tab }
 import ./rules/design { Design }
 import ./rules/presets { Preset, sample }
 import ./rules/samples { arch, hole, tee }
-import ./steps { choose, design_field, enter, open_with, saved_design }
+import ./steps { enter, open_file, open_with, saved_design }
 
 with test_tabs
 
@@ -12,10 +12,6 @@ const outline_question = "Replace your outline?"
 const design_question = "Replace your whole design?"
 
 fn question(tab: BrowserTab) -> Text? { tab.texts(css("dialog h2")).first() }
-
-fn open_file(tab: BrowserTab, design: Design) {
-  choose(tab, design_field, "design.json", "application/json", json.encode(design).bytes)
-}
 
 test "presets are browsed with a click each, but a changed one is asked about" {
   tab = open_tab("/")
@@ -44,17 +40,17 @@ test "presets are browsed with a click each, but a changed one is asked about" {
 test "a file is only asked about if it would replace work, and isn't refused" {
   tab = open_tab("/")
   for _ in 0..2 {
-    open_file(tab, tee())
+    open_file(tab, json.encode(tee()))
     expect question(tab) is none and saved_design(tab) == tee()
   }
 
   enter(tab, "Goal", "2000")
-  open_file(tab, tee())
+  open_file(tab, json.encode(tee()))
   expect question(tab) == design_question
   tab.press("escape")
   expect question(tab) is none and tab.value("Goal") == "2,000"
 
-  choose(tab, design_field, "notes.json", "application/json", "not a design".bytes)
+  open_file(tab, "not a design")
   expect question(tab) is none and tab.has_text(css(".toast"), "isn’t a design")
   expect saved_design(tab) == Design { ..tee(), goal: 2000 }
 }
@@ -118,9 +114,9 @@ fn start(tab: BrowserTab, replacement: Replacement) -> Design {
     }
     :other_file => {
       wanted = arch()
-      open_file(tab, wanted)
+      open_file(tab, json.encode(wanted))
     }
-    :same_file => open_file(tab, wanted)
+    :same_file => open_file(tab, json.encode(wanted))
   }
 
   wanted
@@ -168,7 +164,7 @@ test "any of the designer's own work is asked about, and nothing else is" {
 
 test "an outline that was drawn in another tab is asked about" {
   tab = open_tab("/")
-  open_file(open_tab("/"), tee())
+  open_file(open_tab("/"), json.encode(tee()))
   tab.click("Heart")
   expect question(tab) == outline_question and saved_design(tab) == tee()
 }

@@ -3,11 +3,9 @@ import ./rules/design { Design, Milestone }
 import ./rules/lengths { Unit }
 import ./rules/presets
 import ./rules/samples { box, crowded, frame, panel, shelves, spaced }
-import ./steps { open_template }
+import ./steps { in_tenths, labels_on, open_template, piece }
 
 with test_tabs
-
-fn piece(name: Str) -> Text { css(".piece[aria-label='Sheet {name}']") }
 
 fn open_sheet(design: Design, name: Str) -> BrowserTab {
   tab = open_template(design)
@@ -18,8 +16,6 @@ fn open_sheet(design: Design, name: Str) -> BrowserTab {
 fn on_sheet(selector: Str) -> Text { css("#shown-sheet {selector}") }
 
 fn shown_names(tab: BrowserTab) -> Text { tab.texts(css(".sheet-name")).join(" ") }
-
-fn in_tenths(pixels: F64) -> Int { (pixels * 254.0 / 96.0).round().to_int_clamped() }
 
 test "a sheet says what it is, where it goes and which sheets adjoin it" {
   tab = open_sheet(panel(), "2B")
@@ -141,11 +137,6 @@ test "on paper, each number is halfway up its band's share of the piece" {
     expect ((left + right) / 2 - 900).abs() <= 2
       and ((bottom + top) / 2 - [150, 750, 1650, 2250][i]).abs() <= 3
   }
-}
-
-fn labels_on(tab: BrowserTab, name: Str) -> List<Text> {
-  tab.click(piece(name))
-  tab.texts(on_sheet(".line-label"))
 }
 
 test "a line between two rows is labeled on the lower" {

@@ -2,28 +2,19 @@
 import test_tabs { BrowserTab, css, open_tab }
 import ./rules/design { Design }
 import ./rules/samples { panel, spaced }
-import ./steps { add_milestone, choose, design_field, enter, labels, open_with, saved_design }
+import ./steps { add_milestone, enter, labels, open_file, open_with, saved_design }
 
 with test_tabs
 
-const paint_at = 3
-const worth = 4
-const top_line = 5
-const milestone = 7
-
 // Reads a column of the guide's table, and comes back.
-fn column(tab: BrowserTab, number: Int) -> List<Text> {
+fn in_guide(tab: BrowserTab, heading: Str) -> List<Text> {
   tab.click("Painting guide")
-  cells = tab.texts(css("tbody td:nth-child({number})"))
+  cells = steps.column(tab, heading)
   tab.click("Design")
   cells
 }
 
 fn notices(tab: BrowserTab) -> Int { tab.count(css(".toast")) }
-
-fn open_file(tab: BrowserTab, contents: [u8]) {
-  choose(tab, design_field, "design.json", "application/json", contents)
-}
 
 fn choose_spacing(tab: BrowserTab) { tab.type("Even steps", "A mark every…") }
 
@@ -71,10 +62,10 @@ test "milestones cut the bands, and a number of steps goes back to even ones" {
   tab = open_with(spaced(120_000, 20_000))
   add_milestone(tab, "40,000", "Roof")
   add_milestone(tab, "50,000", "Boiler")
-  expect column(tab, paint_at)
+  expect in_guide(tab, "Paint at")
     == ["$20,000", "$40,000", "$50,000", "$60,000", "$80,000", "$100,000", "$120,000"]
-  expect column(tab, worth)[1..5] == ["$20,000", "$10,000", "$10,000", "$20,000"]
-  expect column(tab, milestone) == ["", "Roof", "Boiler", "", "", "", ""]
+  expect in_guide(tab, "Worth")[1..5] == ["$20,000", "$10,000", "$10,000", "$20,000"]
+  expect in_guide(tab, "Milestone") == ["", "Roof", "Boiler", "", "", "", ""]
 
   tab.type("Even steps", "4 × $30,000")
   expect not has_field(tab)
@@ -87,7 +78,7 @@ test "an amount that can't be used is put back, with the least that would do" {
   expect tab.value("A mark every") == "20,000" and tab.is_disabled("Undo")
   expect tab.has_text(css(".toast"), "from $5,000 to")
   enter(tab, "A mark every", "5,000")
-  expect column(tab, worth) == ["$5,000"; 24]
+  expect in_guide(tab, "Worth") == ["$5,000"; 24]
 }
 
 test "the least amount follows the goal and the currency, and is rounded up" {
@@ -123,10 +114,11 @@ test "a file with the same amount isn't asked about, whatever steps came before 
 
 test "the amount stays when the goal changes" {
   tab = open_with(spaced(100_000, 20_000))
-  expect column(tab, top_line) == ["18.0 cm", "36.0 cm", "54.0 cm", "72.0 cm", "90.0 cm"]
+  expect in_guide(tab, "Top line") == ["18.0 cm", "36.0 cm", "54.0 cm", "72.0 cm", "90.0 cm"]
   enter(tab, "Goal", "120,000")
-  expect column(tab, worth) == ["$20,000"; 6] and notices(tab) == 0
-  expect column(tab, top_line) == ["15.0 cm", "30.0 cm", "45.0 cm", "60.0 cm", "75.0 cm", "90.0 cm"]
+  expect in_guide(tab, "Worth") == ["$20,000"; 6] and notices(tab) == 0
+  expect in_guide(tab, "Top line")
+    == ["15.0 cm", "30.0 cm", "45.0 cm", "60.0 cm", "75.0 cm", "90.0 cm"]
 }
 
 test "every screen has the same marks, and the last is at the goal" {
@@ -137,19 +129,13 @@ test "every screen has the same marks, and the last is at the goal" {
     expect steps.mark_ys(tab) == ["700", "400", "100", "0"]
   }
 
-  expect column(tab, worth) == ["$30,000", "$30,000", "$30,000", "$10,000"]
-  expect column(tab, top_line) == ["27.0 cm", "54.0 cm", "81.0 cm", "90.0 cm"]
+  expect in_guide(tab, "Worth") == ["$30,000", "$30,000", "$30,000", "$10,000"]
+  expect in_guide(tab, "Top line") == ["27.0 cm", "54.0 cm", "81.0 cm", "90.0 cm"]
   tab.click("Painting guide")
   numbered: List<Text> = ["1 $30,000", "2 $60,000", "3 $90,000", "4 $100,000"]
   expect tab.texts(css(".callout")) == numbered
   tab.click("Full-size template")
-  var on_sheets = List<Text>()
-  for row in 1..=4 {
-    tab.click(css(".piece[aria-label='Sheet {row}B']"))
-    on_sheets.append(tab.texts(css("#shown-sheet .line-label")))
-  }
-
-  expect on_sheets == numbered
+  expect ["1B", "2B", "3B", "4B"].flat_map(name => steps.labels_on(tab, name)) == numbered
 }
 
 test "the amount outlasts a goal that's below it, or just 24 times it" {
@@ -166,7 +152,7 @@ test "a goal of over 24 times the amount goes back to even steps, as one step fo
   enter(tab, "Goal", goal)
   expect tab.has_text(css(".toast"), "back to 24 even steps")
   expect tab.value("Goal") == goal and tab.value("Even steps") == "24"
-  expect column(tab, worth) == [step; 24] and not has_field(tab)
+  expect in_guide(tab, "Worth") == [step; 24] and not has_field(tab)
   tab.click("Undo")
   expect tab.value("Goal") == "120,000" and tab.value("A mark every") == "5,000"
   expect saved_design(tab) == spaced(120_000, 5000) and tab.is_disabled("Undo")
@@ -181,7 +167,7 @@ test "the choice is kept after a reload, and in a file" {
   for tab in [first, second] {
     expect tab.value("Even steps") == "" and tab.value("A mark every") == "20,000"
     enter(tab, "Goal", "140,000")
-    expect column(tab, worth) == ["$20,000"; 7]
+    expect in_guide(tab, "Worth") == ["$20,000"; 7]
   }
 }
 

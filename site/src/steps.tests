@@ -10,12 +10,35 @@ pub fn open_with(design: Design) -> BrowserTab {
   tab
 }
 
-pub fn open_template(design: Design) -> BrowserTab {
+pub fn open_guide(design: Design) -> BrowserTab {
   tab = open_with(design)
   tab.click("Painting guide")
+  tab
+}
+
+pub fn open_template(design: Design) -> BrowserTab {
+  tab = open_guide(design)
   tab.click("Full-size template")
   tab
 }
+
+// The cells under one heading of the guide's table.
+pub fn column(tab: BrowserTab, heading: Str) -> List<Text> {
+  index = tab.texts(css("thead th")).find(heading) else panic("the table has no such column")
+  tab.texts(css("tbody td:nth-child({index + 1})"))
+}
+
+// A piece on the template's map, by its name.
+pub fn piece(name: Str) -> Text { css(".piece[aria-label='Sheet {name}']") }
+
+// Shows a sheet of the template, and reads its lines' labels.
+pub fn labels_on(tab: BrowserTab, name: Str) -> List<Text> {
+  tab.click(piece(name))
+  tab.texts(css("#shown-sheet .line-label"))
+}
+
+// A length on the screen, in tenths of a millimeter of paper.
+pub fn in_tenths(pixels: F64) -> Int { (pixels * 254.0 / 96.0).round().to_int_clamped() }
 
 pub fn saved_design(tab: BrowserTab) -> Design {
   json.try_decode<Design>(tab.stored(:unsent, "design") else "") else panic("no design is saved")
@@ -26,12 +49,14 @@ pub fn enter(tab: BrowserTab, field: Str, text: Str) {
   tab.press_in(field, "enter")
 }
 
-pub const design_field = css(".top-bar input[type=file]")
-
 pub fn choose(tab: BrowserTab, field: Str, name: Str, kind: Str, contents: [u8]) {
   tab.add_file(name, kind, contents)
   tab.type(field, name)
   wait(1s)
+}
+
+pub fn open_file(tab: BrowserTab, contents: [u8]) {
+  choose(tab, css(".top-bar input[type=file]"), "design.json", "application/json", contents)
 }
 
 pub fn labels(tab: BrowserTab) -> List<Text> { tab.texts(css(".label")) }

@@ -2,7 +2,7 @@
 import test_tabs { BrowserTab, css }
 import ./rules/design { Design }
 import ./rules/samples { box, hole, in_quarters, polygon, star }
-import ./steps { open_with }
+import ./steps { column, open_guide, piece }
 
 with test_tabs
 
@@ -22,19 +22,13 @@ fn spire() -> Design {
   in_quarters([box(300, 500, 700, 1000), polygon([(498, 500), (502, 500), (500, 0)])])
 }
 
-fn open_guide(design: Design) -> BrowserTab {
-  tab = open_with(design)
-  tab.click("Painting guide")
-  tab
-}
-
 fn width(tab: BrowserTab) -> Text { tab.texts(css(".facts dd"))[1] }
 
-fn top_lines(tab: BrowserTab) -> Text { tab.texts(css("tbody td:nth-child(5)")).join(", ") }
+fn top_lines(tab: BrowserTab) -> Text { column(tab, "Top line").join(", ") }
 
 // How many of a sheet's traced lines end at a place, in millimeters from its corner. A tip has two.
 fn lines_meeting(tab: BrowserTab, sheet: Str, across: F64, up: F64) -> Int {
-  tab.click(css(".piece[aria-label='Sheet {sheet}']"))
+  tab.click(piece(sheet))
   path = tab.attribute(css("#shown-sheet .outline"), "d") else panic("a sheet has an outline")
   path.replace("L", "M").split('M').list().count(end => {
     (x, some(y)) = end.cut(' ') else return false
@@ -103,7 +97,7 @@ test "the scale drawing spans its grid, from tip to tip" {
 test "the first visit's bear keeps its size and its sheets" {
   tab = test_tabs.open_tab("/")
   tab.click("Painting guide")
-  lines = tab.texts(css("tbody td:nth-child(5)"))
+  lines = column(tab, "Top line")
   for (length, wanted) in [(width(tab), 164.5), (lines[0], 21.4), (lines[11], 173.4)] {
     expect (length.cut(' ').0.to_float() else 0.0).is_near(wanted, 0.201)
   }

@@ -67,8 +67,7 @@ test "the bare wall between slats isn't counted as rise" {
 }
 
 test "the painter's heights include the bare wall between slats" {
-  tab = open_with(slats)
-  tab.click("Painting guide")
+  tab = steps.open_guide(slats)
   expect tab.texts(css("tbody tr"))[2] == "3 $20,000 $30,000 $10,000 51.0 cm 0.032 m²"
 }
 

@@ -11,7 +11,7 @@ fn hatching_on(design: Design, row: Int, column: Int) -> List<Segment> {
 }
 
 // Adding zero takes the sign off -0.0.
-fn in_tenths(lengths: [F64]) -> Text {
+fn to_one_decimal(lengths: [F64]) -> Text {
   lengths.map(it => (it.round_to(1) + 0.0).to_fixed(1)).join(" ")
 }
 
@@ -19,7 +19,7 @@ fn written(segments: [Segment]) -> List<Text> {
   segments
     .map(it => {
       Frame { left, top, right, bottom } = it.frame()
-      in_tenths([left, top, right, bottom])
+      to_one_decimal([left, top, right, bottom])
     })
     .sorted()
 }
@@ -43,7 +43,7 @@ test "holes and bare wall are hatched from edge to edge, and paint isn't" {
   (left, right) =
     (lines.map(it => it.left).min() else 0.0, lines.map(it => it.right).max() else 0.0)
   (low, high) = (lines.map(it => it.top).min() else 0.0, lines.map(it => it.bottom).max() else 0.0)
-  expect in_tenths([left, low, right, high]) == bare
+  expect to_one_decimal([left, low, right, high]) == bare
 
   // Lines that are 5 mm apart have 1 mm of width for each 5 mm² that they cover.
   expect lines.sum(it => it.right - it.left).is_near((right - left) * (high - low) / 5.0, 5.0)
