@@ -61,14 +61,13 @@ test "on any button that removes something, a double click does just what a clic
   (width, height) = each((1400, 900), (800, 600))
   shape = star().shape + [hole(480, 480, 520, 520)]
   design = Design { ..presets.sample, shape }
-  tab = open_with(design)
+
+  // Only a browser with a layout knows what's under the pointer.
+  tab = steps.open_in_chromium(design)
   tab.resize(width, height)
   var results = List<Design>()
   for is_double in [false, true] {
     if not before.is_empty() { tab.press_in(before, "enter") }
-
-    // Only a browser with a layout knows what's under the pointer.
-    expect tab.bounding_box(button).width > 0.0
     if is_double { tab.double_click(button) } else { tab.click(button) }
     results.push(saved_design(tab))
     tab.press("ctrl+z")

@@ -1,7 +1,8 @@
+import codec
 import json
 import test_tabs { css, open_blank_tab, open_tab }
 import ./rules/samples { tee }
-import ./steps { choose, labels, open_file, open_with, saved_design }
+import ./steps { choose, labels, open_file, open_in_chromium, open_with, saved_design }
 
 with test_tabs
 
@@ -45,22 +46,24 @@ test "a design that an earlier version kept is opened, and its changes are kept"
   expect labels(tab).last() == "$2,000" and saved_design(tab).shape == tee().shape
 }
 
+// A PNG of one red pixel.
+const red_dot =
+  "iVBORw0KGgoAAAANSUhEUgAAAAEAAAABCAIAAACQd1PeAAAADElEQVR4nGP4z8AAAAMBAQDJ/pLvAAAAAElFTkSuQmCC"
+
 test "a picture is traced over, and put away" {
-  tab = open_with(tee())
-  picture = `<svg xmlns="http://www.w3.org/2000/svg" viewBox="0 0 9 9"><circle r="9"/></svg>`
-  choose(tab, picture_field, "logo.svg", "image/svg+xml", picture.bytes)
+  tab = open_in_chromium(tee())
+  picture = codec.from_base64(red_dot) else panic("it isn't base64")
+  choose(tab, picture_field, "logo.png", "image/png", picture)
   steps.drag(tab, (550.0, 900.0), (650.0, 900.0))
-  expect tab.count(css(".tracing img")) == 1 and tab.is_enabled("Undo")
+  expect tab.count(css(".tracing img[src]")) == 1 and tab.count(css(".toast")) == 0
+  expect tab.is_enabled("Undo")
   tab.click("Stop tracing")
   expect tab.count(css(".tracing img")) == 0
 }
 
 test "a file that isn't a picture can't be traced" {
-  tab = open_with(tee())
+  tab = open_in_chromium(tee())
   choose(tab, picture_field, "notes.png", "image/png", "not a picture".bytes)
-
-  // Only Chromium has a layout, or loads pictures.
-  expect tab.bounding_box(css("#board")).width > 0.0
   expect test_tabs.becomes_true(3s, () => tab.has_text(css(".toast"), "couldn’t be shown"))
   expect tab.is_visible("Trace a picture")
 }

@@ -10,6 +10,14 @@ pub fn open_with(design: Design) -> BrowserTab {
   tab
 }
 
+// For a test that needs what only a real browser does, such as loading a picture. Stet moves a test
+// to Chromium when it asks about layout, and `browser_only` would leave it out of a plain run.
+pub fn open_in_chromium(design: Design) -> BrowserTab {
+  tab = open_with(design)
+  _ = tab.bounding_box(css("html"))
+  tab
+}
+
 pub fn open_guide(design: Design) -> BrowserTab {
   tab = open_with(design)
   tab.click("Painting guide")

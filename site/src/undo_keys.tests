@@ -1,18 +1,12 @@
-// The keys for Undo and Redo, in the fields that hold the design's values.
+// The keys for Undo and Redo, in the fields that hold the design's values. Only a real browser has
+// an Undo of its own, so these run in Chromium.
 import test_tabs { BrowserTab, css }
 import ./rules/design { Design, Milestone }
 import ./rules/presets
 import ./rules/samples { spaced, tee }
-import ./steps { enter, labels, open_with, saved_design }
+import ./steps { enter, labels, open_in_chromium, saved_design }
 
 with test_tabs
-
-// Only a real browser has an Undo of its own, and asking for a layout moves a test to one.
-fn open_in_chromium(design: Design) -> BrowserTab {
-  tab = open_with(design)
-  expect tab.bounding_box("Goal").width > 0.0
-  tab
-}
 
 test "Ctrl+Z just after entering a goal brings back the goal and the mark every so much" {
   tab = open_in_chromium(spaced(120_000, 5000))
