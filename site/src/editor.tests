@@ -1,7 +1,7 @@
 import test_tabs { css, open_tab }
 import ./rules/design { Design }
 import ./rules/samples { box, hole, polygon, tee }
-import ./rules/shape { Point, oval }
+import ./rules/shape { Coordinate, Point, oval }
 import ./steps { enter, mark_ys, open_with, positions, pull, saved_design }
 
 with test_tabs
@@ -130,6 +130,16 @@ test "the board can be edited with the keys alone" {
   expect positions(tab, 1).size == 4
   tab.click("Delete point")
   expect tab.is_visible("An outline needs at least 3 points.")
+}
+
+test "an outline of 120 points takes no more, and says why" {
+  teeth = List.filled_by(118, i => (Coordinate(8 * i), Coordinate(100 + 50 * (i % 2))))
+  full = Design { shape: [polygon(teeth + [(936, 900), (0, 900)])] }
+  tab = open_with(full)
+  tab.press_in("Point 1", "enter")
+  tab.click("Add point")
+  expect tab.is_visible("An outline can have up to 120 points.")
+  expect saved_design(tab) == full and positions(tab, 0).size == 120
 }
 
 test "a double click turns a corner smooth" {

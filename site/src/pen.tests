@@ -1,4 +1,5 @@
 import test_tabs { BrowserTab, css }
+import ./rules/design { Design }
 import ./rules/samples { box, hole, tee }
 import ./steps { mark_ys, open_with, pull, saved_design }
 
@@ -57,4 +58,13 @@ test "a circle is added without a pointer" {
   tab.click("Replace")
   tab.click("Add a circle")
   expect mark_ys(tab)[1] == "500" and mark_ys(tab)[3] == "410"
+}
+
+test "a picture of 40 parts takes no hole, and says why" {
+  full = Design { shape: List.filled_by(40, i => box(25 * i, 100, 25 * i + 20, 900)) }
+  tab = open_with(full)
+  tab.click("Cut a hole")
+  tab.click("Add a circle")
+  expect tab.is_visible("A picture can have up to 40 parts and holes.")
+  expect saved_design(tab) == full
 }

@@ -73,6 +73,38 @@ test "a milestone is added, edited and removed" {
   expect labels(tab) == ["$250", "$500 Gate", "$750", "$1,000"]
 }
 
+test "a milestone's blank name is put back, with no notice and nothing to undo" {
+  tab = open_tab("/")
+  enter(tab, "Name of milestone 1", "")
+  expect tab.value("Name of milestone 1") == "A new playroom"
+  expect tab.count(css(".toast")) == 0 and tab.is_disabled("Undo")
+}
+
+test "a blank title stays blank, and is “Our fundraiser” wherever it's shown" {
+  tab = open_tab("/")
+  enter(tab, "Title", "")
+  expect tab.value("Title") == ""
+  tab.click("Painting guide")
+  expect tab.texts(css(".paper h2"))[0] == "Our fundraiser"
+  tab.click("Full-size template")
+  expect tab.texts(css(".map-page h2")) == ["Our fundraiser"]
+  expect tab.texts(css("#shown-sheet .title")) == ["Our fundraiser · 200.0 cm tall"]
+  tab.click("Live show")
+  expect tab.texts(css(".scoreboard h2")) == ["Our fundraiser"]
+}
+
+test "a milestone with a new amount keeps its place in the list, and moves on the gauge" {
+  tab = open_tab("/")
+  enter(tab, "Amount for A new playroom", "240k")
+  expect tab.value("Name of milestone 1") == "A new playroom"
+  expect tab.texts(css(".label.milestone")).last() == "$240,000 A new playroom"
+
+  tab.click("Painting guide")
+  expect tab.has_text(css(".total"), "In all: 13 bands, worth $250,000,")
+  expect ["Band", "From", "Paint at", "Milestone"].map(heading => steps.column(tab, heading)[11])
+    == ["12", "$225,000", "$240,000", "A new playroom"]
+}
+
 test "a crowded label moves, and its leader starts at the mark" {
   tab = open_with(tee())
   add_milestone(tab, "253", "Roof")

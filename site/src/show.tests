@@ -1,7 +1,7 @@
 import test_tabs { BrowserTab, css, open_tab, wait }
 import ./rules/design { Design, Milestone }
 import ./rules/samples { tee }
-import ./steps { enter, open_with, paint_y }
+import ./steps { enter, give, open_with, paint_y, score }
 
 with test_tabs
 
@@ -10,15 +10,6 @@ fn open_show() -> BrowserTab {
   tab = open_with(Design { ..tee(), milestones })
   tab.click("Live show")
   tab
-}
-
-fn give(tab: BrowserTab, amount: Str) {
-  enter(tab, "Gift", amount)
-  wait(2s)
-}
-
-fn score(tab: BrowserTab) -> List<Text> {
-  tab.texts(css(".scoreboard p")).filter(text => not text.is_empty())
 }
 
 test "gifts fill the gauge, pass a milestone and overflow the goal" {

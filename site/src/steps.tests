@@ -99,3 +99,13 @@ pub fn drag(tab: BrowserTab, from: (F64, F64), to: (F64, F64)) {
 pub fn positions(tab: BrowserTab, ring: Int) -> List<(Int, Int)> {
   saved_design(tab).shape[ring].points.map(point => (Int(point.x), Int(point.y)))
 }
+
+// Enters a gift in the live show, and waits for the total to count up to it.
+pub fn give(tab: BrowserTab, amount: Str) {
+  enter(tab, "Gift", amount)
+  wait(2s)
+}
+
+pub fn score(tab: BrowserTab) -> List<Text> {
+  tab.texts(css(".scoreboard p")).filter(text => not text.is_empty())
+}

@@ -2,7 +2,7 @@
 import test_tabs { BrowserTab, css }
 import ./rules/design { Design }
 import ./rules/samples { box, hole, in_quarters, polygon, star }
-import ./steps { column, open_guide, piece }
+import ./steps { column, give, labels_on, open_guide, open_with, paint_y, piece, score }
 
 with test_tabs
 
@@ -22,9 +22,22 @@ fn spire() -> Design {
   in_quarters([box(300, 500, 700, 1000), polygon([(498, 500), (502, 500), (500, 0)])])
 }
 
+fn twin_spires() -> Design {
+  in_quarters([
+    box(300, 500, 700, 1000),
+    polygon([(348, 500), (352, 500), (350, 0)]),
+    polygon([(648, 500), (652, 500), (650, 0)]),
+  ])
+}
+
 fn width(tab: BrowserTab) -> Text { tab.texts(css(".facts dd"))[1] }
 
 fn top_lines(tab: BrowserTab) -> Text { column(tab, "Top line").join(", ") }
+
+// The names of the sheets in some rows and columns, in the order that they're printed.
+fn sheet_names(rows: [Int], columns: Str) -> List<Text> {
+  rows.flat_map(row => columns.chars.list().map(letter => "{row}{letter}"))
+}
 
 // How many of a sheet's traced lines end at a place, in millimeters from its corner. A tip has two.
 fn lines_meeting(tab: BrowserTab, sheet: Str, across: F64, up: F64) -> Int {
@@ -47,9 +60,9 @@ test "whiskers are measured and printed to their tips" {
   tab = open_guide(whiskers())
   expect width(tab) == "250.0 cm"
   tab.click("Full-size template")
-  names = List.filled_by(9, i => i + 1).flat_map(row => {
-    (if row == 5 { "ABCDEFGHIJKLMN" } else { "EFGHIJ" }).chars.list().map(it => "{row}{it}")
-  })
+  names = sheet_names([1, 2, 3, 4], "EFGHIJ")
+    + sheet_names([5], "ABCDEFGHIJKLMN")
+    + sheet_names([6, 7, 8, 9], "EFGHIJ")
 
   expect tab.is_visible("62 sheets") and tab.texts(css(".map .piece")) == names
   expect lines_meeting(tab, "5A", 0.0, 40.0) == 2 and lines_meeting(tab, "5N", 160.0, 40.0) == 2
@@ -76,6 +89,63 @@ test "a spire's tip is at the gauge's height, and has the goal's line" {
   tab.click("Full-size template")
   expect lines_meeting(tab, "9C", 40.0, 80.0) == 2
   expect tab.texts(css("#shown-sheet .line-label")) == ["4 $100,000"]
+}
+
+test "of two spires, the right one has the goal's leader, and each has the goal's line" {
+  tab = open_with(twin_spires())
+  expect tab.attribute(css(".label:last-of-type .leader"), "d") == "M650 0H1000L1040 0H1055"
+  tab.click("Painting guide")
+  expect width(tab) == "80.0 cm" and top_lines(tab) == "25.3 cm, 50.5 cm, 75.8 cm, 200.0 cm"
+
+  tab.click("Full-size template")
+  expect tab.is_visible("33 sheets")
+  expect tab.texts(css(".map .piece"))
+    == sheet_names([1, 2, 3, 4, 5], "ABCDE") + sheet_names([6, 7, 8, 9], "AD")
+  for sheet in ["9A", "9D"] {
+    expect labels_on(tab, sheet) == ["4 $100,000"]
+
+    // The line has a stretch for each edge that comes to the tip, and both are 80 mm up.
+    expect tab.count(css("#shown-sheet .band-line")) == 2
+    expect tab.count(css(`#shown-sheet .band-line[d*=" -80H"]`)) == 2
+  }
+}
+
+test "in the live show, only the last dollar takes the level to the tips" {
+  tab = open_with(twin_spires())
+  tab.click("Live show")
+  give(tab, "99,999")
+  expect score(tab) == ["$99,999", "99% of $100,000", "$1 to go: The goal"]
+  expect (paint_y(tab).to_float() else panic("the paint has no level")) > 0.0
+  give(tab, "1")
+  expect score(tab) == ["$100,000", "100% of $100,000", "Reached: The goal"]
+  expect paint_y(tab) == "0"
+}
+
+test "in inches and on large paper, a sign's stake has sheets of its own and no lines" {
+  tab = open_guide(Design { ..sign(), unit: :inch, height: 80 * 2540 })
+  expect width(tab) == "32 in" and top_lines(tab) == "49 7/8 in, 59 7/8 in, 69 15/16 in, 80 in"
+
+  tab.click("Full-size template")
+  tab.type("Paper", "A3 or Tabloid")
+  expect tab.is_visible("18 sheets")
+  expect tab.texts(css(".map .piece"))
+    == sheet_names([1, 2], "B") + sheet_names([3, 4, 5, 6], "ABCD")
+  expect sheet_names([1, 2, 3, 4, 5, 6], "B").map(sheet => labels_on(tab, sheet).join(", "))
+    == ["", "", "", "1 $25,000, 2 $50,000", "3 $75,000", "4 $100,000"]
+}
+
+test "a wire with no width adds to the height, and not to the area" {
+  shape = [box(100, 500, 900, 1000), polygon([(500, 500), (500, 250), (500, 0)])]
+  tab = open_guide(Design { ..in_quarters(shape), height: 90_000 })
+  expect width(tab) == "72.0 cm" and top_lines(tab) == "11.3 cm, 22.5 cm, 33.8 cm, 90.0 cm"
+  expect column(tab, "Area") == ["0.081 m²"; 4]
+}
+
+test "a picture that's only a line has nothing to fill" {
+  tab = open_with(in_quarters([polygon([(100, 100), (500, 500), (900, 900)])]))
+  expect tab.has_text(css(".board"), "There’s nothing to fill yet.")
+  tab.click("Painting guide")
+  expect tab.is_visible("There’s nothing to fill yet.")
 }
 
 test "the scale drawing spans its grid, from tip to tip" {

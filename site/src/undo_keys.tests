@@ -167,3 +167,31 @@ test "typing that Redo has put back is refused like any other" {
   tab.press("enter")
   expect tab.count(css(".toast")) == 1 and is_in_force(tab, furnished())
 }
+
+test "Ctrl+Z changes nothing in the painting guide or the live show" {
+  tab = open_in_chromium(presets.sample)
+  enter(tab, "Amount for A new playroom", "240k")
+  entered = saved_design(tab)
+  for screen in ["Painting guide", "Live show"] {
+    tab.click(screen)
+    before = tab.screen()
+    tab.press("ctrl+z")
+    expect tab.screen() == before and saved_design(tab) == entered
+  }
+
+  tab.click("Design")
+  tab.press("ctrl+z")
+  expect tab.value("Amount for A new playroom") == "60,000"
+}
+
+test "Ctrl+Z in the field for a mark every so much takes it away, and Ctrl+Y brings it back" {
+  tab = open_in_chromium(presets.sample)
+  tab.type("Even steps", "A mark every…")
+  tab.focus("A mark every")
+  expect tab.value("A mark every") == "25,000"
+  tab.press("ctrl+z")
+  expect tab.count(css(".spacing")) == 0 and tab.value("Even steps") == "10"
+  expect tab.is_disabled("Undo")
+  tab.press("ctrl+y")
+  expect tab.count(css(".spacing")) == 1 and tab.value("A mark every") == "25,000"
+}
