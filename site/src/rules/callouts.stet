@@ -3,6 +3,7 @@
 // of one.
 import ./axis { Reach }
 import ./contour { Frame, Segment, Spot }
+import ./gauge { max_marks }
 import ./lengths { in_hundredths, in_millimeters, millimeter }
 import ./paper { Piece }
 import ./plan { number_height }
@@ -37,17 +38,21 @@ pub fn callouts_on(
   numerals: [Numeral],
   outline: [Segment],
 ) -> List<Callout> {
-  require lines.size <= 36 and 0 < width <= cutting.width - 2 * inset
+  // The claims don't use `pitch`, so that they check it.
+  spec least_gap = 5 * millimeter
+
+  require lines.size <= max_marks and 0 < width <= cutting.width - 2 * inset
 
   // Each line has its label, and however far that moves, the line stays put.
   claim result.map(callout => callout.line) == lines
 
   // The labels are inside the piece, in order, and never overlap.
   claim every callout in result {
-    0 <= callout.left <= cutting.width - width and 250 <= callout.rise <= cutting.height - 250
+    0 <= callout.left <= cutting.width - width
+      and least_gap / 2 <= callout.rise <= cutting.height - least_gap / 2
   }
 
-  claim every i in 1..result.size { result[i].rise - result[i - 1].rise >= 500 }
+  claim every i in 1..result.size { result[i].rise - result[i - 1].rise >= least_gap }
 
   if lines.is_empty() { return [] }
   targets = lines.map(line => {

@@ -4,7 +4,7 @@ import ./profile { Level, Profile, levels_per_row, middle_of }
 import ./scan { Span }
 import ./shape
 
-// Whether a box has paint in every piece.
+// Whether a box has paint in every grain.
 pub spec fn is_clear(profile: Profile, from: Int, to: Int, low: Int, high: Int) -> Bool {
   every level in low..high {
     every x in from..to { profile.is_painted(x, level) }

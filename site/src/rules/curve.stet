@@ -43,8 +43,8 @@ fn edge_count(from: Point, to: Point) -> Int {
 
 // A curve leaves a smooth point parallel to the line between that point's neighbors.
 fn control_point(behind: Point, point: Point, ahead: Point) -> (F64, F64) {
-  span = behind.distance_to(ahead)
-  scale = if point.is_corner or span == 0.0 { 0.0 } else { reach * point.distance_to(ahead) / span }
+  gap = behind.distance_to(ahead)
+  scale = if point.is_corner or gap == 0.0 { 0.0 } else { reach * point.distance_to(ahead) / gap }
   (F64(point.x) + F64(ahead.x - behind.x) * scale, F64(point.y) + F64(ahead.y - behind.y) * scale)
 }
 

@@ -7,12 +7,12 @@ import ./money { Amount, Money }
 
 // Whether a lift is less than `rise` on a wall where the gauge is `height` tall.
 spec fn falls_short(gauge: Gauge, levels: Int, rise: Int, height: Int) -> Bool {
-  levels * height < rise * gauge.span()
+  levels * height < rise * gauge.levels_tall()
 }
 
 // All that the page says about a large gift. `fewest` is its least lift, and `trials` are for the
 // chart.
-pub data Survey { trials: List<Trial>, needed: Int, fewest: Int, stretches: List<Stretch> }
+pub data Survey { trials: List<Trial>, needed: Int, fewest: Int, warnings: List<Stretch> }
 
 pub fn survey(gauge: Gauge, gift: Amount, rise: Rise) -> Survey {
   spec height = gauge.height
@@ -22,24 +22,24 @@ pub fn survey(gauge: Gauge, gift: Amount, rise: Rise) -> Survey {
   claim result.trials == lifts.trials(gauge, gift) and result.needed == levels_needed(gauge, rise)
   claim every total in 0..=last { 0 <= result.fewest <= lift(gauge, gift, total) }
   claim any total in 0..=last { result.fewest == lift(gauge, gift, total) }
-  claim result.stretches.is_empty() == not falls_short(gauge, result.fewest, rise, height)
+  claim result.warnings.is_empty() == not falls_short(gauge, result.fewest, rise, height)
 
   // Wherever the gift rises too little on the wall, there's a warning.
   claim every total in 0..=last {
     if falls_short(gauge, lift(gauge, gift, total), rise, height) {
-      is_warned(total, result.stretches)
+      is_warned(total, result.warnings)
     }
   }
 
   // A warning starts and ends where the gift really is faint, and bridges 2% of the goal at most.
-  claim every stretch in result.stretches {
-    stretch.to <= last and is_earned(stretch, gauge, gift, result.needed, bridge)
+  claim every warning in result.warnings {
+    warning.to <= last and is_earned(warning, gauge, gift, result.needed, bridge)
   }
 
-  claim every i in 1..result.stretches.size {
+  claim every i in 1..result.warnings.size {
     is_parted(
-      result.stretches[i - 1].to,
-      result.stretches[i].from,
+      result.warnings[i - 1].to,
+      result.warnings[i].from,
       gauge,
       gift,
       result.needed,
@@ -49,12 +49,13 @@ pub fn survey(gauge: Gauge, gift: Amount, rise: Rise) -> Survey {
 
   needed = levels_needed(gauge, rise)
   divided = Lifts(gauge, gift, needed)
-  fewest = divided.pieces.map(piece => piece.levels).min() else panic("there's always a total")
+  fewest =
+    divided.stretches.map(stretch => stretch.levels).min() else panic("there's always a total")
   found = warnings(divided, max(gauge.goal / 50, 1))
   prove every total in 0..=last_total(gauge, gift) { fewest <= lift(gauge, gift, total) }
   prove if not found.is_empty() { fewest <= lift(gauge, gift, found[0].from) < needed }
 
-  Survey { trials: lifts.trials(gauge, gift), needed, fewest, stretches: found }
+  Survey { trials: lifts.trials(gauge, gift), needed, fewest, warnings: found }
 }
 
 // The fewest levels that make `rise` on the wall.
@@ -64,7 +65,7 @@ fn levels_needed(gauge: Gauge, rise: Rise) -> Size {
     (levels < result) == falls_short(gauge, levels, rise, gauge.height)
   }
 
-  (rise * gauge.span()).ceil_div(gauge.height)
+  (rise * gauge.levels_tall()).ceil_div(gauge.height)
 }
 
 // A lift on the wall. It's rounded down, so that a faint one never reads as enough.
@@ -74,11 +75,12 @@ pub fn rise_of(gauge: Gauge, levels: Int) -> Int {
     (result < rise) == falls_short(gauge, levels, rise, gauge.height)
   }
 
-  levels * gauge.height / gauge.span()
+  levels * gauge.height / gauge.levels_tall()
 }
 
-// Faint pieces that are within `bridge` of each other make one warning, so that a lift which hovers
-// at the limit gets just one. A piece that lifts twice what's needed shows well, and parts them.
+// Faint stretches that are within `bridge` of each other make one warning, so that a lift which
+// hovers at the limit gets just one. A stretch that lifts twice what's needed shows well, and parts
+// them.
 fn warnings(divided: Lifts, bridge: Amount) -> List<Stretch> {
   spec gauge = divided.gauge
   spec gift = divided.gift
@@ -87,93 +89,94 @@ fn warnings(divided: Lifts, bridge: Amount) -> List<Stretch> {
     if divided.at(total) < divided.needed { is_warned(total, result) }
   }
 
-  claim every stretch in result {
-    stretch.to <= last_total(gauge, gift)
-      and is_earned(stretch, gauge, gift, divided.needed, bridge)
+  claim every warning in result {
+    warning.to <= last_total(gauge, gift)
+      and is_earned(warning, gauge, gift, divided.needed, bridge)
   }
 
   claim every i in 1..result.size {
     is_parted(result[i - 1].to, result[i].from, gauge, gift, divided.needed, bridge)
   }
 
-  (pieces, needed) = (divided.pieces, divided.needed)
+  (stretches, needed) = (divided.stretches, divided.needed)
   var found = List<Stretch>(), has_shown_well = false
-  for at, piece in pieces {
-    invariant if found.size > 0 { at > 0 and found[found.size - 1].to <= pieces[at - 1].to }
+  for at, stretch in stretches {
+    invariant if found.size > 0 { at > 0 and found[found.size - 1].to <= stretches[at - 1].to }
     invariant if found.size > 0 {
-      has_shown_well == any total in found[found.size - 1].to + 1..=pieces[at - 1].to {
+      has_shown_well == any total in found[found.size - 1].to + 1..=stretches[at - 1].to {
         divided.at(total) >= 2 * needed
       }
     }
 
     invariant if found.size > 0 {
-      every total in found[found.size - 1].to + 1..=pieces[at - 1].to {
+      every total in found[found.size - 1].to + 1..=stretches[at - 1].to {
         divided.at(total) >= needed
       }
     }
 
     invariant every done in 0..at {
-      if pieces[done].levels < needed {
-        any stretch in found {
-          stretch.from <= pieces[done].from and pieces[done].to <= stretch.to
+      if stretches[done].levels < needed {
+        any warning in found {
+          warning.from <= stretches[done].from and stretches[done].to <= warning.to
         }
       }
     }
 
-    invariant every stretch in found {
-      stretch.to <= last_total(gauge, gift) and is_earned(stretch, gauge, gift, needed, bridge)
+    invariant every warning in found {
+      warning.to <= last_total(gauge, gift) and is_earned(warning, gauge, gift, needed, bridge)
     }
 
-    if piece.levels >= needed {
-      if piece.levels >= 2 * needed { has_shown_well = true }
+    if stretch.levels >= needed {
+      if stretch.levels >= 2 * needed { has_shown_well = true }
       continue
     }
 
-    prove is_earned(piece, gauge, gift, needed, bridge) by {
-      faint_piece_is_earned(divided, at, bridge)
+    prove is_earned(stretch, gauge, gift, needed, bridge) by {
+      faint_stretch_is_earned(divided, at, bridge)
     }
 
-    if edit found.last() is some(last) and not has_shown_well and piece.from <= last.to + bridge {
-      (last.to, last.levels) = (piece.to, min(last.levels, piece.levels))
+    if edit found.last() is some(last) and not has_shown_well and stretch.from <= last.to + bridge {
+      (last.to, last.levels) = (stretch.to, min(last.levels, stretch.levels))
     } else {
-      found.push(piece)
+      found.push(stretch)
     }
 
     has_shown_well = false
 
-    // This piece is in the last warning. Warnings only grow, so the earlier pieces stay covered.
-    prove found[found.size - 1].from <= piece.from and piece.to <= found[found.size - 1].to
+    // This stretch is in the last warning. Warnings only grow, so the earlier stretches stay
+    // covered.
+    prove found[found.size - 1].from <= stretch.from and stretch.to <= found[found.size - 1].to
   }
 
   found
 }
 
-spec fn is_warned(total: Int, stretches: [Stretch]) -> Bool {
-  any stretch in stretches { stretch.from <= total <= stretch.to }
+spec fn is_warned(total: Int, warned: [Stretch]) -> Bool {
+  any warning in warned { warning.from <= total <= warning.to }
 }
 
 // A warning's ends are faint, and its figure is its least lift. No total in it is far from a faint
 // one, and none shows well.
-spec fn is_earned(stretch: Stretch, gauge: Gauge, gift: Amount, needed: Int, bridge: Int) -> Bool {
-  lift(gauge, gift, stretch.from) < needed
-    and lift(gauge, gift, stretch.to) < needed
-    and (any total in stretch.from..=stretch.to { lift(gauge, gift, total) == stretch.levels })
-    and (every total in stretch.from..=stretch.to {
-      stretch.levels <= lift(gauge, gift, total) < 2 * needed
+spec fn is_earned(warning: Stretch, gauge: Gauge, gift: Amount, needed: Int, bridge: Int) -> Bool {
+  lift(gauge, gift, warning.from) < needed
+    and lift(gauge, gift, warning.to) < needed
+    and (any total in warning.from..=warning.to { lift(gauge, gift, total) == warning.levels })
+    and (every total in warning.from..=warning.to {
+      warning.levels <= lift(gauge, gift, total) < 2 * needed
     })
-    and (every total in stretch.from..stretch.to {
-      any near in total + 1..=stretch.to {
+    and (every total in warning.from..warning.to {
+      any near in total + 1..=warning.to {
         near <= total + bridge and lift(gauge, gift, near) < needed
       }
     })
 }
 
-proof fn faint_piece_is_earned(divided: Lifts, at: Int, bridge: Amount) {
-  require 0 <= at < divided.pieces.size and divided.pieces[at].levels < divided.needed
-  claim is_earned(divided.pieces[at], divided.gauge, divided.gift, divided.needed, bridge)
+proof fn faint_stretch_is_earned(divided: Lifts, at: Int, bridge: Amount) {
+  require 0 <= at < divided.stretches.size and divided.stretches[at].levels < divided.needed
+  claim is_earned(divided.stretches[at], divided.gauge, divided.gift, divided.needed, bridge)
 
-  piece = divided.pieces[at]
-  prove every total in piece.from..piece.to { divided.at(total + 1) < divided.needed }
+  stretch = divided.stretches[at]
+  prove every total in stretch.from..stretch.to { divided.at(total + 1) < divided.needed }
 }
 
 // Whether there's a reason for one warning to stop at `end`, and the next to begin at `start`.
@@ -203,6 +206,6 @@ pub fn height_needed(gauge: Gauge, levels: Int, rise: Rise, unit: Unit) -> WallH
   }
 
   if levels <= 0 { return none }
-  exact = (rise * gauge.span()).ceil_div(levels)
+  exact = (rise * gauge.levels_tall()).ceil_div(levels)
   WallHeight.of(exact.ceil_div(unit.length) * unit.length)
 }

@@ -21,7 +21,7 @@ test "each wide place gets one warning" {
   gauge = gauge_of(dumbbell)
   needed = levels_needed(gauge, 1000)
   expect needed == 300
-  expect survey(gauge, 10, 1000).stretches
+  expect survey(gauge, 10, 1000).warnings
     == [Stretch { from: 0, to: 390, levels: 250 }, Stretch { from: 600, to: 990, levels: 250 }]
   expect height_needed(gauge, 250, 1000, :cm) == 240_000
 }
@@ -39,7 +39,7 @@ fn warnings_with_waist(tall: Coordinate) -> List<(Int, Int)> {
   top = Coordinate(700 - tall)
   shape = [box(100, 700, 900, 800), box(300, top, 700, 700), box(100, top - 100, 900, top)]
   gauge = gauge_of(Design { shape, goal: 1600 + 4 * tall, height: (200 + tall) * 1000 })
-  survey(gauge, 8, 1500).stretches.map(stretch => (Int(stretch.from), Int(stretch.to)))
+  survey(gauge, 8, 1500).warnings.map(stretch => (Int(stretch.from), Int(stretch.to)))
 }
 
 test "a warning bridges 2% of the goal where the gift only just shows, and no more" {
@@ -62,11 +62,12 @@ test "a rise of just what's needed isn't faint" {
 
 test "a gift that's larger than the goal fills the whole shape" {
   expect lifts.trials(gauge_of(dumbbell), 5000) == [Trial { raised: 0, levels: 60_000 }]
-  expect Lifts(gauge_of(dumbbell), 5000, 1).pieces == [Stretch { from: 0, to: 0, levels: 60_000 }]
+  expect Lifts(gauge_of(dumbbell), 5000, 1).stretches
+    == [Stretch { from: 0, to: 0, levels: 60_000 }]
 }
 
 test "the largest goal is surveyed from end to end" {
   found = survey(gauge_of(Design { ..dumbbell, goal: 1_000_000_000 }), 10_000_000, 1000)
-  expect found.fewest == 250 and found.stretches.size == 2
-  expect (found.stretches[0].from, found.stretches[1].to) == (0, 990_000_000)
+  expect found.fewest == 250 and found.warnings.size == 2
+  expect (found.warnings[0].from, found.warnings[1].to) == (0, 990_000_000)
 }

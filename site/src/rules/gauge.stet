@@ -7,7 +7,7 @@ import ./money { Amount, Money }
 import ./profile { Level, Profile, more_money_never_lowers_the_level, top_level }
 import ./spread { are_apart, moves_only_when_pushed, spread }
 
-const max_marks = bands.max_steps + design.max_milestones
+pub const max_marks = bands.max_steps + design.max_milestones
 
 // The line at the top of a band. `floor` is the line that the band starts from.
 pub data Mark { key number: Int, band: Band, floor: Level, level: Level, names: List<Text> }
@@ -136,8 +136,8 @@ pub fn Gauge.label_gap(self, room: Level) -> Level {
   min(room, top_level / max(@marks.size - 1, 1))
 }
 
-// The shape's height on the board.
-pub fn Gauge.span(self) -> Int {
+// The picture's height on the board. On the wall, that's `height`.
+pub fn Gauge.levels_tall(self) -> Int {
   claim result > 0 and result == @profile.top() - @profile.bottom()
 
   @profile.top() - @profile.bottom()
@@ -149,15 +149,16 @@ pub fn Gauge.on_wall(self, levels: Int) -> Int {
   claim never panics
 
   // It's in proportion, to the nearest hundredth of a millimeter.
-  claim 2 * (result * @span() - levels * @height).abs() <= @span()
+  claim 2 * (result * @levels_tall() - levels * @height).abs() <= @levels_tall()
 
-  rounded(levels * @height, @span())
+  rounded(levels * @height, @levels_tall())
 }
 
 // How far a level is above the shape's lowest point, on the wall.
 pub fn Gauge.height_of(self, level: Level) -> Int {
   claim never panics
-  claim 2 * (result * @span() - (level - @profile.bottom()) * @height).abs() <= @span()
+  claim 2 * (result * @levels_tall() - (level - @profile.bottom()) * @height).abs()
+    <= @levels_tall()
   claim if level == @profile.bottom() { result == 0 }
   claim if level == @profile.top() { result == @height }
   claim if @profile.bottom() <= level <= @profile.top() { 0 <= result <= @height }

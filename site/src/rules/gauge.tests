@@ -41,7 +41,7 @@ test "a goal of one is a single band, however many steps are asked for" {
   expect gauge.marks.map(mark => (mark.number, mark.floor, mark.level)) == [(1, 10_000, 90_000)]
 }
 
-test "a leader starts at the last piece of its mark, past any gap or hole" {
+test "a leader starts at the right end of its mark, past any gap or hole" {
   // Two legs of different heights, with a notch in the right side of the shorter one.
   shape = [box(100, 100, 200, 900), box(500, 400, 700, 900), hole(600, 500, 800, 700)]
   gauge = gauge_of(Design { shape, goal: 160 })

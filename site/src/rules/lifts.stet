@@ -42,14 +42,14 @@ pub type Lifts {
   pub readonly gauge: Gauge,
   pub readonly gift: Amount,
   pub readonly needed: Size,
-  pub readonly pieces: List<Stretch>,
+  pub readonly stretches: List<Stretch>,
 }
-  claim every i in 1..@pieces.size { @pieces[i].from == @pieces[i - 1].to + 1 }
+  claim every i in 1..@stretches.size { @stretches[i].from == @stretches[i - 1].to + 1 }
   claim every total in 0..=last_total(@gauge, @gift) {
-    any piece in @pieces { piece.from <= total <= piece.to }
+    any stretch in @stretches { stretch.from <= total <= stretch.to }
   }
-  claim every piece in @pieces {
-    piece.to <= last_total(@gauge, @gift) and is_even(piece, @gauge, @gift, @needed)
+  claim every stretch in @stretches {
+    stretch.to <= last_total(@gauge, @gift) and is_even(stretch, @gauge, @gift, @needed)
   }
 
 pub spec fn Lifts.at(self, total: Money) -> Int { lift(@gauge, @gift, total) }
@@ -104,7 +104,7 @@ pub fn Lifts.new(take gauge: Gauge, gift: Amount, needed: Size) -> Lifts {
     from = step.to + 1
   }
 
-  Lifts { gauge, gift, needed, pieces: found }
+  Lifts { gauge, gift, needed, stretches: found }
 }
 
 // The most money that each level has room for.

@@ -43,7 +43,7 @@ fn frame_of(cutting: Cutting, piece: Piece) -> Frame {
 
 // In millimeters.
 fn cell_size(cutting: Cutting) -> F64 {
-  F64(cutting.across.step) / F64(cutting.gauge.span() * millimeter)
+  F64(cutting.across.step) / F64(cutting.gauge.levels_tall() * millimeter)
 }
 
 fn on_paper(segment: Segment, frame: Frame, cutting: Cutting) -> Segment {

@@ -122,7 +122,7 @@ test "the guide spans the picture from tip to tip, and no more" (spikes: Spikes,
 
 // Where a place is on the wall, counted in pieces from the template's corner.
 fn in_pieces(cutting: Cutting, place: Place) -> Place {
-  size = F64(cutting.gauge.height) * 100.0 / F64(cutting.gauge.span())
+  size = F64(cutting.gauge.height) * 100.0 / F64(cutting.gauge.levels_tall())
   across = (place.0 - F64(cutting.across.origin) / 10.0) * size
   up = (y_of(cutting.up.origin) - place.1) * size
   (across / F64(cutting.width), up / F64(cutting.height))

@@ -62,7 +62,7 @@ pub fn Plan.on_paper(self, length: Int) -> F64 { F64(length) / F64(@scale * mill
 
 // How long one of the board's units is on the paper.
 pub fn Plan.unit_size(self) -> F64 {
-  @on_paper(@gauge.height) * F64(levels_per_row) / F64(@gauge.span())
+  @on_paper(@gauge.height) * F64(levels_per_row) / F64(@gauge.levels_tall())
 }
 
 // How far up the paper a level is, from the shape's lowest point.
@@ -102,14 +102,16 @@ pub fn Plan.label_rises(self) -> List<Level> {
 
 // The fewest levels that make a length on the paper.
 fn Plan.levels_in(self, length: Int) -> Int {
-  claim (result - 1) * @gauge.height < length * @scale * @gauge.span() <= result * @gauge.height
+  claim (result - 1) * @gauge.height
+    < length * @scale * @gauge.levels_tall()
+    <= result * @gauge.height
 
-  (length * @scale * @gauge.span()).ceil_div(@gauge.height)
+  (length * @scale * @gauge.levels_tall()).ceil_div(@gauge.height)
 }
 
 // Whether a number of levels is `length` or longer on the paper.
 spec fn Plan.makes(self, levels: Int, length: Int) -> Bool {
-  levels * @gauge.height >= length * @scale * @gauge.span()
+  levels * @gauge.height >= length * @scale * @gauge.levels_tall()
 }
 
 // Paint that a band's number can be centered on.
@@ -156,14 +158,15 @@ pub fn Plan.number_spots(self, mark: Mark) -> List<(F64, F64)> {
 
 // The area on the wall between two levels, in square meters.
 pub fn Plan.area_between(self, floor: Level, level: Level) -> F64 {
-  pieces = @gauge.profile.area_below(level) - @gauge.profile.area_below(floor)
-  level_in_meters = F64(@gauge.height) / F64(@gauge.span()) / F64(1000 * millimeter)
-  F64(pieces * levels_per_cell) * level_in_meters * level_in_meters
+  grains = @gauge.profile.area_below(level) - @gauge.profile.area_below(floor)
+  level_in_meters = F64(@gauge.height) / F64(@gauge.levels_tall()) / F64(1000 * millimeter)
+  F64(grains * levels_per_cell) * level_in_meters * level_in_meters
 }
 
 // Whether all the paint on the wall is under 0.1 m². A float could put exactly that on either side.
 pub fn Plan.is_small(self) -> Bool {
-  (height, span, meter) = (i128(@gauge.height), i128(@gauge.span()), i128(1000 * millimeter))
+  (height, levels, meter) =
+    (i128(@gauge.height), i128(@gauge.levels_tall()), i128(1000 * millimeter))
   square_levels = i128(@gauge.profile.area() * levels_per_cell)
-  10 * square_levels * height * height < meter * meter * span * span
+  10 * square_levels * height * height < meter * meter * levels * levels
 }

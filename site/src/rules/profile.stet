@@ -15,7 +15,7 @@ pub const top_level = rows * levels_per_row
 // A height above the bottom of the board.
 pub type Level = Int where 0 <= it <= top_level
 
-// This counts pieces that are one cell wide and one level tall.
+// This counts grains, each of which is one cell wide and one level tall.
 pub type Area = Int where 0 <= it <= board_cells * top_level
 
 // `below[row]` is the sum of the painted widths of the rows under that one, and `painted_rows[row]`
@@ -135,7 +135,7 @@ pub fn Profile.area_below(self, level: Level) -> Area {
   @below[row] * (levels_per_row - part) + @below[row + 1] * part
 }
 
-// Whether the piece that's just above a level, and just right of `x`, is painted.
+// Whether the grain that's just above a level, and just right of `x`, is painted.
 pub spec fn Profile.is_painted(self, x: Int, level: Int) -> Bool {
   0 <= x < board_cells
     and 0 <= level < top_level
@@ -186,7 +186,7 @@ pub spec fn Profile.is_peak(self, x: Int, level: Int) -> Bool {
   level == @top() - 1 and any peak in @peaks() { peak.from <= x < peak.to }
 }
 
-// Whether a mark can rest on a piece.
+// Whether a mark can rest on a grain.
 pub spec fn Profile.is_ground(self, x: Int, level: Int) -> Bool {
   opaque
 

@@ -14,6 +14,9 @@ import ./template { Cutting, Template }
 // A line that's no farther than this past a border is drawn on the border's own ink.
 const hair = millimeter / 10
 
+// The claims allow a line 0.1 mm past its row. They don't use `hair`, so that they check it.
+const most_past_border = millimeter / 10
+
 // A band's top line. `spans` are the stretches of it that reach into the piece.
 pub data Line { mark: Mark, rise: Int, spans: List<Span> }
 
@@ -21,13 +24,14 @@ pub data Line { mark: Mark, rise: Int, spans: List<Span> }
 // up 72 cm is a hair past 24 cm, and that counts as between them too.
 fn row_of(cutting: Cutting, level: Level) -> Int {
   spec above_foot = cutting.up.start_of(level) - result * cutting.up.side
-  claim 0 < above_foot <= cutting.up.side + min(cutting.up.step, 10 * cutting.gauge.span())
+  spec leeway = min(cutting.up.step, most_past_border * cutting.gauge.levels_tall())
+  claim 0 < above_foot <= cutting.up.side + leeway
   claim cutting.up.overlaps(level - 1, result)
   claim every row: Int {
     if cutting.up.start_of(level) == (row + 1) * cutting.up.side { result == row }
   }
 
-  under = cutting.up.start_of(level) - min(cutting.up.step, hair * cutting.gauge.span())
+  under = cutting.up.start_of(level) - min(cutting.up.step, hair * cutting.gauge.levels_tall())
   under.floor_div(cutting.up.side)
 }
 
@@ -87,7 +91,7 @@ pub fn line_on(cutting: Cutting, piece: Piece, mark: Mark) -> Line? {
   claim if result is some(line) {
     line.mark == mark
       and piece.row * cutting.height + line.rise == cutting.gauge.height_of(mark.level)
-      and 0 <= line.rise <= cutting.height + 10
+      and 0 <= line.rise <= cutting.height + most_past_border
   }
 
   claim if result is some(line) {
@@ -107,8 +111,8 @@ pub fn line_on(cutting: Cutting, piece: Piece, mark: Mark) -> Line? {
   prove cutting.across.overlaps(first, piece.column) and covers(profile, mark.level, first)
 
   rise = cutting.gauge.height_of(mark.level) - piece.row * cutting.height
-  spec span = cutting.gauge.span()
-  prove -span < rise * span < (cutting.height + 11) * span
+  spec tall = cutting.gauge.levels_tall()
+  prove -tall < rise * tall < (cutting.height + most_past_border + 1) * tall
   Line { mark, rise, spans }
 }
 
@@ -157,19 +161,19 @@ pub fn stretch_on(cutting: Cutting, piece: Piece, span: Span) -> Reach {
 }
 
 fn across_to(cutting: Cutting, piece: Piece, x: Cell) -> Int {
-  rounded(cutting.across.start_of(x), cutting.gauge.span()) - piece.column * cutting.width
+  rounded(cutting.across.start_of(x), cutting.gauge.levels_tall()) - piece.column * cutting.width
 }
 
 // Whether a patch is on a band's own paint, inside a piece, and as large as a number on the guide.
 spec fn is_room(cutting: Cutting, piece: Piece, mark: Mark, patch: Patch) -> Bool {
-  (height, span) = (cutting.gauge.height, cutting.gauge.span())
+  (height, tall) = (cutting.gauge.height, cutting.gauge.levels_tall())
   mark.floor <= patch.low
     and patch.high <= mark.level
     and is_clear(cutting.gauge.profile, patch.span.from, patch.span.to, patch.low, patch.high)
     and cutting.up.encloses(piece.row, patch.low, patch.high)
     and cutting.across.encloses(piece.column, patch.span.from, patch.span.to)
-    and (patch.high - patch.low) * height >= number_height * span
-    and patch.span.width() * levels_per_cell * height >= number_width * span
+    and (patch.high - patch.low) * height >= number_height * tall
+    and patch.span.width() * levels_per_cell * height >= number_width * tall
 }
 
 // Where a band's number can be written, halfway up its share of a piece.
@@ -210,7 +214,7 @@ pub fn number_patches(cutting: Cutting, piece: Piece, mark: Mark) -> List<Patch>
   }
 
   spec gauge = cutting.gauge
-  prove width * levels_per_cell * gauge.height >= number_width * gauge.span()
+  prove width * levels_per_cell * gauge.height >= number_width * gauge.levels_tall()
 
   found.map(span => Patch { span, low, high })
 }
@@ -245,9 +249,9 @@ fn clearings_between(
 // The fewest levels that make a length.
 fn levels_in(cutting: Cutting, length: Int) -> Int {
   spec gauge = cutting.gauge
-  claim (result - 1) * gauge.height < length * gauge.span() <= result * gauge.height
+  claim (result - 1) * gauge.height < length * gauge.levels_tall() <= result * gauge.height
 
-  (length * cutting.gauge.span()).ceil_div(cutting.gauge.height)
+  (length * cutting.gauge.levels_tall()).ceil_div(cutting.gauge.height)
 }
 
 // A band's number, and the middle of its patch.

@@ -30,10 +30,14 @@ pub type Cutting {
   claim @reached.size == @rows
   claim 17_780 <= @width <= 25_400 and 22_860 <= @height <= 38_100
   // The pieces start at the scale drawing's corner, and the paint is the gauge's height on them.
-  claim @up
-    == Axis { origin: @gauge.profile.bottom(), step: @gauge.height, side: @height * @gauge.span() }
+  claim @up == Axis {
+    origin: @gauge.profile.bottom(),
+    step: @gauge.height,
+    side: @height * @gauge.levels_tall(),
+  }
   claim @across.origin == @gauge.profile.extent().from
-  claim @across.step == @gauge.height * levels_per_cell and @across.side == @width * @gauge.span()
+  claim @across.step == @gauge.height * levels_per_cell
+    and @across.side == @width * @gauge.levels_tall()
   // There are just enough rows and columns to hold it.
   claim (@rows - 1) * @height < @gauge.height <= @rows * @height
   claim (@columns - 1) * @across.side
@@ -46,8 +50,18 @@ pub fn Cutting.new(take gauge: Gauge, paper: Paper, unit: Unit) -> Cutting {
 
   (width, height) = (paper.piece_width(unit), paper.piece_height(unit))
   Span { from: left, to: right } = gauge.profile.extent()
-  across = Axis { origin: left, step: gauge.height * levels_per_cell, side: width * gauge.span() }
-  up = Axis { origin: gauge.profile.bottom(), step: gauge.height, side: height * gauge.span() }
+  across = Axis {
+    origin: left,
+    step: gauge.height * levels_per_cell,
+    side: width * gauge.levels_tall(),
+  }
+
+  up = Axis {
+    origin: gauge.profile.bottom(),
+    step: gauge.height,
+    side: height * gauge.levels_tall(),
+  }
+
   (rows, columns) = (gauge.height.ceil_div(height), across.start_of(right).ceil_div(across.side))
   contour = Frozen.of(Contour(gauge.profile.outlines))
   edges = Frozen.of(edges_between(contour, border_y(up, rows), border_y(up, 0)))
@@ -137,9 +151,9 @@ pub proof fn paint_is_inside_the_grid(cutting: Cutting, piece: Piece) {
   }
 
   profile = cutting.gauge.profile
-  prove cutting.up.start_of(profile.top()) == cutting.gauge.span() * cutting.gauge.height
-  prove cutting.gauge.span() * cutting.gauge.height
-    <= cutting.gauge.span() * (cutting.rows * cutting.height)
+  prove cutting.up.start_of(profile.top()) == cutting.gauge.levels_tall() * cutting.gauge.height
+  prove cutting.gauge.levels_tall() * cutting.gauge.height
+    <= cutting.gauge.levels_tall() * (cutting.rows * cutting.height)
   prove cutting.up.start_of(profile.top()) <= cutting.rows * cutting.up.side
   prove every level: Int {
     every x: Int {

@@ -1,5 +1,5 @@
-// Fields that always show the value in force. An entry that can't be used is put back, with a
-// notice that says why.
+// Fields that always show the value in force, so an entry that isn't taken is put back. Those for
+// an amount or a length then give a notice that says why. A plain Field leaves that to its caller.
 import browser
 import widgets/toasts
 import ../rules/lengths { Reading }

@@ -26,6 +26,7 @@ pub view Milestones() {
 }
 
 view Row(index: Int, milestone: Milestone) {
+  // A blank name is put back, with no notice.
   fn rename(typed: Str) {
     if not typed.is_blank() {
       studio.change(it => it.milestones[index].name = to_name(typed))

@@ -43,7 +43,7 @@ view Trial(gauge: Gauge) {
         <dt>"Of the picture"</dt><dd>{share(profile.area_below(level), profile.area())}</dd>
       </div>
       <div class="aside">
-        <dt>"Of the height"</dt><dd>{share(level - profile.bottom(), gauge.span())}</dd>
+        <dt>"Of the height"</dt><dd>{share(level - profile.bottom(), gauge.levels_tall())}</dd>
       </div>
     </dl>
   </div>

@@ -26,7 +26,7 @@ pub view Visibility() {
 view Verdict(gauge: Gauge, survey: Survey) {
   gift = studio.money_text(studio.design.large_gift)
 
-  if survey.stretches.is_empty() {
+  if survey.warnings.is_empty() {
     <div class="verdict clear">
       <p>
         <Icon name={icons.circle_check}/>
@@ -40,7 +40,7 @@ view Verdict(gauge: Gauge, survey: Survey) {
         "A gift of {gift} would barely show in the striped parts."
       </p>
       <ul>
-        for stretch in survey.stretches {
+        for stretch in survey.warnings {
           <li>
             <span>{totals_text(stretch)}</span>
             <span>"as little as {rise_text(gauge, stretch.levels)}"</span>
@@ -162,7 +162,7 @@ pub view Stripes(gauge: Gauge) {
   >
     <rect width="4" height="16"/>
   </pattern>
-  for stretch in found.stretches {
+  for stretch in found.warnings {
     end = Money(min(stretch.to + studio.design.large_gift, gauge.goal))
     <Strip
       class="faint"
