@@ -2,8 +2,8 @@
 // nothing and their leaders are shortest. Floats are millimeters, and whole lengths are hundredths
 // of one.
 import ./axis { Reach }
-import ./contour { Frame, Segment, Spot }
 import ./gauge { max_marks }
+import ./geometry { Frame, Segment, Spot }
 import ./lengths { in_hundredths, in_millimeters, millimeter }
 import ./paper { Piece }
 import ./plan { number_height }

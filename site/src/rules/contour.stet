@@ -1,21 +1,9 @@
-// Finds the paint's edge for tracing, with no seams between parts and nothing of a hole that's off
-// the paint. It follows the outlines themselves, where the profile only samples them.
+// Finds the paint's edge, with no seams between parts and nothing of a hole that's off the paint.
+// It follows the outlines themselves, where the profile only samples them. So overhang.stet uses it
+// to find the picture's tips, and linework.stet to find what's traced and hatched.
 import ./curve { Vertex, board_cells }
+import ./geometry { Frame, Segment, Spot, same_place }
 import ./scan { Edge, Outline }
-
-// With `x` first, Chromium would keep the scan's whole numbers as floats too, at a third of the
-// speed.
-pub data Spot { y: F64, x: F64 }
-
-pub data Segment { from: Spot, to: Spot }
-pub data Frame { left: F64, top: F64, right: F64, bottom: F64 }
-
-pub const whole_board = Frame {
-  left: 0.0,
-  top: 0.0,
-  right: F64(board_cells),
-  bottom: F64(board_cells),
-}
 
 // How many of a line's two sides have paint.
 pub type Flanks = bare | edge | inside
@@ -29,11 +17,7 @@ pub type Contour { loops: List<Loop> }
 // A loop crosses one side of a line, a fraction of the way along it.
 data Crossing { fraction: F64, side: Int, loop_index: Int, turn: Int }
 
-// Crossings that are this close along a line are at one place, but for rounding.
-const same_place = 1e-9
-
-// In cells. Rounding moves a spot by far less than the first, and nobody can see the second.
-pub const slack = 1e-6
+// In cells. It's more than `slack`, and too little for anyone to see.
 const nudge = 1e-3
 
 pub fn Contour.new(outlines: [Outline]) -> Contour {
@@ -66,15 +50,15 @@ fn Contour.add_edges(self, run: Run, is_hole: Bool, frame: Frame, edit found: Li
     if @flanks_of(windings) == :edge {
       found.push(stretch)
     } else if not is_hole and windings.all(side => side.all(winding => winding == 0)) {
-      found.push(stretch.off_the_grid())
+      found.push(off_the_grid(stretch))
     }
   })
 }
 
 // A line that has no width could lie between two cells or two sheets, and be in neither.
-fn Segment.off_the_grid(self) -> Segment {
-  (from_x, to_x) = nudged_if_equal(@from.x, @to.x)
-  (from_y, to_y) = nudged_if_equal(@from.y, @to.y)
+fn off_the_grid(line: Segment) -> Segment {
+  (from_x, to_x) = nudged_if_equal(line.from.x, line.to.x)
+  (from_y, to_y) = nudged_if_equal(line.from.y, line.to.y)
   Segment { from: Spot { x: from_x, y: from_y }, to: Spot { x: to_x, y: to_y } }
 }
 
@@ -151,62 +135,4 @@ fn Run.add_crossings(
   turn = if start < end { 1 } else { -1 }
   if max(start, end) > 0.0 { found.push(Crossing { fraction, side: 0, loop_index, turn }) }
   if min(start, end) < 0.0 { found.push(Crossing { fraction, side: 1, loop_index, turn }) }
-}
-
-// Its sign says which side a spot is on. That's exact for whole cells.
-fn Segment.offset_of(self, spot: Spot) -> F64 {
-  (@to.x - @from.x) * (spot.y - @from.y) - (@to.y - @from.y) * (spot.x - @from.x)
-}
-
-fn Segment.fraction_at(self, spot: Spot) -> F64 {
-  (dx, dy) = (@to.x - @from.x, @to.y - @from.y)
-  (dx * (spot.x - @from.x) + dy * (spot.y - @from.y)) / (dx * dx + dy * dy)
-}
-
-fn Segment.at(self, fraction: F64) -> Spot {
-  Spot { x: @from.x + fraction * (@to.x - @from.x), y: @from.y + fraction * (@to.y - @from.y) }
-}
-
-fn Segment.between(self, from: F64, to: F64) -> Segment { Segment { from: @at(from), to: @at(to) } }
-
-pub fn Segment.frame(self) -> Frame {
-  Frame {
-    left: min(@from.x, @to.x),
-    top: min(@from.y, @to.y),
-    right: max(@from.x, @to.x),
-    bottom: max(@from.y, @to.y),
-  }
-}
-
-// The part that's in a frame or along its border, unless that's only a point.
-pub fn Segment.within(self, frame: Frame) -> Segment? {
-  if not @frame().touches(frame) { return none }
-  across = fractions_between(@from.x, @to.x, frame.left, frame.right)
-  down = fractions_between(@from.y, @to.y, frame.top, frame.bottom)
-  (from, to) = (max(across.0, down.0), min(across.1, down.1))
-  if from + same_place < to { @between(from, to) } else { none }
-}
-
-fn fractions_between(from: F64, to: F64, low: F64, high: F64) -> (F64, F64) {
-  if from == to { return (0.0, 1.0) }
-  (first, second) = ((low - from) / (to - from), (high - from) / (to - from))
-  (max(min(first, second), 0.0), min(max(first, second), 1.0))
-}
-
-pub fn Frame.touches(self, other: Frame) -> Bool {
-  @left <= other.right and other.left <= @right and @top <= other.bottom and other.top <= @bottom
-}
-
-pub fn Frame.joined(self, other: Frame) -> Frame {
-  Frame {
-    left: min(@left, other.left),
-    top: min(@top, other.top),
-    right: max(@right, other.right),
-    bottom: max(@bottom, other.bottom),
-  }
-}
-
-// The nearest whole numbers that have a range between them, but for rounding.
-pub fn whole_numbers_round(low: F64, high: F64) -> (Int, Int) {
-  ((low + slack).floor().to_int_clamped(), (high - slack).ceil().to_int_clamped())
 }

@@ -1,3 +1,4 @@
+import ./geometry { segment, whole_board }
 import ./samples { box, hole, polygon }
 import ./shape { Ring }
 
@@ -28,18 +29,6 @@ test "a hole has an edge only where it meets paint" {
   expect has_edge_of([part, hole(200, 300, 300, 400)], 1400.0)
   expect has_edge_of([part, hole(600, 600, 700, 700)], 1200.0)
   expect has_edge_of([part, hole(150, 200, 250, 300), hole(200, 220, 350, 280)], 1800.0)
-}
-
-test "a segment is cut to a frame, and kept if it runs along the border" {
-  frame = Frame { left: 0.0, top: 0.0, right: 10.0, bottom: 10.0 }
-  expect segment(-10, 0, 30, 20).within(frame) == segment(0, 5, 10, 10)
-  expect segment(10, -5, 10, 5).within(frame) == segment(10, 0, 10, 5)
-  expect segment(10, 5, 20, 5).within(frame) is none
-  expect segment(8, 20, 20, 8).within(frame) is none
-}
-
-fn segment(x: Int, y: Int, to_x: Int, to_y: Int) -> Segment {
-  Segment { from: Spot { x: F64(x), y: F64(y) }, to: Spot { x: F64(to_x), y: F64(to_y) } }
 }
 
 // With so few places, outlines often share corners and run along each other.

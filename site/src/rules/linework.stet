@@ -1,5 +1,5 @@
 // The outline and the hatching on a piece.
-import ./contour { Frame, Segment, Spot }
+import ./geometry { Frame, Segment, Spot }
 import ./lengths { millimeter }
 import ./paper { Piece }
 import ./template { Cutting, border_y }

@@ -1,7 +1,8 @@
 // Finds how far the outline sticks out past the paint that was measured. The measuring misses the
 // end of a point that's thinner than a cell, or that lies between the middles of two rows.
-import ./contour { Contour, Frame, Segment, whole_board }
+import ./contour { Contour }
 import ./curve { Cell, board_cells, cells_per_unit }
+import ./geometry { Frame, Segment, slack, whole_board }
 import ./scan { Outline, Span }
 
 // A box round all that sticks out, in cells from the board's top left. If nothing does, it's inside
@@ -52,7 +53,8 @@ fn Overhang.add(edit self, edge: Segment) {
   @peaks.push(peak)
 }
 
+// The fewest whole cells that hold a range, but for rounding.
 fn cells_between(low: F64, high: F64) -> Span {
-  (from, to) = contour.whole_numbers_round(low, high)
+  (from, to) = ((low + slack).floor().to_int_clamped(), (high - slack).ceil().to_int_clamped())
   Span { from: Cell(from), to: Cell(to) }
 }

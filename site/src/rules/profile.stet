@@ -1,6 +1,6 @@
 // How much area lies below each level, and so the level that each amount of money reaches.
-import ./contour { Frame }
 import ./curve { Cell, board_cells, cells_per_unit }
+import ./geometry { Frame }
 import ./money { Amount, Money }
 import ./overhang { Overhang }
 import ./scan { Outline, Span, painted_count }

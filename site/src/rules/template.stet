@@ -1,8 +1,9 @@
 // Cuts the picture into pieces at its size on the wall, and finds the ones that get a sheet.
 import ./axis { Axis, Reach }
-import ./contour { Contour, Frame, Segment, Spot, slack, whole_board }
+import ./contour { Contour }
 import ./curve { board_cells }
 import ./gauge { Gauge }
+import ./geometry { Frame, Segment, Spot, slack, whole_board }
 import ./lengths { Unit }
 import ./paper { Paper, Piece, Side }
 import ./profile {

@@ -1,8 +1,8 @@
 // One sheet of the template. Its units are millimeters, and its origin is the piece's bottom left
 // corner.
 import ../rules/callouts { Callout, callouts_on }
-import ../rules/contour { Segment, Spot }
 import ../rules/gauge { Mark }
+import ../rules/geometry { Segment, Spot }
 import ../rules/lengths { in_hundredths, in_millimeters }
 import ../rules/linework
 import ../rules/paper { Piece, Side }
