@@ -1,8 +1,7 @@
 // How much area lies below each level, and so the level that each amount of money reaches.
 import ./curve { Cell, board_cells, cells_per_unit }
-import ./geometry { Frame }
 import ./money { Amount, Money }
-import ./overhang { Overhang }
+import ./overhang { CellBox, Overhang }
 import ./scan { Outline, Span, painted_count }
 import ./shape { board_size }
 
@@ -20,10 +19,12 @@ pub type Area = Int where 0 <= it <= board_cells * top_level
 
 // `below[row]` is the sum of the painted widths of the rows under that one, and `painted_rows[row]`
 // is how many of those have any paint. The outlines are kept with them, so that a level is never
-// looked up in one shape and drawn on another. The overhang adds to the size, and not to the area.
+// looked up in one shape and drawn on another. `paint_box` is the box round the measured paint.
+// What sticks out of it, the overhang, adds to the picture's size and not to its area.
 pub type Profile {
   pub readonly outlines: Frozen<List<Outline>>,
-  pub readonly overhang: Overhang,
+  paint_box: CellBox,
+  overhang: Overhang,
   below: List<Int>,
   painted_rows: List<Int>,
 }
@@ -33,6 +34,8 @@ pub type Profile {
   claim every high in 0..=rows {
     every low in 0..=high { @below[low] <= @below[high] }
   }
+  claim has_rows_of(@paint_box, @below) and has_sides_of(@paint_box, @outlines, rows)
+  claim @overhang.sticks_out_of(@paint_box)
 
 spec fn has_widths_of(below: [Int], outlines: [Outline]) -> Bool {
   opaque
@@ -49,6 +52,31 @@ spec fn counts_rows_of(painted_rows: [Int], below: [Int]) -> Bool {
     0 <= painted_rows[row] <= row
       and painted_rows[row + 1] == painted_rows[row] + Int(below[row + 1] > below[row])
   }
+}
+
+// Whether a box runs from the foot of the lowest row that has paint to the top of the highest.
+spec fn has_rows_of(box: CellBox, below: [Int]) -> Bool {
+  (first, end) = (rows - box.bottom / cells_per_unit, rows - box.top / cells_per_unit)
+  box.bottom % cells_per_unit == 0
+    and box.top % cells_per_unit == 0
+    and first < end < below.size
+    and 0 == below[first] < below[first + 1]
+    and below[end - 1] < below[end] == below[below.size - 1]
+}
+
+// Whether a box runs from the leftmost paint to the rightmost, in the rows under `end`.
+spec fn has_sides_of(box: CellBox, outlines: [Outline], end: Int) -> Bool {
+  opaque
+
+  0 <= end <= rows
+    and box.left < box.right
+    and (any row in 0..end { scan.is_painted(outlines, box.left, middle_of(row)) })
+    and (any row in 0..end { scan.is_painted(outlines, box.right - 1, middle_of(row)) })
+    and every row in 0..end {
+      every x in 0..board_cells {
+        if scan.is_painted(outlines, x, middle_of(row)) { box.left <= x < box.right }
+      }
+    }
 }
 
 // A row's width is taken along its middle.
@@ -72,7 +100,7 @@ pub fn measure(outlines: [Outline]) -> Profile? {
     }
   }
 
-  var below: List<Int> = [0], measured: Frame? = none
+  var below: List<Int> = [0], found: CellBox? = none
   for row in 0..rows {
     invariant if below[row] > 0 {
       any done in 0..row { painted_count(outlines, middle_of(done)) != 0 }
@@ -87,30 +115,36 @@ pub fn measure(outlines: [Outline]) -> Profile? {
       below[done + 1] - below[done] == painted_count(outlines, middle_of(done))
     }
 
+    invariant if found is some(box) {
+      has_rows_of(box, below) and has_sides_of(box, outlines, row)
+    } else {
+      below[row] == 0 and every done in 0..row {
+        every x in 0..board_cells { not scan.is_painted(outlines, x, middle_of(done)) }
+      }
+    }
+
     spans = scan.painted_spans(outlines, middle_of(row))
     below.push(below[row] + spans.sum(span => span.width()))
-    if not spans.is_empty() {
-      measured = frame_of(spans, row).joined(measured else frame_of(spans, row))
-    }
+    if not spans.is_empty() { found = with_row(found, row, spans) }
   }
 
-  if below[rows] == 0 { return none }
+  paint_box = try found
   Profile {
     outlines: Frozen.of(outlines.list()),
-    overhang: Overhang(outlines, measured else panic("some row has paint")),
+    overhang: Overhang(outlines, paint_box),
+    paint_box,
     painted_rows: count_painted_rows(below),
     below,
   }
 }
 
-fn frame_of(spans: [Span], row: Int) -> Frame {
+// Takes a row's paint into the box round the rows under it.
+fn with_row(under: CellBox?, row: Int, spans: [Span]) -> CellBox {
+  (left, right) = (spans[0].from, spans[spans.size - 1].to)
   bottom = board_cells - row * cells_per_unit
-  Frame {
-    left: F64(spans[0].from),
-    top: F64(bottom - cells_per_unit),
-    right: F64(spans[spans.size - 1].to),
-    bottom: F64(bottom),
-  }
+  top = bottom - cells_per_unit
+  box = under else return CellBox { left, top, right, bottom }
+  CellBox { ..box, left: min(box.left, left), top, right: max(box.right, right) }
 }
 
 fn count_painted_rows(below: [Int]) -> List<Int> {
@@ -178,9 +212,7 @@ proof fn a_level_counts_if_painted(profile: Profile, level: Level) {
 }
 
 // The tips that are at the picture's top, if that's above all the measured paint.
-pub fn Profile.peaks(self) -> List<Span> {
-  if @top() > @paint_top() { @overhang.peaks } else { [] }
-}
+pub fn Profile.peaks(self) -> List<Span> { @overhang.peaks }
 
 pub spec fn Profile.is_peak(self, x: Int, level: Int) -> Bool {
   level == @top() - 1 and any peak in @peaks() { peak.from <= x < peak.to }
@@ -204,7 +236,7 @@ pub fn Profile.ground_under(self, level: Level) -> List<Span> {
   if level == @top() and not @peaks().is_empty() {
     // There's no measured paint as high as a peak.
     prove every x: Int { not @is_painted(x, level - 1) } by {
-      paint_is_between_bottom_and_top(self, x, level - 1)
+      paint_is_in_its_box(self, x, level - 1)
     }
 
     return @peaks()
@@ -232,25 +264,52 @@ pub fn Profile.extent(self) -> Span {
     }
   }
 
-  claim result.from <= @overhang.left and @overhang.right <= result.to
-  claim result.from == @overhang.left
-    or any level in 0..top_level { @is_painted(result.from, level) }
-  claim result.to == @overhang.right
-    or any level in 0..top_level { @is_painted(result.to - 1, level) }
-
-  var left: Cell = board_cells, right: Cell = 0
-  for row in 0..rows {
-    invariant if @below[row] > 0 { left < right }
-    invariant left == board_cells or any level in 0..top_level { @is_painted(left, level) }
-    invariant right == 0 or any level in 0..top_level { @is_painted(right - 1, level) }
-
-    spans = scan.painted_spans(@outlines, middle_of(row))
-    if spans.is_empty() { continue }
-    prove @is_painted(spans[0].from, row * levels_per_row)
-    (left, right) = (min(left, spans[0].from), max(right, spans[spans.size - 1].to))
+  claim match @overhang.left {
+    some(tip) => result.from == tip
+    none => any level in 0..top_level { @is_painted(result.from, level) }
   }
 
-  Span { from: min(left, @overhang.left), to: max(right, @overhang.right) }
+  claim match @overhang.right {
+    some(tip) => result.to == tip
+    none => any level in 0..top_level { @is_painted(result.to - 1, level) }
+  }
+
+  prove every row in 0..rows {
+    every x in 0..board_cells {
+      scan.is_painted(@outlines, x, middle_of(row)) == @is_painted(x, row * levels_per_row)
+    }
+  }
+
+  Span { from: @overhang.left else @paint_box.left, to: @overhang.right else @paint_box.right }
+}
+
+// The picture's lowest point, which is a tip or else the lowest paint.
+pub fn Profile.bottom(self) -> Level {
+  claim @area_below(result) == 0
+  claim match @overhang.bottom {
+    some(tip) => result == level_of(tip)
+    none => @area_below(result + 1) > 0
+  }
+
+  level_of(@overhang.bottom else @paint_box.bottom)
+}
+
+// The picture's highest point, which is a tip or else the highest paint.
+pub fn Profile.top(self) -> Level {
+  claim result > @bottom() and @area_below(result) == @area()
+  claim match @overhang.top {
+    some(tip) => result == level_of(tip) and @area_below(result - 1) == @area()
+    none => @area_below(result - 1) < @area()
+  }
+
+  level_of(@overhang.top else @paint_box.top)
+}
+
+// Cells count down from the board's top, and levels up from its foot.
+fn level_of(y: Cell) -> Level {
+  claim result * cells_per_unit == (board_cells - y) * levels_per_row
+
+  top_level - y * levels_per_cell
 }
 
 // The lowest level at which the colored share of the picture has caught up with the money. The goal
@@ -266,38 +325,6 @@ pub fn Profile.level_for(self, raised: Money, goal: Amount) -> Level {
   if raised == 0 { return @bottom() }
   if raised >= goal { return @top() }
   @first_level_with((@area() * raised).ceil_div(goal))
-}
-
-// The picture's lowest point.
-pub fn Profile.bottom(self) -> Level {
-  claim result <= @paint_bottom() and @area_below(result) == 0
-
-  min(@paint_bottom(), level_of(@overhang.bottom))
-}
-
-// The picture's highest point.
-pub fn Profile.top(self) -> Level {
-  claim result >= @paint_top() and result > @bottom() and @area_below(result) == @area()
-
-  max(@paint_top(), level_of(@overhang.top))
-}
-
-fn level_of(y: Cell) -> Level { top_level - y * levels_per_cell }
-
-// Where the measured paint starts.
-fn Profile.paint_bottom(self) -> Level {
-  claim result < top_level and @area_below(result) == 0 and @area_below(result + 1) > 0
-
-  @first_level_with(1) - 1
-}
-
-// Where it ends.
-fn Profile.paint_top(self) -> Level {
-  claim result > @paint_bottom()
-    and @area_below(result - 1) < @area()
-    and @area_below(result) == @area()
-
-  @first_level_with(@area())
 }
 
 fn Profile.first_level_with(self, area: Area) -> Level {
@@ -320,13 +347,20 @@ pub proof fn area_never_shrinks(profile: Profile, low: Level, high: Level) {
   claim if low <= high { profile.area_below(low) <= profile.area_below(high) }
 }
 
-pub proof fn paint_is_between_bottom_and_top(profile: Profile, x: Int, level: Int) {
-  claim if profile.is_painted(x, level) { profile.paint_bottom() <= level < profile.paint_top() }
+proof fn paint_is_in_its_box(profile: Profile, x: Int, level: Int) {
+  spec box = profile.paint_box
+  claim if profile.is_painted(x, level) { level_of(box.bottom) <= level < level_of(box.top) }
 
   if not profile.is_painted(x, level) { return }
   a_level_counts_if_painted(profile, level)
   prove profile.area_below(level) < profile.area_below(level + 1)
-  area_never_shrinks(profile, level + 1, profile.paint_bottom())
+  area_never_shrinks(profile, level + 1, level_of(box.bottom))
+}
+
+pub proof fn paint_is_between_bottom_and_top(profile: Profile, x: Int, level: Int) {
+  claim if profile.is_painted(x, level) { profile.bottom() <= level < profile.top() }
+
+  paint_is_in_its_box(profile, x, level)
 }
 
 pub proof fn a_mark_has_ground(profile: Profile, level: Level) {
