@@ -211,18 +211,60 @@ proof fn a_level_counts_if_painted(profile: Profile, level: Level) {
     == Int(any x in 0..board_cells { profile.is_painted(x, level) })
 }
 
-// The tips that are at the picture's top, if that's above all the measured paint.
-pub fn Profile.peaks(self) -> List<Span> { @overhang.peaks }
-
-pub spec fn Profile.is_peak(self, x: Int, level: Int) -> Bool {
-  level == @top() - 1 and any peak in @peaks() { peak.from <= x < peak.to }
-}
-
-// Whether a mark can rest on a grain.
+// Whether a mark can rest on a grain. That takes measured paint, except that the goal's mark rests
+// on the peaks if the picture's top is above all of that paint.
 pub spec fn Profile.is_ground(self, x: Int, level: Int) -> Bool {
   opaque
 
-  @is_painted(x, level) or @is_peak(x, level)
+  @is_painted(x, level)
+    or (level == @top() - 1 and any peak in @overhang.peaks { peak.from <= x < peak.to })
+}
+
+// The ground at any level from `low` up to `high`. The spans are in no order, and may overlap.
+pub fn Profile.ground_between(self, low: Int, high: Int) -> List<Span> {
+  require 0 <= low < high
+  claim every span in result { span.from < span.to }
+  claim every x: Int {
+    (any span in result { span.from <= x < span.to })
+      == any level in low..high { @is_ground(x, level) }
+  }
+
+  (first, end) = (low / levels_per_row, min(high.ceil_div(levels_per_row), rows))
+  var spans = List<Span>()
+  for row in first..end {
+    invariant every span in spans { span.from < span.to }
+    invariant every x: Int {
+      (any span in spans { span.from <= x < span.to })
+        == any done in first..row { @is_painted(x, done * levels_per_row) }
+    }
+
+    spans.append(scan.painted_spans(@outlines, middle_of(row)))
+  }
+
+  prove every x: Int {
+    (any row in first..end { @is_painted(x, row * levels_per_row) })
+      == any level in low..high { @is_painted(x, level) }
+  } by {
+    rows_speak_for_their_levels(self, x, low, high)
+  }
+
+  if low < @top() <= high { spans.extend(@overhang.peaks) }
+  spans
+}
+
+proof fn rows_speak_for_their_levels(profile: Profile, x: Int, low: Int, high: Int) {
+  spec first = low / levels_per_row
+  spec end = min(high.ceil_div(levels_per_row), rows)
+
+  require 0 <= low < high
+
+  claim (any row in first..end { profile.is_painted(x, row * levels_per_row) })
+    == any level in low..high { profile.is_painted(x, level) }
+
+  prove every row in first..end {
+    low <= max(low, row * levels_per_row) < high
+      and max(low, row * levels_per_row) / levels_per_row == row
+  }
 }
 
 // What a mark at a level rests on.
@@ -233,16 +275,7 @@ pub fn Profile.ground_under(self, level: Level) -> List<Span> {
     (any span in result { span.from <= x < span.to }) == @is_ground(x, level - 1)
   }
 
-  if level == @top() and not @peaks().is_empty() {
-    // There's no measured paint as high as a peak.
-    prove every x: Int { not @is_painted(x, level - 1) } by {
-      paint_is_in_its_box(self, x, level - 1)
-    }
-
-    return @peaks()
-  }
-
-  scan.painted_spans(@outlines, middle_of((level - 1) / levels_per_row))
+  @ground_between(level - 1, level)
 }
 
 // Where that ends, on the right.
@@ -252,6 +285,7 @@ pub fn Profile.right_end_under(self, level: Level) -> Cell {
   claim @is_ground(result - 1, level - 1)
   claim every x in result..board_cells { not @is_ground(x, level - 1) }
 
+  proof a_mark_has_ground(self, level)
   @ground_under(level).map(span => span.to).max() else panic("a mark rests on something")
 }
 
@@ -347,20 +381,22 @@ pub proof fn area_never_shrinks(profile: Profile, low: Level, high: Level) {
   claim if low <= high { profile.area_below(low) <= profile.area_below(high) }
 }
 
-proof fn paint_is_in_its_box(profile: Profile, x: Int, level: Int) {
-  spec box = profile.paint_box
-  claim if profile.is_painted(x, level) { level_of(box.bottom) <= level < level_of(box.top) }
+pub proof fn paint_is_between_bottom_and_top(profile: Profile, x: Int, level: Int) {
+  claim if profile.is_painted(x, level) { profile.bottom() <= level < profile.top() }
 
   if not profile.is_painted(x, level) { return }
   a_level_counts_if_painted(profile, level)
   prove profile.area_below(level) < profile.area_below(level + 1)
-  area_never_shrinks(profile, level + 1, level_of(box.bottom))
+  area_never_shrinks(profile, level + 1, profile.bottom())
+  area_never_shrinks(profile, profile.top(), level)
 }
 
-pub proof fn paint_is_between_bottom_and_top(profile: Profile, x: Int, level: Int) {
-  claim if profile.is_painted(x, level) { profile.bottom() <= level < profile.top() }
+pub proof fn ground_is_inside_the_picture(profile: Profile, x: Int, level: Int) {
+  claim if profile.is_ground(x, level) {
+    profile.bottom() <= level < profile.top() and profile.extent().from <= x < profile.extent().to
+  }
 
-  paint_is_in_its_box(profile, x, level)
+  paint_is_between_bottom_and_top(profile, x, level)
 }
 
 pub proof fn a_mark_has_ground(profile: Profile, level: Level) {
@@ -368,8 +404,8 @@ pub proof fn a_mark_has_ground(profile: Profile, level: Level) {
   require profile.area_below(level - 1) < profile.area_below(level) or level == profile.top()
   claim any x: Int { profile.is_ground(x, level - 1) }
 
-  if level == profile.top() and profile.peaks().size > 0 {
-    prove profile.is_ground(profile.peaks()[0].from, level - 1)
+  if level == profile.top() and profile.overhang.peaks.size > 0 {
+    prove profile.is_ground(profile.overhang.peaks[0].from, level - 1)
   } else {
     a_level_counts_if_painted(profile, level - 1)
   }

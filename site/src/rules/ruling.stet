@@ -149,7 +149,7 @@ pub proof fn every_band_has_its_line_on_a_sheet(template: Template, mark: Mark) 
     column = cutting.across.start_of(x).floor_div(cutting.across.side)
     under = Piece { row: row_of(cutting, mark.level), column }
     prove cutting.across.overlaps(x, column)
-    prove cutting.has_paint(under)
+    prove cutting.needs_sheet(under)
     prove template.pieces.has(under) and is_on(cutting, under, mark)
   }
 }

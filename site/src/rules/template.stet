@@ -6,11 +6,8 @@ import ./gauge { Gauge }
 import ./geometry { Frame, Segment, Spot, slack, whole_board }
 import ./lengths { Unit }
 import ./paper { Paper, Piece, Side }
-import ./profile {
-  Profile, levels_per_cell, levels_per_row, middle_of, paint_is_between_bottom_and_top,
-}
+import ./profile { ground_is_inside_the_picture, levels_per_cell }
 import ./scan { Span }
-import ./shape { board_size }
 
 pub const max_sheets = 200
 
@@ -110,24 +107,22 @@ pub fn border_y(up: Axis, row: Int) -> F64 {
   F64(board_cells) - up.border(row) / F64(levels_per_cell)
 }
 
-pub spec fn Cutting.has_paint(self, piece: Piece) -> Bool {
-  @has_measured_paint(piece) or @has_peak(piece) or @is_reached(piece)
+// A piece gets a sheet for either of two reasons, and neither covers the other.
+// - It has ground. That's in whole cells, so it can be proved that no measured paint and no band's
+//   line is left without a sheet. But it misses thin tips.
+// - The outline reaches it. That finds the tips, but in floats, so it's only tested. It can also
+//   miss a piece that the ground has, since cells and rows jut a little past a slanting edge.
+pub spec fn Cutting.needs_sheet(self, piece: Piece) -> Bool {
+  @has_ground(piece) or @is_reached(piece)
 }
 
-spec fn Cutting.has_measured_paint(self, piece: Piece) -> Bool {
+spec fn Cutting.has_ground(self, piece: Piece) -> Bool {
   any level: Int {
     any x: Int {
-      @gauge.profile.is_painted(x, level)
+      @gauge.profile.is_ground(x, level)
         and @up.overlaps(level, piece.row)
         and @across.overlaps(x, piece.column)
     }
-  }
-}
-
-spec fn Cutting.has_peak(self, piece: Piece) -> Bool {
-  level = @gauge.profile.top() - 1
-  @up.overlaps(level, piece.row) and any x: Int {
-    @gauge.profile.is_peak(x, level) and @across.overlaps(x, piece.column)
   }
 }
 
@@ -146,8 +141,8 @@ pub spec fn are_in_order(pieces: [Piece]) -> Bool {
   }
 }
 
-pub proof fn paint_is_inside_the_grid(cutting: Cutting, piece: Piece) {
-  claim if cutting.has_paint(piece) {
+pub proof fn sheets_are_inside_the_grid(cutting: Cutting, piece: Piece) {
+  claim if cutting.needs_sheet(piece) {
     0 <= piece.row < cutting.rows and 0 <= piece.column < cutting.columns
   }
 
@@ -158,55 +153,50 @@ pub proof fn paint_is_inside_the_grid(cutting: Cutting, piece: Piece) {
   prove cutting.up.start_of(profile.top()) <= cutting.rows * cutting.up.side
   prove every level: Int {
     every x: Int {
-      if profile.is_painted(x, level) { profile.bottom() <= level < profile.top() }
+      if profile.is_ground(x, level) {
+        profile.bottom() <= level < profile.top()
+          and profile.extent().from <= x < profile.extent().to
+      }
     }
   } by {
-    paint_is_between_bottom_and_top(profile, x, level)
+    ground_is_inside_the_picture(profile, x, level)
   }
 
-  prove every x: Int {
-    if profile.is_peak(x, profile.top() - 1) { profile.extent().from <= x < profile.extent().to }
-  }
-
-  prove if cutting.has_measured_paint(piece) {
-    0 <= piece.row < cutting.rows and 0 <= piece.column < cutting.columns
-  }
-
-  prove if cutting.has_peak(piece) {
+  prove if cutting.has_ground(piece) {
     0 <= piece.row < cutting.rows and 0 <= piece.column < cutting.columns
   }
 }
 
-// Whether these are just the pieces with paint that come before a row and column.
-spec fn Cutting.are_first_painted(self, pieces: [Piece], row: Int, column: Int) -> Bool {
+// Whether these are just the pieces that need a sheet, and come before a row and column.
+spec fn Cutting.are_first_sheets(self, pieces: [Piece], row: Int, column: Int) -> Bool {
   are_in_order(pieces) and every piece: Piece {
-    pieces.has(piece) == (@has_paint(piece) and (piece.row, piece.column) < (row, column))
+    pieces.has(piece) == (@needs_sheet(piece) and (piece.row, piece.column) < (row, column))
   }
 }
 
 // It stops at one more than a template can have, since a long, low shape may cover millions.
-fn Cutting.painted_pieces(self) -> List<Piece> {
-  claim are_in_order(result) and every piece in result { @has_paint(piece) }
+fn Cutting.pieces_to_print(self) -> List<Piece> {
+  claim are_in_order(result) and every piece in result { @needs_sheet(piece) }
   claim if result.size <= max_sheets {
     every piece: Piece {
-      if @has_paint(piece) { result.has(piece) }
+      if @needs_sheet(piece) { result.has(piece) }
     }
   }
 
   prove every piece: Piece {
-    if @has_paint(piece) { 0 <= piece.row < @rows and 0 <= piece.column }
+    if @needs_sheet(piece) { 0 <= piece.row < @rows and 0 <= piece.column }
   } by {
-    paint_is_inside_the_grid(self, piece)
+    sheets_are_inside_the_grid(self, piece)
   }
 
   var pieces = List<Piece>()
   for row in 0..@rows {
-    invariant @are_first_painted(pieces, row, 0)
+    invariant @are_first_sheets(pieces, row, 0)
 
-    painted = @painted_columns(row)
+    columns = @columns_to_print(row)
     var from = 0
-    while first_from(painted, from) is some(column) {
-      invariant from >= 0 and @are_first_painted(pieces, row, from)
+    while first_from(columns, from) is some(column) {
+      invariant from >= 0 and @are_first_sheets(pieces, row, from)
 
       pieces.push(Piece { row, column })
       if pieces.size > max_sheets { return pieces }
@@ -217,23 +207,25 @@ fn Cutting.painted_pieces(self) -> List<Piece> {
   pieces
 }
 
-// The columns that have paint in a row of pieces. They're in no order, and many are repeated.
-fn Cutting.painted_columns(self, row: Int) -> List<Reach> {
+// The columns that need a sheet in a row of pieces. They're in no order, and many are repeated.
+fn Cutting.columns_to_print(self, row: Int) -> List<Reach> {
   require 0 <= row < @rows
   claim every column: Int {
-    (any reach in result { reach.has(column) }) == @has_paint(Piece { row, column })
+    (any reach in result { reach.has(column) }) == @needs_sheet(Piece { row, column })
   }
 
-  @measured_columns(row) + @peak_columns(row) + @reached_columns(row)
+  @ground_columns(row) + @reached_columns(row)
 }
 
-fn Cutting.peak_columns(self, row: Int) -> List<Reach> {
+fn Cutting.ground_columns(self, row: Int) -> List<Reach> {
+  require row >= 0
   claim every column: Int {
-    (any reach in result { reach.has(column) }) == @has_peak(Piece { row, column })
+    (any reach in result { reach.has(column) }) == @has_ground(Piece { row, column })
   }
 
-  if not @up.places_in(row).has(@gauge.profile.top() - 1) { return [] }
-  @gauge.profile.peaks().map(span => @across.pieces_over(span.from, span.to))
+  levels = @up.places_in(row)
+  spans = @gauge.profile.ground_between(levels.from, levels.to)
+  spans.map(span => @across.pieces_over(span.from, span.to))
 }
 
 fn Cutting.reached_columns(self, row: Int) -> List<Reach> {
@@ -243,65 +235,6 @@ fn Cutting.reached_columns(self, row: Int) -> List<Reach> {
   }
 
   @reached[row].map(reach => Reach { from: max(reach.from, 0), to: min(reach.to, @columns) })
-}
-
-fn Cutting.measured_columns(self, row: Int) -> List<Reach> {
-  require row >= 0
-  claim every column: Int {
-    (any reach in result { reach.has(column) }) == @has_measured_paint(Piece { row, column })
-  }
-
-  levels = @up.places_in(row)
-  (first, end) = (levels.from / levels_per_row, min(levels.to.ceil_div(levels_per_row), board_size))
-  var columns = List<Reach>()
-  for board_row in first..end {
-    invariant every column: Int {
-      (any reach in columns { reach.has(column) })
-        == any done in first..board_row { @is_painted_along(done, column) }
-    }
-
-    columns.append(@columns_along(board_row))
-  }
-
-  prove every column: Int {
-    (any done in first..end { @is_painted_along(done, column) })
-      == @has_measured_paint(Piece { row, column })
-  } by {
-    rows_speak_for_their_levels(self, Piece { row, column }, first, end)
-  }
-
-  columns
-}
-
-spec fn Cutting.is_painted_along(self, board_row: Int, column: Int) -> Bool {
-  any x: Int {
-    @gauge.profile.is_painted(x, board_row * levels_per_row) and @across.overlaps(x, column)
-  }
-}
-
-proof fn rows_speak_for_their_levels(cutting: Cutting, piece: Piece, first: Int, end: Int) {
-  spec levels = cutting.up.places_in(piece.row)
-
-  require piece.row >= 0 and first == levels.from / levels_per_row
-  require end == min(levels.to.ceil_div(levels_per_row), board_size)
-
-  claim (any row in first..end { cutting.is_painted_along(row, piece.column) })
-    == cutting.has_measured_paint(piece)
-
-  prove every row in first..end {
-    cutting.up.overlaps(max(levels.from, row * levels_per_row), piece.row)
-      and max(levels.from, row * levels_per_row) / levels_per_row == row
-  }
-}
-
-fn Cutting.columns_along(self, board_row: Int) -> List<Reach> {
-  require 0 <= board_row < board_size
-  claim every column: Int {
-    (any reach in result { reach.has(column) }) == @is_painted_along(board_row, column)
-  }
-
-  spans = scan.painted_spans(@gauge.profile.outlines, middle_of(board_row))
-  spans.map(span => @across.pieces_over(span.from, span.to))
 }
 
 // The least number, from `from` on, that's in any of the reaches.
@@ -328,20 +261,20 @@ fn first_from(reaches: [Reach], from: Int) -> Int? {
 // `pieces` are the ones that are printed, in the order of their sheets.
 pub type Template { pub readonly cutting: Cutting, pub readonly pieces: List<Piece> }
   claim @pieces.size <= 200 and are_in_order(@pieces)
-  claim every piece: Piece { @pieces.has(piece) == @cutting.has_paint(piece) }
+  claim every piece: Piece { @pieces.has(piece) == @cutting.needs_sheet(piece) }
 
 // Returns none if it would take too many sheets.
 pub fn cut(take cutting: Cutting) -> Template? {
   claim if result is some(template) { identical(template.cutting, cutting) }
   claim if result is none {
-    any painted: List<Piece> {
-      painted.size > 200
-        and are_in_order(painted)
-        and every piece in painted { cutting.has_paint(piece) }
+    any needed: List<Piece> {
+      needed.size > 200
+        and are_in_order(needed)
+        and every piece in needed { cutting.needs_sheet(piece) }
     }
   }
 
-  pieces = cutting.painted_pieces()
+  pieces = cutting.pieces_to_print()
   if pieces.size > max_sheets { return none }
   Template { cutting, pieces }
 }
@@ -349,7 +282,7 @@ pub fn cut(take cutting: Cutting) -> Template? {
 // The printed piece that adjoins one side of a piece.
 pub fn Template.neighbor(self, piece: Piece, side: Side) -> Piece? {
   claim result
-    == if @cutting.has_paint(piece.next_to(side)) { some(piece.next_to(side)) } else { none }
+    == if @cutting.needs_sheet(piece.next_to(side)) { some(piece.next_to(side)) } else { none }
 
   next = piece.next_to(side)
   if @pieces.has(next) { next } else { none }

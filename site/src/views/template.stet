@@ -1,4 +1,4 @@
-// The full-size template: a map, and then a sheet for each piece that has paint.
+// The full-size template: a map, and then a sheet for each piece that needs one.
 import icons { Icon }
 import storage
 import ../rules/gauge { Gauge }
