@@ -2,6 +2,7 @@
 // nothing and their leaders are shortest. Floats are millimeters, and whole lengths are hundredths
 // of one.
 import ./axis { Reach }
+import ./cutting { Cutting }
 import ./gauge { max_marks }
 import ./geometry { Frame, Segment, Spot }
 import ./lengths { in_hundredths, in_millimeters, millimeter }
@@ -10,7 +11,6 @@ import ./plan { number_height }
 import ./profile { Level }
 import ./ruling { Line, Numeral, stretch_on }
 import ./spread { spread }
-import ./template { Cutting }
 
 // Each label has this much height to itself.
 const pitch = 5 * millimeter

@@ -1,7 +1,6 @@
 import ./design { Design, Milestone }
 import ./gauge { Gauge }
 import ./lengths { Unit }
-import ./linework
 import ./paper { Paper }
 import ./presets
 import ./profile
@@ -15,7 +14,7 @@ const width = 2500
 fn placed_on(template: Template, piece: Piece) -> List<Callout> {
   cutting = template.cutting
   (lines, numerals) = (ruling.lines_on(cutting, piece), ruling.numerals_on(cutting, piece))
-  callouts_on(cutting, piece, lines, width, numerals, linework.outline(cutting, piece))
+  callouts_on(cutting, piece, lines, width, numerals, template.linework.outline(piece))
 }
 
 fn rises(design: Design, row: Int, column: Int) -> List<Int> {
@@ -62,7 +61,7 @@ test "on a preset's sheets, each label leads to its line and hides nothing" {
 
     numbers = ruling.numerals_on(cutting, piece)
       .map(it => segment(it.across - 300, it.rise - 180, it.across + 300, it.rise + 180).frame())
-    drawn = lines + linework.outline(cutting, piece)
+    drawn = lines + template.linework.outline(piece)
     for callout in callouts {
       expect leads_to_its_line(callout, cutting, piece)
       expect drawn.all(it => it.within(frame_of(callout)) is none)

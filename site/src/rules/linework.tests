@@ -3,11 +3,11 @@ import ./presets
 import ./samples { frame, panel, polygon, template_of }
 
 fn outline_on(design: Design, row: Int, column: Int) -> List<Segment> {
-  outline(template_of(design).cutting, Piece { row, column })
+  template_of(design).linework.outline(Piece { row, column })
 }
 
 fn hatching_on(design: Design, row: Int, column: Int) -> List<Segment> {
-  hatching(template_of(design).cutting, Piece { row, column })
+  template_of(design).linework.hatching(Piece { row, column })
 }
 
 // Adding zero takes the sign off -0.0.
@@ -58,7 +58,7 @@ test "put in their places, the pieces have the whole outline, at full size" {
   // The sides are 3, 4 and 5 times 30 cm.
   template =
     template_of(Design { shape: [polygon([(0, 100), (600, 900), (0, 900)])], height: 120_000 })
-  edges = template.pieces.flat_map(piece => outline(template.cutting, piece))
+  edges = template.pieces.flat_map(piece => template.linework.outline(piece))
   expect edges.sum(it => (it.to.x - it.from.x).hypot(it.to.y - it.from.y)).is_near(3600.0, 2.0)
 }
 
@@ -68,7 +68,7 @@ test "the outline that the sheets make together has no loose end" {
   var ends = List<Spot>()
   for piece in template.pieces {
     (x, y) = (F64(piece.column) * 180.0, F64(piece.row) * 240.0)
-    for edge in outline(template.cutting, piece) {
+    for edge in template.linework.outline(piece) {
       for end in [edge.from, edge.to] { ends.push(Spot { x: x + end.x, y: y + end.y }) }
     }
   }

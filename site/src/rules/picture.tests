@@ -1,15 +1,15 @@
 // Compares the guide and the template with the outline as it was drawn. The model walks along that,
 // and shares nothing with the measuring.
+import ./cutting { Cutting }
 import ./design { Design }
 import ./gauge { Gauge }
-import ./linework
 import ./paper { Piece }
 import ./plan { Plan }
 import ./profile
 import ./samples { hole, polygon }
 import ./scan
 import ./shape { Coordinate }
-import ./template { Cutting, Template }
+import ./template { Template }
 
 // On this grid, points often lie on a sheet's border or along a hole's edge.
 type Notch = Int where 0 <= it <= 20
@@ -178,7 +178,7 @@ fn check_tips(picture: Picture, template: Template) {
     (across, up) = in_pieces(cutting, tip)
     expect template.pieces.any(piece => {
       (x, y) = ((across - F64(piece.column)) * 180.0, (up - F64(piece.row)) * 240.0)
-      -1.0 < x < 181.0 and -1.0 < y < 241.0 and linework.outline(cutting, piece).any(edge => {
+      -1.0 < x < 181.0 and -1.0 < y < 241.0 and template.linework.outline(piece).any(edge => {
         [edge.from, edge.to].any(end => (end.x - x).hypot(end.y - y) < 0.1)
       })
     })

@@ -3,13 +3,14 @@
 import ./axis { Reach }
 import ./clearing { clearings, holds, is_clear }
 import ./curve { Cell, board_cells }
+import ./cutting { Cutting }
 import ./gauge { Mark }
 import ./lengths { millimeter, rounded }
 import ./paper { Piece }
 import ./plan { Patch, number_height, number_width }
 import ./profile { Level, Profile, a_mark_has_ground, levels_per_cell, top_level }
 import ./scan { Span }
-import ./template { Cutting, Template }
+import ./template { Template }
 
 // A line that's no farther than this past a border is drawn on the border's own ink.
 const hair = millimeter / 10
@@ -149,7 +150,7 @@ pub proof fn every_band_has_its_line_on_a_sheet(template: Template, mark: Mark) 
     column = cutting.across.start_of(x).floor_div(cutting.across.side)
     under = Piece { row: row_of(cutting, mark.level), column }
     prove cutting.across.overlaps(x, column)
-    prove cutting.needs_sheet(under)
+    prove cutting.has_ground(under)
     prove template.pieces.has(under) and is_on(cutting, under, mark)
   }
 }

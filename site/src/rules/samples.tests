@@ -1,4 +1,5 @@
 // Shapes whose areas are easy to work out by hand.
+import ./cutting { Cutting }
 import ./design { Design, Milestone }
 import ./gauge { Gauge }
 import ./money { Amount }
@@ -6,7 +7,7 @@ import ./paper { Paper }
 import ./profile
 import ./scan
 import ./shape { Coordinate, Point, Ring, Shape }
-import ./template { Cutting, Template }
+import ./template { Template }
 
 pub fn polygon(corners: [(Coordinate, Coordinate)], is_hole: Bool = false) -> Ring {
   Ring { points: corners.map(((x, y)) => Point { x, y, is_corner: true }), is_hole }

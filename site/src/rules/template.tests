@@ -1,4 +1,5 @@
 import ./design { Design, WallHeight }
+import ./paper { Paper }
 import ./presets
 import ./samples { box, frame, gauge_of, hole, panel, polygon, post, shelves, template_of }
 import ./shape { Coordinate }

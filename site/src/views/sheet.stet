@@ -4,7 +4,6 @@ import ../rules/callouts { Callout, callouts_on }
 import ../rules/gauge { Mark }
 import ../rules/geometry { Segment, Spot }
 import ../rules/lengths { in_hundredths, in_millimeters }
-import ../rules/linework
 import ../rules/paper { Piece, Side }
 import ../rules/ruling
 import ../rules/template { Template }
@@ -46,12 +45,12 @@ view Drawing(template: Template, piece: Piece) {
   cutting = template.cutting
   lines = ruling.lines_on(cutting, piece)
   numerals = ruling.numerals_on(cutting, piece)
-  outline = linework.outline(cutting, piece)
+  outline = template.linework.outline(piece)
   ems = lines.map(line => ems_of(words_for(line.mark))).max() else 0.0
   label_width = 3.0 * dot_radius + ems * words_size
   callouts = callouts_on(cutting, piece, lines, in_hundredths(label_width), numerals, outline)
 
-  <path class="hatching" d={path_through(linework.hatching(cutting, piece))}/>
+  <path class="hatching" d={path_through(template.linework.hatching(piece))}/>
   for line in lines key line.mark.number {
     for i, span in line.spans key i {
       stretch = ruling.stretch_on(cutting, piece, span)

@@ -1,10 +1,11 @@
 // The template's first page, which shows where each sheet goes. The drawing's units are millimeters
 // of paper, and its origin is the picture's bottom left corner.
 import ../rules/curve { cells_per_unit }
+import ../rules/cutting { Cutting }
 import ../rules/lengths { round_number }
 import ../rules/paper { Paper, Piece, column_name, row_name }
 import ../rules/profile { levels_per_row }
-import ../rules/template { Cutting, Template }
+import ../rules/template { Template }
 import ../studio
 import ./blueprint { sheet_width }
 import ./figure { Figure, y_of }

@@ -1,9 +1,10 @@
 // The full-size template: a map, and then a sheet for each piece that needs one.
 import icons { Icon }
 import storage
+import ../rules/cutting { Cutting }
 import ../rules/gauge { Gauge }
 import ../rules/paper { Paper, Piece }
-import ../rules/template { Cutting, Template, cut, max_sheets }
+import ../rules/template { Template, cut, max_sheets }
 import ../studio
 import ./sheet { SheetPage }
 import ./sheet_map { MapPage }
