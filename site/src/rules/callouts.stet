@@ -6,8 +6,8 @@ import ./cutting { Cutting }
 import ./gauge { max_marks }
 import ./geometry { Frame, Segment, Spot }
 import ./lengths { in_hundredths, in_millimeters, millimeter }
+import ./numbering { number_height }
 import ./paper { Piece }
-import ./plan { number_height }
 import ./profile { Level }
 import ./ruling { Line, Numeral, stretch_on }
 import ./spread { spread }

@@ -1,9 +1,9 @@
 // Lays a gauge out on paper. Whole lengths are in hundredths of a millimeter, as on the wall, and
 // floats are millimeters of paper, for drawing.
-import ./clearing { clearings, is_clear }
 import ./curve { Cell }
 import ./gauge { Gauge, Mark }
 import ./lengths { Unit, millimeter, round_number, rounded }
+import ./numbering { Patch, is_room, patches_in, whole_scene }
 import ./profile { Level, levels_per_cell, levels_per_row }
 import ./scan { Span }
 import ./spread { are_apart, moves_only_when_pushed, spread }
@@ -13,8 +13,6 @@ const max_width = 132 * millimeter
 const max_height = 190 * millimeter
 const least_square = 9 * millimeter
 const label_height = 5 * millimeter
-pub const number_height = 36 * millimeter / 10
-pub const number_width = 6 * millimeter
 
 // The wall is `scale` times the size of the paper, and each square of the grid is `square` units.
 pub type Plan {
@@ -100,52 +98,20 @@ pub fn Plan.label_rises(self) -> List<Level> {
   spread(@mark_rises(), label_height, @frame_height())
 }
 
-// The fewest levels that make a length on the paper.
-fn Plan.levels_in(self, length: Int) -> Int {
-  claim (result - 1) * @gauge.height
-    < length * @scale * @gauge.levels_tall()
-    <= result * @gauge.height
-
-  (length * @scale * @gauge.levels_tall()).ceil_div(@gauge.height)
-}
-
-// Whether a number of levels is `length` or longer on the paper.
-spec fn Plan.makes(self, levels: Int, length: Int) -> Bool {
-  levels * @gauge.height >= length * @scale * @gauge.levels_tall()
-}
-
-// Paint that a band's number can be centered on.
-pub data Patch { span: Span, low: Level, high: Level }
-
-// Where a band's number can be written, such as once on each leg. It goes halfway up the band, and
-// a band with no room there has only its label.
+// Where a band's number can be written, halfway up the band.
 pub fn Plan.number_patches(self, mark: Mark) -> List<Patch> {
   // A number is never over a hole, off the paint, or in another band.
-  claim every patch in result {
-    mark.floor <= patch.low
-      and patch.high <= mark.level
-      and is_clear(@gauge.profile, patch.span.from, patch.span.to, patch.low, patch.high)
-      and @makes(patch.high - patch.low, number_height)
-      and @makes(patch.span.width() * levels_per_cell, number_width)
-  }
+  claim every patch in result { is_room(@gauge, @scale, mark, patch) }
 
   // Wherever there's room halfway up, there's a number.
   claim every room: Patch {
-    if mark.floor <= room.low
-        and room.low + room.high == (mark.floor + mark.level) / 2 * 2
-        and is_clear(@gauge.profile, room.span.from, room.span.to, room.low, room.high)
-        and @makes(room.high - room.low, number_height)
-        and @makes(room.span.width() * levels_per_cell, number_width) {
+    if is_room(@gauge, @scale, mark, room)
+        and room.low + room.high == (mark.floor + mark.level) / 2 * 2 {
       any patch in result { patch.span.from <= room.span.from < patch.span.to }
     }
   }
 
-  middle = (mark.floor + mark.level) / 2
-  reach = @levels_in(number_height / 2)
-  if middle - reach < mark.floor { return [] }
-  (low, high) = (Level(middle - reach), Level(middle + reach))
-  width = @levels_in(number_width).ceil_div(levels_per_cell)
-  clearings(@gauge.profile, low, high, width).map(span => Patch { span, low, high })
+  patches_in(whole_scene, @gauge, @scale, mark)
 }
 
 // The middle of each of those patches, across and up the paper.

@@ -1,13 +1,12 @@
 // The bands' lines and numbers on a piece. Lengths are in hundredths of a millimeter, from the
 // piece's bottom left corner.
 import ./axis { Reach }
-import ./clearing { clearings, holds, is_clear }
 import ./curve { Cell, board_cells }
 import ./cutting { Cutting }
 import ./gauge { Mark }
 import ./lengths { millimeter, rounded }
+import ./numbering { Patch, Scene, is_room, patches_in }
 import ./paper { Piece }
-import ./plan { Patch, number_height, number_width }
 import ./profile { Level, Profile, a_mark_has_ground, levels_per_cell, top_level }
 import ./scan { Span }
 import ./template { Template }
@@ -165,16 +164,11 @@ fn across_to(cutting: Cutting, piece: Piece, x: Cell) -> Int {
   rounded(cutting.across.start_of(x), cutting.gauge.levels_tall()) - piece.column * cutting.width
 }
 
-// Whether a patch is on a band's own paint, inside a piece, and as large as a number on the guide.
-spec fn is_room(cutting: Cutting, piece: Piece, mark: Mark, patch: Patch) -> Bool {
-  (height, tall) = (cutting.gauge.height, cutting.gauge.levels_tall())
-  mark.floor <= patch.low
-    and patch.high <= mark.level
-    and is_clear(cutting.gauge.profile, patch.span.from, patch.span.to, patch.low, patch.high)
+// Whether a patch has room for a band's number at full size, and is inside a piece.
+spec fn is_room_on(cutting: Cutting, piece: Piece, mark: Mark, patch: Patch) -> Bool {
+  is_room(cutting.gauge, 1, mark, patch)
     and cutting.up.encloses(piece.row, patch.low, patch.high)
     and cutting.across.encloses(piece.column, patch.span.from, patch.span.to)
-    and (patch.high - patch.low) * height >= number_height * tall
-    and patch.span.width() * levels_per_cell * height >= number_width * tall
 }
 
 // Where a band's number can be written, halfway up its share of a piece.
@@ -182,77 +176,22 @@ pub fn number_patches(cutting: Cutting, piece: Piece, mark: Mark) -> List<Patch>
   spec inside = cutting.up.places_inside(piece.row)
   spec halfway = (max(mark.floor, inside.from) + min(mark.level, inside.to)) / 2
   claim every patch in result {
-    is_room(cutting, piece, mark, patch) and patch.low + patch.high == 2 * halfway
+    is_room_on(cutting, piece, mark, patch) and patch.low + patch.high == 2 * halfway
   }
 
   // Wherever there's room there, there's a number.
   claim every room: Patch {
-    if is_room(cutting, piece, mark, room) and room.low + room.high == 2 * halfway {
+    if is_room_on(cutting, piece, mark, room) and room.low + room.high == 2 * halfway {
       any patch in result { patch.span.from <= room.span.from < patch.span.to }
     }
   }
 
-  levels = cutting.up.places_inside(piece.row)
-  (floor, ceiling) = (max(mark.floor, levels.from), min(mark.level, levels.to))
-  (middle, reach) = ((floor + ceiling) / 2, levels_in(cutting, number_height / 2))
-  if middle - reach < floor { return [] }
-  (low, high) = (Level(middle - reach), Level(middle + reach))
-  width = levels_in(cutting, number_width).ceil_div(levels_per_cell)
-  cells = cutting.across.places_inside(piece.column)
-  found = clearings_between(cutting.gauge.profile, low, high, width, cells)
-  prove every room: Patch {
-    if is_room(cutting, piece, mark, room) and room.low + room.high == 2 * halfway {
-      room.low <= low
-        and high <= room.high
-        and room.span.width() >= width
-        and cells.from <= room.span.from
-        and room.span.to <= cells.to
-    }
-  } by {
-    prove 2 * (reach - 1) * cutting.gauge.height < (room.high - room.low) * cutting.gauge.height
-    prove 2 * (reach - 1) < room.high - room.low
-    prove levels_in(cutting, number_width) <= room.span.width() * levels_per_cell
+  scene = Scene {
+    levels: cutting.up.places_inside(piece.row),
+    cells: cutting.across.places_inside(piece.column),
   }
 
-  spec gauge = cutting.gauge
-  prove width * levels_per_cell * gauge.height >= number_width * gauge.levels_tall()
-
-  found.map(span => Patch { span, low, high })
-}
-
-// The clearings that are still wide enough when they're cut down to some cells.
-fn clearings_between(
-  profile: Profile,
-  low: Level,
-  high: Level,
-  width: Int,
-  cells: Reach,
-) -> List<Span> {
-  require low < high and width > 0
-  claim every span in result {
-    span.width() >= width
-      and cells.from <= span.from
-      and span.to <= cells.to
-      and is_clear(profile, span.from, span.to, low, high)
-  }
-
-  claim every x: Cell {
-    if cells.from <= x <= cells.to - width and is_clear(profile, x, x + width, low, high) {
-      holds(result, x, x + width)
-    }
-  }
-
-  clearings(profile, low, high, width)
-    .filter(span => min(span.to, cells.to) - max(span.from, cells.from) >= width)
-    .map(span => Span { from: max(span.from, cells.from), to: min(span.to, cells.to) })
-}
-
-// The fewest levels that make a length.
-fn levels_in(cutting: Cutting, length: Int) -> Int {
-  spec gauge = cutting.gauge
-  claim (result - 1) * gauge.height < length * gauge.levels_tall() <= result * gauge.height
-
-  (length * cutting.gauge.levels_tall()).ceil_div(cutting.gauge.height)
+  patches_in(scene, cutting.gauge, 1, mark)
 }
 
 // A band's number, and the middle of its patch.
