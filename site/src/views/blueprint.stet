@@ -3,10 +3,10 @@
 import ../rules/curve { cells_per_unit }
 import ../rules/gauge { Mark }
 import ../rules/lengths { in_millimeters }
+import ../rules/lettering { fitted }
 import ../rules/plan { Plan }
 import ../studio
 import ./figure { Figure, Strip, y_of }
-import ./marks { fitted }
 
 // This has to match the printed width in guide.css.
 pub const sheet_width = 186.0

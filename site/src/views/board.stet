@@ -7,8 +7,9 @@ import ../rules/shape { board_size }
 import ../studio
 import ./double_clicks { is_echo }
 import ./figure { Figure, Strip }
+import ./framing { border, picture_height }
 import ./handles { Handles }
-import ./marks { Labels, MarkLines, border }
+import ./marks { Labels, MarkLines }
 import ./tracing { Tracing }
 import ./visibility { Stripes }
 
@@ -40,12 +41,12 @@ pub view Board(raised: Money) {
 
   <div
     class="board light"
-    style.--aspect="{F64(marks.margin.picture_width()) / F64(marks.picture_height)}"
+    style.--aspect="{F64(framing.margin.picture_width()) / F64(picture_height)}"
   >
     <Zoomable label="Board" fills zoom={edit @zoom} most={6.0}>
       <svg
         id="board"
-        viewBox={marks.margin.view_box()}
+        viewBox={framing.margin.view_box()}
         class.drawing={pen.tool != :reshape}
         role="group"
         aria-label="The gauge"
@@ -67,7 +68,7 @@ pub view Board(raised: Money) {
         <Picture raised={raised}/>
         <Tracing/>
         if pen.tool == :reshape {
-          <Handles scale={marks.margin.handle_scale / @zoom.scale} on.press={@pressed = value}/>
+          <Handles scale={framing.margin.handle_scale / @zoom.scale} on.press={@pressed = value}/>
         } else {
           <Sketch/>
         }
@@ -80,7 +81,7 @@ pub view Board(raised: Money) {
 }
 
 fn pointer_of(event: PointerEvent) -> Pointer {
-  pixel = F64(marks.margin.picture_width()) / max(event.width, 1.0)
+  pixel = F64(framing.margin.picture_width()) / max(event.width, 1.0)
   Pointer {
     id: event.id,
     x: event.x * pixel - F64(border),

@@ -1,46 +1,19 @@
 // The lines across a figure, and their labels to the right of the board.
-import unicode
 import ../rules/curve { cells_per_unit }
 import ../rules/gauge { Gauge, Label }
+import ../rules/lettering { cut_off, ems_of, fitted }
 import ../rules/money { Money }
 import ../rules/profile { Level, levels_per_row }
 import ../rules/shape { board_size }
 import ../studio
 import ./figure { y_of }
+import ./framing
 
 const elbow_x = board_size + 50
 const words_x = elbow_x + 14
 
 // Names shrink to this much of their amount's size, and no further.
 const least_name_percent = 60.0
-
-// How much room a picture gives its labels, in the board's units. On a phone the board is small, so
-// its words and handles are drawn larger.
-pub data Margin { width: Int, line_height: Int, shows_names: Bool = true, handle_scale: F64 = 1.0 }
-
-const wide_margin = Margin { width: 520, line_height: 36 }
-const narrow_margin = Margin { width: 340, line_height: 58, shows_names: false, handle_scale: 1.9 }
-
-// This has to match the query in phone.css.
-const phone_query = "(max-width: 40rem)"
-
-var is_phone = Window.matches_media(phone_query)
-pub live margin = if @is_phone { narrow_margin } else { wide_margin }
-
-task follow_window {
-  loop {
-    await Window.wait_for(["resize"])
-    @is_phone = Window.matches_media(phone_query)
-  }
-}
-
-// The board, with a border for strokes and the top and bottom labels.
-pub const border = 25
-pub const picture_height = board_size + 2 * border
-
-pub fn Margin.view_box(self) -> Text { "{-border} {-border} {@picture_width()} {picture_height}" }
-
-pub fn Margin.picture_width(self) -> Int { border + board_size + @width }
 
 pub view MarkLines(gauge: Gauge) {
   for mark in gauge.marks {
@@ -58,7 +31,7 @@ pub view MarkLines(gauge: Gauge) {
 
 // These go after the Figure, whose holes would cover a leader that crosses them.
 pub view Labels(gauge: Gauge, raised: Money) {
-  live room = Level(@margin.line_height * levels_per_row)
+  live room = Level(framing.margin.line_height * levels_per_row)
   live font_size = 0.74 * F64(gauge.label_gap(@room)) / F64(levels_per_row)
 
   <g>
@@ -90,7 +63,7 @@ view Leader(gauge: Gauge, label: Label) {
 // The amount is sized as if it had no names, and they get the room that's left.
 view Words(label: Label, font_size: F64) {
   amount = studio.money_text(label.mark.band.to)
-  width = board_size + @margin.width - words_x
+  width = board_size + framing.margin.width - words_x
   size = fitted(font_size, amount, width)
 
   <text x={words_x} y={y_of(label.level)} font-size={size}>
@@ -102,7 +75,7 @@ view Words(label: Label, font_size: F64) {
 }
 
 view Names(names: [Text], amount_size: F64, room: F64) {
-  words = if @margin.shows_names { " {names.join(" · ")}" } else { " ★" }
+  words = if framing.margin.shows_names { " {names.join(" · ")}" } else { " ★" }
 
   // Sizes are in tenths, and each limit is rounded to its safe side.
   least = (amount_size * least_name_percent / 10.0).ceil() / 10.0
@@ -110,48 +83,10 @@ view Names(names: [Text], amount_size: F64, room: F64) {
 
   if least <= most {
     <tspan class="name" font-size={min(most, amount_size)}>{words}</tspan>
-  } else if @margin.shows_names {
+  } else if framing.margin.shows_names {
     <tspan class="name" font-size={least}>{cut_off(words, room / least)}</tspan>
   } else {
     // A star can't be cut off, so it goes in front of an amount that leaves it no room.
     <tspan class="name" x={F64(words_x) - least * ems_of(words)} font-size={least}>{words}</tspan>
   }
-}
-
-// The start of some words and an ellipsis, which together are no wider than `ems`.
-fn cut_off(words: Str, ems: F64) -> Text {
-  var kept = "", left = ems - ems_of("…")
-  for letter in unicode.graphemes(words) {
-    left -= ems_of(letter)
-    if left < 0.0 { break }
-    kept.add(letter)
-  }
-
-  "{kept.trim_end()}…"
-}
-
-// Shrinks words that would run off the picture.
-pub fn fitted(font_size: F64, words: Str, width: Int) -> F64 {
-  min(font_size, F64(width) / max(ems_of(words), 1.0)).round_to(1)
-}
-
-// How wide some words are at a size of 1. It's an estimate, on the generous side.
-pub fn ems_of(words: Str) -> F64 {
-  var ems = 0.0
-  for letter in words.chars {
-    ems += match letter {
-      ' ' | ',' | '.' | '·' | '\'' | '’' | 'i' | 'j' | 'l' => 0.32
-      'f' | 't' => 0.4
-      'G' | 'O' | 'Q' => 0.8
-      'm' | 'w' | 'M' | 'W' => 0.95
-      'a'..='z' | '0'..='9' => 0.6
-      'A'..='Z' => 0.74
-      '★' => 1.0
-      // Emoji are wider than they're tall.
-      '@' | '\u{2600}'..='\u{2bff}' | '\u{1f000}'..='\u{1faff}' => 1.4
-      else => 1.0
-    }
-  }
-
-  ems
 }

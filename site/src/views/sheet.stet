@@ -4,12 +4,12 @@ import ../rules/callouts { Callout, callouts_on }
 import ../rules/gauge { Mark }
 import ../rules/geometry { Segment, Spot }
 import ../rules/lengths { in_hundredths, in_millimeters }
+import ../rules/lettering { ems_of, fitted }
 import ../rules/paper { Piece, Side }
 import ../rules/ruling
 import ../rules/template { Template }
 import ../studio
 import ./blueprint { CheckBar, words_for }
-import ./marks { ems_of, fitted }
 
 // The room round the piece. Within the page's margins, Letter has 17.4 mm to spare in height, A3
 // has 17, and Tabloid has 3.4 in width.

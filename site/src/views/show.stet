@@ -9,6 +9,7 @@ import ../studio
 import ./double_clicks { RemoveButton }
 import ./fields { amount_advice }
 import ./figure { Figure, Strip }
+import ./framing
 import ./marks { Labels, MarkLines }
 
 const pour_time = 1200.0
@@ -47,7 +48,7 @@ pub view Show(gauge: Gauge, edit is_presenting: Bool) {
   raised = Money(min(@shown, gauge.goal))
 
   <div class="show dark" class.presenting={@is_presenting}>
-    <svg class="picture" viewBox={marks.margin.view_box()} role="img" aria-label="The gauge">
+    <svg class="picture" viewBox={framing.margin.view_box()} role="img" aria-label="The gauge">
       <Figure outlines={studio.outlines}>
         <Strip class="paint" floor={0} level={gauge.level_for(raised)}/>
         <MarkLines gauge={gauge}/>
