@@ -1,26 +1,26 @@
 // The guide's scale drawing. Its units are millimeters of paper, and its origin is the shape's
 // bottom left corner.
-import ../rules/curve { cells_per_unit }
-import ../rules/gauge { Mark }
 import ../rules/lengths { in_millimeters }
 import ../rules/lettering { fitted }
 import ../rules/plan { Plan }
 import ../studio
-import ./figure { Figure, Strip, y_of }
+import ./figure { Strip }
+import ./printouts { CheckBar, PrintedFigure, page_width, words_for }
 
-// This has to match the printed width in guide.css.
-pub const sheet_width = 186.0
 const ruler_width = 13.0
 const labels_width = 41.0
 
+// The check bar is this far under the drawing, clear of the ruler's numbers.
+const check_bar_y = 14.5
+
 pub view Blueprint(plan: Plan) {
   width = plan.on_paper(plan.wall_width())
-  left = ruler_width + (sheet_width - ruler_width - labels_width - width) / 2.0
+  left = ruler_width + (page_width - ruler_width - labels_width - width) / 2.0
   top = in_millimeters(plan.frame_height()) + 4.0
 
   <svg
     class="blueprint"
-    viewBox="{-left} {-top} {sheet_width} {top + 22.0}"
+    viewBox="{-left} {-top} {page_width} {top + 22.0}"
     role="img"
     aria-label="The scale drawing"
   >
@@ -28,27 +28,24 @@ pub view Blueprint(plan: Plan) {
     <Grid plan={plan}/>
     <Numbers plan={plan}/>
     <Callouts plan={plan}/>
-    <CheckBar x={ruler_width - left}/>
+    <CheckBar x={ruler_width - left} y={check_bar_y}/>
   </svg>
 }
 
 view Bands(plan: Plan) {
   size = plan.unit_size()
-  (x, y) = (F64(plan.left) / F64(cells_per_unit), y_of(plan.gauge.profile.bottom()))
 
-  <g transform="scale({size}) translate({-x} {-y})" style.--ink-width="{0.9 / size}px">
-    <Figure outlines={studio.outlines}>
-      for mark in plan.gauge.marks {
-        <Strip
-          class="band"
-          class.odd={mark.number % 2 == 1}
-          floor={mark.floor}
-          level={mark.level}
-          stroke-width={0.3 / size}
-        />
-      }
-    </Figure>
-  </g>
+  <PrintedFigure gauge={plan.gauge} unit_size={size} ink_width={0.9}>
+    for mark in plan.gauge.marks {
+      <Strip
+        class="band"
+        class.odd={mark.number % 2 == 1}
+        floor={mark.floor}
+        level={mark.level}
+        stroke-width={0.3 / size}
+      />
+    }
+  </PrintedFigure>
 }
 
 view Grid(plan: Plan) {
@@ -92,21 +89,4 @@ view Callouts(plan: Plan) {
       <text x={width + 15.0} y={y} font-size={fitted(3.2, words, 26)}>{words}</text>
     </g>
   }
-}
-
-// What follows a band's number in its label.
-pub fn words_for(mark: Mark) -> Text {
-  " {studio.money_text(mark.band.to)}{if mark.names.is_empty() { "" } else { " ★" }}"
-}
-
-// A printer that shrinks the sheet would spoil the scale, and this shows whether it has.
-pub view CheckBar(x: F64) {
-  (length, words) = if studio.design.unit == :cm { (50.0, "5 cm") } else { (50.8, "2 in") }
-
-  <g class="check-bar">
-    <path d="M{x} 13v3m0 -1.5h{length}m0 -1.5v3"/>
-    <text x={x + length + 3.0} y="14.5">
-      "This bar is {words} long when the sheet is printed at 100%."
-    </text>
-  </g>
 }

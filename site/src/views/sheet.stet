@@ -9,13 +9,16 @@ import ../rules/paper { Piece, Side }
 import ../rules/ruling
 import ../rules/template { Template }
 import ../studio
-import ./blueprint { CheckBar, words_for }
+import ./printouts { CheckBar, words_for }
 
 // The room round the piece. Within the page's margins, Letter has 17.4 mm to spare in height, A3
 // has 17, and Tabloid has 3.4 in width.
 const head = 8.3
 const foot = 7.9
 const beside = 1.0
+
+// The check bar is this far under the piece, below the neighbors' names and inside the foot.
+const check_bar_y = 6.0
 
 const words_size = 3.0
 
@@ -36,7 +39,7 @@ pub view SheetPage(template: Template, piece: Piece, ...article) {
       <Drawing template={template} piece={piece}/>
       <Heading template={template} piece={piece}/>
       <Neighbors template={template} piece={piece}/>
-      <g transform="translate(0 -8.5)"><CheckBar x={0.0}/></g>
+      <CheckBar x={0.0} y={check_bar_y}/>
     </svg>
   </article>
 }

@@ -1,14 +1,12 @@
 // The template's first page, which shows where each sheet goes. The drawing's units are millimeters
 // of paper, and its origin is the picture's bottom left corner.
-import ../rules/curve { cells_per_unit }
 import ../rules/cutting { Cutting }
 import ../rules/lengths { round_number }
 import ../rules/paper { Paper, Piece, column_name, row_name }
 import ../rules/profile { levels_per_row }
 import ../rules/template { Template }
 import ../studio
-import ./blueprint { sheet_width }
-import ./figure { Figure, y_of }
+import ./printouts { PrintedFigure, page_width }
 
 // With the longest title and the instructions, a map this large fits on both A4 and Letter.
 const max_width = 168.0
@@ -67,15 +65,16 @@ view SheetMap(template: Template, shown: Piece, on.choose: Piece) {
   cutting = template.cutting
   tile = tile_for(cutting)
   (width, height) = (tile.width * F64(cutting.columns), tile.height * F64(cutting.rows))
+  unit_size = tile.height * F64(cutting.up.step * levels_per_row) / F64(cutting.up.side)
   printed = template.pieces.map(piece => tile.path_of(piece)).join("")
 
   <svg
     class="map"
-    viewBox="{(width - sheet_width) / 2.0} {-height - 2.0} {sheet_width} {height + 10.0}"
+    viewBox="{(width - page_width) / 2.0} {-height - 2.0} {page_width} {height + 10.0}"
     role="group"
     aria-label="The map of the sheets"
   >
-    <Picture cutting={cutting} tile={tile}/>
+    <PrintedFigure gauge={cutting.gauge} unit_size={unit_size} ink_width={0.7}></PrintedFigure>
     <path class="left-out" d="M0 0h{width}v{-height}h{-width}z{printed}"/>
     <Rulers cutting={cutting} tile={tile}/>
     for piece in template.pieces key (piece.row, piece.column) {
@@ -104,15 +103,6 @@ fn move_focus(key: KeyEvent, pieces: [Piece], from: Piece) {
 
   key.prevent_default()
   Window.focus_match(".map .piece", next else return)
-}
-
-view Picture(cutting: Cutting, tile: Tile) {
-  size = tile.height * F64(cutting.up.step * levels_per_row) / F64(cutting.up.side)
-  (x, y) = (F64(cutting.across.origin) / F64(cells_per_unit), y_of(cutting.gauge.profile.bottom()))
-
-  <g transform="scale({size}) translate({-x} {-y})" style.--ink-width="{0.7 / size}px">
-    <Figure outlines={studio.outlines}></Figure>
-  </g>
 }
 
 view Rulers(cutting: Cutting, tile: Tile) {
