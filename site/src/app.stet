@@ -1,4 +1,5 @@
 import icons { Icon }
+import widgets/dialog
 import widgets/shortcuts { Command }
 import widgets/tabs
 import widgets/toasts
@@ -8,7 +9,7 @@ import ./gifts
 import ./pen
 import ./studio
 import ./undo_keys
-import ./views/double_clicks { Questions }
+import ./views/double_clicks { EchoGuard }
 import ./views/file_buttons { FileButtons }
 import ./views/guide { Guide }
 import ./views/show { Show }
@@ -75,7 +76,7 @@ view Page() {
       </div>
     </header>
     <main><tabs.Panel id="screens"><CurrentScreen/></tabs.Panel></main>
-    <Questions/>
+    <EchoGuard><dialog.ConfirmDialog/></EchoGuard>
     <toasts.ToastList/>
     <tooltips.Tooltips/>
   </div>

@@ -1,5 +1,4 @@
 // Keeps the second half of a double click from acting on whatever the first half left under it.
-import widgets/dialog
 
 // The next row or point may take the place of what's removed, behind the very same button.
 pub view RemoveButton(on.remove, children: view(), ...button) {
@@ -14,10 +13,11 @@ const echo_pixels = 16.0
 
 var answer: (F64, F64, F64)? = none
 
-// A dialog goes away at the first click on its button, and may uncover the board.
-pub view Questions() {
+// This goes round a dialog, which vanishes at the first click on its button and may uncover the
+// board.
+pub view EchoGuard(children: view()) {
   <div on.pointerup={@answer = (event.client_x, event.client_y, event.time_stamp)}>
-    <dialog.ConfirmDialog/>
+    children()
   </div>
 }
 

@@ -71,6 +71,14 @@ pub view Field(text: Str, on.change: Text, ...input) {
   />
 }
 
+// Puts the currency's symbol in front of an input for an amount.
+pub view WithCurrency(children: view()) {
+  <span class="input">
+    <span aria-hidden="true">{studio.design.currency.symbol}</span>
+    children()
+  </span>
+}
+
 pub view AmountField(
   amount: Amount,
   least: Amount = 1,
@@ -86,10 +94,9 @@ pub view AmountField(
     refuse(typed, advice)
   }
 
-  <span class="input">
-    <span aria-hidden="true">{studio.design.currency.symbol}</span>
+  <WithCurrency>
     <Field inputmode="decimal" text={amount.with_commas()} on.change={enter(value)} .../>
-  </span>
+  </WithCurrency>
 }
 
 pub view LengthField(length: Int, least: Int, most: Int, on.change: Int, ...input) {

@@ -3,7 +3,7 @@ import icons { Icon }
 import ../rules/design { Milestone, max_milestones, max_name_length, to_name }
 import ../studio
 import ./double_clicks { RemoveButton }
-import ./fields { AmountField, Field, amount_advice }
+import ./fields { AmountField, Field, WithCurrency, amount_advice }
 
 pub view Milestones() {
   milestones = studio.design.milestones
@@ -84,8 +84,7 @@ view NewMilestone() {
   }
 
   <form class="milestone-row" on.submit={add()} on.input={@problem = ""}>
-    <span class="input">
-      <span aria-hidden="true">{studio.design.currency.symbol}</span>
+    <WithCurrency>
       <input
         id="milestone-amount"
         aria-label="New milestone’s amount"
@@ -93,7 +92,7 @@ view NewMilestone() {
         inputmode="decimal"
         value={edit @amount}
       />
-    </span>
+    </WithCurrency>
     <input
       id="milestone-name"
       aria-label="New milestone’s name"

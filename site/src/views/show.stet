@@ -7,7 +7,7 @@ import ../rules/money { Money }
 import ../rules/progress
 import ../studio
 import ./double_clicks { RemoveButton }
-import ./fields { amount_advice }
+import ./fields { WithCurrency, amount_advice }
 import ./figure { Figure, Strip }
 import ./framing
 import ./marks { Labels, MarkLines }
@@ -122,8 +122,7 @@ view Controls(on.present) {
 
   <div class="controls">
     <form on.submit={add()}>
-      <span class="input">
-        <span aria-hidden="true">{studio.design.currency.symbol}</span>
+      <WithCurrency>
         <input
           aria-label="Gift"
           placeholder="Amount"
@@ -131,7 +130,7 @@ view Controls(on.present) {
           value={edit @typed}
           on.input={@is_refused = false}
         />
-      </span>
+      </WithCurrency>
       <button class="primary">"Add gift"</button>
       if @is_refused { <small class="danger" role="alert">{amount_advice}</small> }
     </form>
