@@ -49,8 +49,7 @@ def seconds_per_frame(window, design):
     return cost
 
 
-with tempfile.TemporaryDirectory(ignore_cleanup_errors=True) as profile, Browser(profile) as browser:
-    window = Window(browser)
+def check(window):
     window.call("Performance.enable")
     small, largest = [seconds_per_frame(window, ovals(count, 120)) for count in (2, 40)]
 
@@ -69,3 +68,8 @@ with tempfile.TemporaryDirectory(ignore_cleanup_errors=True) as profile, Browser
     window.expect("document.querySelectorAll('.sheet-page').length", 192)
     cost = seconds_used(window) - start
     assert cost < 50 * largest, f"the template takes {cost:.2f} s, and a frame {largest:.3f} s"
+
+
+if __name__ == "__main__":
+    with tempfile.TemporaryDirectory(ignore_cleanup_errors=True) as profile, Browser(profile) as browser:
+        check(Window(browser))
