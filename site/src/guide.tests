@@ -23,6 +23,28 @@ test "the guide gives each band's money, height and area" {
   expect tab.texts(css(".callout"))[..2] == ["1 $100 ★", "2 $250"]
 }
 
+test "the example in README.md has the figures that it gives" {
+  tab = test_tabs.open_tab("/")
+  tab.click("Heart")
+  steps.enter(tab, "Goal", "300k")
+  tab.type("Even steps", "4 × $75,000")
+  steps.enter(tab, "Title", "Heart Appeal")
+  steps.enter(tab, "Height on the wall", "150")
+  tab.click("Painting guide")
+  expect tab.texts(css(".facts dd")) == ["$300,000", "159.6 cm", "150.0 cm", "1:13", "20 cm"]
+  expect tab.texts(css("tbody tr")) == [
+    "1 $0 $60,000 $60,000 56.8 cm 0.309 m² A new playroom",
+    "2 $60,000 $75,000 $15,000 63.4 cm 0.077 m²",
+    "3 $75,000 $130,000 $55,000 84.3 cm 0.283 m² Two family suites",
+    "4 $130,000 $150,000 $20,000 91.1 cm 0.103 m²",
+    "5 $150,000 $210,000 $60,000 110.9 cm 0.309 m² The children’s scanner",
+    "6 $210,000 $225,000 $15,000 115.9 cm 0.077 m²",
+    "7 $225,000 $300,000 $75,000 150.0 cm 0.386 m²",
+  ]
+  expect tab.texts(css(".total")) == ["In all: 7 bands, worth $300,000, with 1.544 m² to paint."]
+  expect tab.is_visible("Heart Appeal") and tab.is_visible("Print the guide")
+}
+
 test "the guide can be in inches" {
   tab = open_guide(Design { ..tee(), unit: :inch, height: 80 * 2540 })
   expect tab.texts(css(".facts dd")) == ["$1,000", "90 in", "80 in", "1:20", "10 in"]
