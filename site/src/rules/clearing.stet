@@ -35,6 +35,7 @@ pub fn clearings(profile: Profile, low: Level, high: Level, width: Int) -> List<
         and every done in first..row { is_solid(profile, span.from, span.to, done) }
     }
 
+    // A box that's clear is solid in each row, so no row drops it.
     invariant every x: Cell {
       if is_clear(profile, x, x + width, low, high) { holds(found, x, x + width) }
     }

@@ -98,6 +98,8 @@ pub proof fn ground_is_inside_the_grid(cutting: Cutting, piece: Piece) {
   claim if cutting.has_ground(piece) { cutting.is_in_grid(piece) }
 
   profile = cutting.gauge.profile
+
+  // The picture's top is at the gauge's height, which the rows of pieces cover.
   prove cutting.up.start_of(profile.top()) == cutting.gauge.levels_tall() * cutting.gauge.height
   prove cutting.gauge.levels_tall() * cutting.gauge.height
     <= cutting.gauge.levels_tall() * (cutting.rows * cutting.height)

@@ -58,6 +58,7 @@ pub fn Gauge.new(design: Design, take profile: Profile) -> Gauge {
   all_bands = design.split()
   var marks = List<Mark>()
   for index, band in all_bands {
+    // No band is upside down, since its top is at more money than its floor.
     invariant every mark in marks { mark.floor <= mark.level }
 
     proof more_money_never_lowers_the_level(profile, band.from, band.to, goal)

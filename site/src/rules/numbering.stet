@@ -75,10 +75,6 @@ pub fn patches_in(scene: Scene, gauge: Gauge, scale: Int, mark: Mark) -> List<Pa
     if is_room(gauge, scale, mark, room) and room.low + room.high == 2 * halfway {
       room.low <= low and high <= room.high and room.span.width() >= width
     }
-  } by {
-    prove 2 * (half_height - 1) * gauge.height < (room.high - room.low) * gauge.height
-    prove 2 * (half_height - 1) < room.high - room.low
-    prove levels_in(gauge, scale, number_width) <= room.span.width() * levels_per_cell
   }
 
   prove makes(gauge, scale, width * levels_per_cell, number_width)

@@ -47,11 +47,7 @@ pub fn Overhang.new(outlines: [Outline], measured: CellBox) -> Overhang {
   ]
 
   var found = Overhang {}
-  for edge in margins.flat_map(margin => contour.edges_within(margin)) {
-    invariant found.sticks_out_of(measured)
-
-    found.add(edge, measured)
-  }
+  for edge in margins.flat_map(margin => contour.edges_within(margin)) { found.add(edge, measured) }
 
   found
 }

@@ -261,6 +261,7 @@ proof fn rows_speak_for_their_levels(profile: Profile, x: Int, low: Int, high: I
   claim (any row in first..end { profile.is_painted(x, row * levels_per_row) })
     == any level in low..high { profile.is_painted(x, level) }
 
+  // Each of those rows has a level in the range.
   prove every row in first..end {
     low <= max(low, row * levels_per_row) < high
       and max(low, row * levels_per_row) / levels_per_row == row
@@ -308,6 +309,7 @@ pub fn Profile.extent(self) -> Span {
     none => any level in 0..top_level { @is_painted(result.to - 1, level) }
   }
 
+  // The box is claimed of rows, and a row's lowest level speaks for it.
   prove every row in 0..rows {
     every x in 0..board_cells {
       scan.is_painted(@outlines, x, middle_of(row)) == @is_painted(x, row * levels_per_row)
@@ -386,6 +388,8 @@ pub proof fn paint_is_between_bottom_and_top(profile: Profile, x: Int, level: In
 
   if not profile.is_painted(x, level) { return }
   a_level_counts_if_painted(profile, level)
+
+  // The area grows at this level, and it doesn't below the bottom or above the top.
   prove profile.area_below(level) < profile.area_below(level + 1)
   area_never_shrinks(profile, level + 1, profile.bottom())
   area_never_shrinks(profile, profile.top(), level)

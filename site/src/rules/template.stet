@@ -162,5 +162,4 @@ pub proof fn each_bit_of_paint_is_on_one_sheet(
   }
 
   prove cutting.gauge.profile.is_ground(x, level) and cutting.has_ground(piece)
-  prove template.pieces.has(piece)
 }

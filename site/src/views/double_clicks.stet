@@ -16,9 +16,7 @@ var answer: (F64, F64, F64)? = none
 // This goes round a dialog, which vanishes at the first click on its button and may uncover the
 // board.
 pub view EchoGuard(children: view()) {
-  <div on.pointerup={@answer = (event.client_x, event.client_y, event.time_stamp)}>
-    children()
-  </div>
+  <div on.pointerup={@answer = (event.client_x, event.client_y, event.time_stamp)}>children()</div>
 }
 
 // Whether a press is the second half of a double click that answered a question.
